@@ -44,3 +44,18 @@ pub proof fn red_is_lost_before_blue(cell: Cell) {
   claim red.scattered <= green.scattered <= blue.scattered
   claim if cell.cover == 0 { red.straight < green.straight < blue.straight }
 }
+
+// A number of packets of each color.
+pub data Spectrum { red: u32 = 0, green: u32 = 0, blue: u32 = 0 }
+
+pub fn Spectrum.by(count: fn(Color) -> u32) -> Spectrum {
+  Spectrum { red: count(:red), green: count(:green), blue: count(:blue) }
+}
+
+pub fn Spectrum.of(self, color: Color) -> u32 {
+  match color {
+    :red => @red
+    :green => @green
+    :blue => @blue
+  }
+}
