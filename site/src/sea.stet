@@ -1,0 +1,116 @@
+// The water and the three colors of light in it. Outside this module, an amount of light is an Rgb,
+// in which 1 is what enters one column of the sea in one tick at noon.
+import shading { Rgb, rgb, sin }
+import ./lattice { Column, Direction, Row, cell_count, columns, rows }
+import ./light { Light }
+import ./optics { Cell, Color, Spectrum }
+import ./sight { View }
+import ./sky { Sky }
+
+pub const packets_at_noon: F32 = 200_000
+
+// The hunters' eyes are at this depth.
+pub const eye_row = 56
+
+// `lights` has one for each Color, in order.
+pub type Sea { pub water: List<Cell>, pub readonly lights: List<Light> }
+
+pub fn Sea.new() -> Sea {
+  Sea { water: List.filled(cell_count, Cell {}), lights: Color.all.map(color => Light.new(color)) }
+}
+
+pub fn Sea.tick(edit self) {
+  for edit light in @lights { light.tick(@water) }
+}
+
+// ## Adding light
+
+fn channel(light: Rgb, color: Color) -> F32 {
+  match color {
+    :red => light.r
+    :green => light.g
+    :blue => light.b
+  }
+}
+
+pub fn Sea.emit(edit self, x: Column, y: Row, direction: Direction, amount: Rgb) {
+  for edit light in @lights {
+    count = (channel(amount, light.color) * packets_at_noon).to_int_clamped(0, 10_000_000)
+    light.emit(x, y, direction, u32(count))
+  }
+}
+
+// Light from above comes down in a fan of directions.
+pub const fan: List<Direction> = Direction.all.filter(direction => direction.dy == 1)
+
+pub fn share_of_fan(direction: Direction, lean: F32) -> F32 {
+  upright: F32 = match direction {
+    :down => 0.28
+    :steep_left | :steep_right => 0.21
+    :slant_left | :slant_right => 0.11
+    :down_left | :down_right => 0.04
+    else => 0
+  }
+
+  upright * (1 + lean * F32(direction.dx))
+}
+
+pub fn Sea.let_in_daylight(edit self, sky: Sky, time: F32) {
+  for x in 0..columns {
+    daylight = sky.light_at(F32(x) + 0.5)
+    for direction in fan {
+      focus = wave_focus(F32(x + Int(direction) * 37), time)
+      @emit(x, 0, direction, daylight * (share_of_fan(direction, sky.sun.lean) * focus))
+    }
+  }
+
+  for edit light in @lights {
+    for direction in fan { let_in_from_side(edit light, direction) }
+  }
+}
+
+// Waves gather the light into shafts. They're narrow, so they even out across the width of an eye.
+fn wave_focus(x: F32, time: F32) -> F32 {
+  swell = sin(x * 1.13 + time * 0.5) * sin(x * 0.13 - time * 0.31)
+  1 + 0.45 * swell + 0.25 * sin(x * 1.47 - time * 0.7)
+}
+
+// The sea goes on beyond the cutaway, so slanting daylight comes in at its sides. Without that, the
+// sides would be dark enough to make the water next to them look like a bright patch.
+fn let_in_from_side(edit light: Light, direction: Direction) {
+  edge = if direction.dx == 1 { 0 } else { columns - 1 }
+  for y in 0..rows - 1 {
+    (next_x, next_y) = lattice.neighbor(edge, y, direction) else continue
+    if next_x == edge { continue }
+
+    // The water beyond the edge is taken to be like the six columns inside it.
+    var nearby = 0
+    for k in 1..=6 {
+      nearby += light.at(edge + k * direction.dx, next_y, direction)
+    }
+
+    light.emit(edge, next_y, direction, u32(nearby / 6))
+  }
+}
+
+// ## Measuring light
+
+// The packets in a cell that are coming from straight above, or nearly so.
+fn Sea.from_above(self, x: Column, y: Row, color: Color) -> Int {
+  light = @lights[Int(color)]
+  Int(light.at(x, y, :steep_left)) + light.at(x, y, :down) + light.at(x, y, :steep_right)
+}
+
+// An eye gathers light from a few columns on each side, and most from its own.
+fn Sea.seen_from(self, x: Column, color: Color) -> u32 {
+  var sum = 0
+  for offset in -4..=4 {
+    sum += @from_above((x + offset).clamp(0, columns - 1), eye_row, color) * (5 - offset.abs())
+  }
+
+  u32(sum / 25)
+}
+
+pub fn Sea.view(self) -> View {
+  View { light: List.filled_by(columns, x => Spectrum.by(color => @seen_from(x, color))) }
+}
