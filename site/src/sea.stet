@@ -1,6 +1,6 @@
 // The water and the three colors of light in it. Outside this module, an amount of light is an Rgb,
 // in which 1 is what enters one column of the sea in one tick at noon.
-import shading { Rgb, rgb, sin }
+import shading { Rgb, noise, vec2 }
 import ./lattice { Column, Direction, Row, cell_count, columns, rows }
 import ./light { Light }
 import ./optics { Cell, Color, Spectrum }
@@ -41,9 +41,9 @@ pub fn Sea.emit(edit self, x: Column, y: Row, direction: Direction, amount: Rgb)
 }
 
 // Light from above comes down in a fan of directions.
-pub const fan: List<Direction> = Direction.all.filter(direction => direction.dy == 1)
+const fan: List<Direction> = Direction.all.filter(direction => direction.dy == 1)
 
-pub fn share_of_fan(direction: Direction, lean: F32) -> F32 {
+fn share_of_fan(direction: Direction, lean: F32) -> F32 {
   upright: F32 = match direction {
     :down => 0.28
     :steep_left | :steep_right => 0.21
@@ -55,24 +55,22 @@ pub fn share_of_fan(direction: Direction, lean: F32) -> F32 {
   upright * (1 + lean * F32(direction.dx))
 }
 
+pub fn Sea.shine_down(edit self, x: Column, y: Row, amount: Rgb, lean: F32) {
+  for direction in fan {
+    @emit(x, y, direction, amount * share_of_fan(direction, lean))
+  }
+}
+
 pub fn Sea.let_in_daylight(edit self, sky: Sky, time: F32) {
   for x in 0..columns {
-    daylight = sky.light_at(F32(x) + 0.5)
-    for direction in fan {
-      focus = wave_focus(F32(x + Int(direction) * 37), time)
-      @emit(x, 0, direction, daylight * (share_of_fan(direction, sky.sun.lean) * focus))
-    }
+    // The waves gather a little more light into some columns than into others.
+    focus = 0.8 + 0.4 * noise(vec2(F32(x) * 0.5, time * 0.4))
+    @shine_down(x, 0, sky.light_at(F32(x) + 0.5) * focus, sky.sun.lean)
   }
 
   for edit light in @lights {
     for direction in fan { let_in_from_side(edit light, direction) }
   }
-}
-
-// Waves gather the light into shafts. They're narrow, so they even out across the width of an eye.
-fn wave_focus(x: F32, time: F32) -> F32 {
-  swell = sin(x * 1.13 + time * 0.5) * sin(x * 0.13 - time * 0.31)
-  1 + 0.45 * swell + 0.25 * sin(x * 1.47 - time * 0.7)
 }
 
 // The sea goes on beyond the cutaway, so slanting daylight comes in at its sides. Without that, the

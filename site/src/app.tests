@@ -1,0 +1,40 @@
+import test_tabs { BrowserTab, TestColor, css, open_blank_tab, wait }
+
+with test_tabs
+
+// This window shows the whole sea, with four pixels to a cell.
+fn open_sea() -> BrowserTab {
+  tab = open_blank_tab()
+  tab.add_gpu()
+  tab.resize(704, 356)
+  tab.set_frame_rate(15)
+  tab.visit("/")
+  wait(200ms)
+  tab
+}
+
+// The color at a place in the world, which is measured in cells.
+fn seen_at(tab: BrowserTab, x: F64, y: F64) -> TestColor {
+  tab.color_at(css("canvas"), x * 4.0, (y + 14.0) * 4.0)
+}
+
+test "the sky has a sun and clouds in it" {
+  tab = open_sea()
+  (air, sun, cloud) =
+    (seen_at(tab, 45.0, -11.0), seen_at(tab, 69.0, -8.0), seen_at(tab, 112.0, -7.0))
+  expect air.b > air.r + 60
+  expect sun.r > 250 and sun.b > 250
+  expect cloud.r > 190 and cloud.b < cloud.r + 25
+}
+
+test "the water gets darker and bluer with depth" {
+  tab = open_sea()
+  (shallow, deep) = (seen_at(tab, 150.0, 5.0), seen_at(tab, 150.0, 45.0))
+  expect shallow.g > 130 and shallow.r > 50
+  expect deep.r < 15 and deep.g < 60 and deep.g < deep.b < shallow.b
+}
+
+test "a browser with no GPU is told so" {
+  tab = test_tabs.open_tab("/")
+  expect tab.is_visible("This page needs WebGPU.")
+}

@@ -1,0 +1,20 @@
+// Which part of the world a window shows.
+import shading { Camera2d, clamp, vec2 }
+import ./lattice { columns, rows }
+import ./sky
+
+// The strip that shows what the eyes receive is this many cells high, and lies below the sea.
+pub const strip_height: F32 = 11
+pub const height: F32 = sky.height + F32(rows) + strip_height
+
+// The whole height always shows. A narrow window keeps `focus_x` in the middle, as far as it can
+// without looking past the sides of the sea.
+pub fn frame(aspect: F32, focus_x: F32) -> Camera2d {
+  width = height * aspect
+  spare = F32(columns) - width
+  left = if spare > 0 { clamp(focus_x - width / 2, 0, spare) } else { spare / 2 }
+  Camera2d { top_left: vec2(left, -sky.height), size: vec2(width, height) }
+}
+
+expect frame(1, 100).top_left == vec2(55.5, -14) and frame(1, 100).size == vec2(89, 89)
+expect frame(1, 170).top_left.x == 87 and frame(4, 170).top_left.x == -90

@@ -1,0 +1,53 @@
+// Draws the world, from far to near.
+import browser
+import gpu
+import graphics { Frame, RenderPass }
+import shading { Camera2d, Rgb, black, exp, transparent }
+import ../world { World }
+import ./heavens
+import ./stage { Packets, Stage }
+import ./water
+
+pub fn draw(world: World, camera: Camera2d, canvas: HTMLCanvasElement) {
+  var frame = Frame.new(canvas)
+  packets = Packets.of(world.sea)
+  stage = Stage {
+    camera,
+    pixel: camera.size.y / F32(frame.height),
+    time: world.time(),
+    exposure: world.sky.sun.light.b.pow(-0.6),
+    cells: packets.add_up(edit frame),
+  }
+
+  scene = frame.render_to_texture(frame.width, frame.height, transparent, (edit pass) => {
+    pass.camera = camera
+    draw_backdrop(edit pass, world, stage)
+  })
+
+  frame.render_to_screen(black, (edit pass) => {
+    pass.camera = camera
+    pass.fill(pixel => develop(pixel.sample(scene, pixel.uv).rgb()))
+  })
+}
+
+// Lets bright colors fade gently to white, as film does.
+fn develop(light: Rgb) -> Rgb { light.map(amount => 1 - exp(amount * -1.25)) }
+
+fn draw_backdrop(edit pass: RenderPass, world: World, stage: Stage) {
+  sun = world.sky.sun
+  pass.fill(pixel => {
+    at = pixel.position_2d()
+    wet = stage.inside(water.surface_at(at.x, stage.time) - at.y)
+    var color = black
+    if wet > 0 { color += water.color_at(at, sun, stage) * wet }
+    if wet < 1 { color += heavens.color_at(at, sun, stage) * (1 - wet) }
+    color
+  })
+
+  pass.draw_quads(
+    gpu.Buffer.of(world.sky.clouds),
+    :alpha,
+    cloud => heavens.cloud_quad(cloud),
+    (pixel, cloud) => heavens.cloud_color(pixel.position_2d(), cloud, sun, stage),
+  )
+}
