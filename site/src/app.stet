@@ -45,7 +45,7 @@ task play {
 
     graphics.resize_to_display(canvas, most_pixels: 2_500_000)
     aspect = F32(canvas.width) / F32(max(canvas.height, 1))
-    picture.draw(world, camera.frame(aspect, 88), canvas)
+    picture.draw(world, camera.frame(aspect, world.fish.at.x), canvas)
   }
 }
 

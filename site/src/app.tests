@@ -34,6 +34,14 @@ test "the water gets darker and bluer with depth" {
   expect deep.r < 15 and deep.g < 60 and deep.g < deep.b < shallow.b
 }
 
+test "the fish is silver with a dark pupil, and casts a shadow" {
+  tab = open_sea()
+  (flank, pupil) = (seen_at(tab, 90.0, 25.5), seen_at(tab, 97.3, 22.2))
+  expect flank.g > seen_at(tab, 60.0, 25.5).g + 40 and flank.r > 50
+  expect pupil.g < 40
+  expect seen_at(tab, 80.0, 38.0).b < seen_at(tab, 50.0, 38.0).b - 25
+}
+
 test "a browser with no GPU is told so" {
   tab = test_tabs.open_tab("/")
   expect tab.is_visible("This page needs WebGPU.")

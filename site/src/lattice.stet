@@ -49,3 +49,8 @@ pub inline fn neighbor(x: Column, y: Row, direction: Direction) -> (Column, Row)
   across = if y % direction.period == direction.period / 2 { direction.dx } else { 0 }
   (try Column.of(x + across), try Row.of(y + direction.dy))
 }
+
+// The column or the row that a place is in. Past an edge, it's the nearest one inside.
+pub inline fn column_at(x: F32) -> Column { x.to_int_clamped(0, columns - 1) }
+
+pub inline fn row_at(y: F32) -> Row { y.to_int_clamped(0, rows - 1) }

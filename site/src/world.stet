@@ -1,4 +1,5 @@
 // The whole world, and the order in which things happen in it. Nothing here needs a GPU.
+import ./fish { Fish }
 import ./lattice
 import ./sea { Sea }
 import ./sight { View }
@@ -15,6 +16,7 @@ pub type World {
   pub readonly sky: Sky,
   pub readonly sea: Sea,
   pub readonly view: View,
+  pub readonly fish: Fish = Fish {},
   steps: Int = 0,
 }
 
@@ -35,10 +37,12 @@ pub fn World.time(self) -> F32 { opening_time + F32(@steps) * step_seconds }
 pub fn World.step(edit self) {
   @steps += 1
   @sky.step(@time(), step_seconds)
+  @fish.step(step_seconds)
   if @steps % 2 == 0 { @tick_light() }
 }
 
 fn World.tick_light(edit self) {
+  @fish.cover(edit @sea.water)
   @sea.let_in_daylight(@sky, @time())
   @sea.tick()
   @view = @sea.view()

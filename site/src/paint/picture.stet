@@ -4,6 +4,7 @@ import gpu
 import graphics { Frame, RenderPass }
 import shading { Camera2d, Rgb, black, exp, transparent }
 import ../world { World }
+import ./hatchetfish
 import ./heavens
 import ./stage { Packets, Stage }
 import ./water
@@ -22,6 +23,7 @@ pub fn draw(world: World, camera: Camera2d, canvas: HTMLCanvasElement) {
   scene = frame.render_to_texture(frame.width, frame.height, transparent, (edit pass) => {
     pass.camera = camera
     draw_backdrop(edit pass, world, stage)
+    draw_animals(edit pass, world, stage)
   })
 
   frame.render_to_screen(black, (edit pass) => {
@@ -49,5 +51,14 @@ fn draw_backdrop(edit pass: RenderPass, world: World, stage: Stage) {
     :alpha,
     cloud => heavens.cloud_quad(cloud),
     (pixel, cloud) => heavens.cloud_color(pixel.position_2d(), cloud, sun, stage),
+  )
+}
+
+fn draw_animals(edit pass: RenderPass, world: World, stage: Stage) {
+  pass.draw_quads(
+    gpu.Buffer.of([world.fish]),
+    :alpha,
+    fish => hatchetfish.quad(fish),
+    (pixel, fish) => hatchetfish.color_at(pixel.position_2d(), fish, stage),
   )
 }
