@@ -42,6 +42,12 @@ test "the fish is silver with a dark pupil, and casts a shadow" {
   expect seen_at(tab, 80.0, 38.0).b < seen_at(tab, 50.0, 38.0).b - 25
 }
 
+test "a socket glows if it has a lamp in it" {
+  tab = open_sea()
+  (lit, empty) = (seen_at(tab, 91.9, 32.6), seen_at(tab, 94.4, 32.6))
+  expect lit.b > 230 and empty.b < lit.b - 60
+}
+
 test "a browser with no GPU is told so" {
   tab = test_tabs.open_tab("/")
   expect tab.is_visible("This page needs WebGPU.")

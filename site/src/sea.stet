@@ -1,6 +1,6 @@
 // The water and the three colors of light in it. Outside this module, an amount of light is an Rgb,
 // in which 1 is what enters one column of the sea in one tick at noon.
-import shading { Rgb, noise, vec2 }
+import shading { Rgb, noise, rgb, vec2 }
 import ./lattice { Column, Direction, Row, cell_count, columns, rows }
 import ./light { Light }
 import ./optics { Cell, Color, Spectrum }
@@ -98,6 +98,21 @@ fn Sea.from_above(self, x: Column, y: Row, color: Color) -> Int {
   light = @lights[Int(color)]
   Int(light.at(x, y, :steep_left)) + light.at(x, y, :down) + light.at(x, y, :steep_right)
 }
+
+// How much light `shine_down` would need, to send as much from above as this cell is getting.
+pub fn Sea.shining_down_on(self, x: Column, y: Row) -> Rgb {
+  share = share_of_fan(:down, 0) + 2 * share_of_fan(:steep_left, 0)
+  by_color(color => F32(@from_above(x, y, color))) / (packets_at_noon * share)
+}
+
+// The share of each color that goes straight through this many rows of clear water.
+pub fn dimming(distance: F32) -> Rgb {
+  by_color(
+    color => (F32(optics.passage(Cell {}, color).straight) / F32(optics.whole)).pow(distance)
+  )
+}
+
+fn by_color(amount: fn(Color) -> F32) -> Rgb { rgb(amount(:red), amount(:green), amount(:blue)) }
 
 // An eye gathers light from a few columns on each side, and most from its own.
 fn Sea.seen_from(self, x: Column, color: Color) -> u32 {

@@ -1,5 +1,6 @@
 // The whole world, and the order in which things happen in it. Nothing here needs a GPU.
 import ./fish { Fish }
+import ./lamps { Lamps }
 import ./lattice
 import ./sea { Sea }
 import ./sight { View }
@@ -17,6 +18,7 @@ pub type World {
   pub readonly sea: Sea,
   pub readonly view: View,
   pub readonly fish: Fish = Fish {},
+  pub readonly lamps: Lamps = Lamps {},
   steps: Int = 0,
 }
 
@@ -43,7 +45,8 @@ pub fn World.step(edit self) {
 
 fn World.tick_light(edit self) {
   @fish.cover(edit @sea.water)
-  @sea.let_in_daylight(@sky, @time())
   @sea.tick()
+  @sea.let_in_daylight(@sky, @time())
+  @lamps.shine(@fish, edit @sea, @sky.sun.lean)
   @view = @sea.view()
 }

@@ -37,9 +37,9 @@ fn flank(at: Vec2, time: F32) -> Rgb {
   plating = shading.mix(seam, 0.85, smoothstep(0.3, -0.3, gill_distance(at)))
   angle = noise(vec2(floor(plates) * 0.45 + time * 0.35, at.y * 0.16 - time * 0.1))
   hue = at.x * 0.2 + at.y * 0.33 + angle * 3 + time * 0.3
-  sheen = rgb(1.5 + sin(hue) * 0.75, 0.95 + sin(hue + 2.1) * 0.16, 0.95 + sin(hue + 4.2) * 0.14)
+  sheen = rgb(1.05 + sin(hue) * 0.45, 0.95 + sin(hue + 2.1) * 0.1, 1 + sin(hue + 4.2) * 0.08)
   glint = exp(-(at.y - 0.4 - angle * 2.5).powi(2) * 0.3) * angle * 1.7
-  silver = sheen * ((0.12 + roundness * roundness * 0.42 + glint) * (0.4 + plating * 0.6))
+  silver = sheen * ((0.05 + roundness.powi(3) * 0.36 + glint) * (0.4 + plating * 0.6))
 
   // The back is dark and freckled, with a rim of light along its top.
   back = body.back_at(at.x)
@@ -87,5 +87,5 @@ fn fins(at: Vec2, stroke: F32, light: Rgb) -> Rgba {
   tail = shapes.fin(tail_place, sin(stroke) * 0.07, 0.62, fork)
   dorsal = shapes.fin(at - vec2(2.5, -3.2), -2.35 + sin(stroke + at.x * 0.5) * 0.04, 0.5, 7.4)
   anal = shapes.fin(at - vec2(-4, 2.2), 2.45 + sin(stroke + at.x * 0.6) * 0.05, 0.42, 6.2)
-  (light * rgb(1.6, 1.1, 1)).with_alpha(max(tail, max(dorsal, anal)))
+  (light * rgb(0.8, 0.85, 0.9)).with_alpha(max(tail, max(dorsal, anal)))
 }

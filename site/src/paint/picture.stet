@@ -6,6 +6,7 @@ import shading { Camera2d, Rgb, black, exp, transparent }
 import ../world { World }
 import ./hatchetfish
 import ./heavens
+import ./photophores
 import ./stage { Packets, Stage }
 import ./water
 
@@ -60,5 +61,12 @@ fn draw_animals(edit pass: RenderPass, world: World, stage: Stage) {
     :alpha,
     fish => hatchetfish.quad(fish),
     (pixel, fish) => hatchetfish.color_at(pixel.position_2d(), fish, stage),
+  )
+
+  pass.draw_quads(
+    gpu.Buffer.of(photophores.along(world.fish, world.lamps)),
+    :premultiplied,
+    lamp => lamp.quad(),
+    (pixel, lamp) => lamp.color_at(pixel.position_2d(), stage),
   )
 }

@@ -14,7 +14,7 @@ pub fn fin(at: Vec2, angle: F32, spread: F32, length: F32) -> F32 {
   rays = (0.5 + 0.5 * cos(across * 25)).powi(3)
   reach = at.length() / (length * (1 + rays * 0.04 - across * across * 0.12))
   smoothstep(1.06, 0.98, across.abs()) * smoothstep(1, 0.93, reach)
-    * (0.3 + rays * 0.45 - reach * 0.17)
+    * (0.32 + rays * 0.35 - reach * 0.24)
 }
 
 // One color in front of another.

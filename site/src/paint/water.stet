@@ -13,10 +13,9 @@ pub fn surface_at(x: F32, time: F32) -> F32 {
 pub fn color_at(at: Vec2, sun: Sun, stage: Stage) -> Rgb {
   depth = max(at.y - surface_at(at.x, stage.time), 0)
 
-  // The waves make the shafts waver near the surface. The top row is skipped, since the daylight
-  // has already left it by the time that it's drawn.
+  // The waves make the shafts waver near the surface.
   waver = (noise(vec2(at.x * 0.3, at.y * 0.4 - stage.time * 0.7)) - 0.5) * exp(depth * -0.15) * 1.5
-  light = stage.light_at(vec2(at.x + waver, max(at.y, 2)))
+  light = stage.light_at(at + vec2(waver, 0))
 
   haze = 0.8 + billows(at * vec2(0.03, 0.09) + vec2(stage.time * 0.02, 0)) * 0.3
   light * catching(depth) * (haze + shafts(at, sun, stage.time)) + light * ripples(at, depth, stage)

@@ -1,0 +1,77 @@
+// The lamps along the fish's belly, and how they're tuned.
+import shading { Rgb, rgb, sqrt, vec2 }
+import ./body
+import ./fish { Fish, overlap }
+import ./lattice
+import ./sea { Sea, dimming }
+
+// The belly has a row of sockets, from the tail to the chin. Each lights its own length of it.
+pub const socket_count = 12
+pub const socket_width: F32 = 2 * body.half_length / F32(socket_count)
+pub type Socket = Int where 0 <= it < socket_count
+
+// The x of a socket on the body.
+pub fn socket_x(socket: Int) -> F32 { (F32(socket) + 0.5) * socket_width - body.half_length }
+
+pub type Percent = Int where 0 <= it <= 100
+
+// `green` and `red` are percentages of the blue.
+pub data Tuning { brightness: Percent, green: Percent, red: Percent }
+
+// The blue light of a lamp at full brightness. That's a little more than the surface gets at noon.
+const brightest: F32 = 1.2
+
+// The brightness is squared, so that it has fine enough steps for moonlight.
+pub fn Tuning.light(self) -> Rgb {
+  rgb(F32(@red), F32(@green), 100) * (brightest * (F32(@brightness) / 100).powi(2) / 100)
+}
+
+fn percent(fraction: F32) -> Percent { (fraction * 100).round().to_int_clamped(0, 100) }
+
+pub fn Tuning.nearest_to(light: Rgb) -> Tuning {
+  blue = max(light.b, 0.0001)
+  Tuning {
+    brightness: percent(sqrt(blue / brightest)),
+    green: percent(light.g / blue),
+    red: percent(light.r / blue),
+  }
+}
+
+// The tuning that would replace the light that the fish blocks, going by what falls on its back.
+pub fn Tuning.to_hide(fish: Fish, sea: Sea) -> Tuning {
+  above: F32 = 8
+  var sum = shading.black
+  for offset in -12..12 {
+    sum += sea.shining_down_on(
+      lattice.column_at(fish.at.x + F32(offset)),
+      lattice.row_at(fish.at.y - above),
+    )
+  }
+
+  Tuning.nearest_to(sum / 24 * dimming(above))
+}
+
+// The fish starts out with a few lamps under its chest, and they're too dim.
+pub data Lamps {
+  is_placed: [Bool; 12] = [
+    false, false, false, false, false, false, true, true, false, true, false, false,
+  ],
+  tuning: Tuning = Tuning { brightness: 58, green: 72, red: 22 },
+}
+
+pub fn Lamps.shine(self, fish: Fish, edit sea: Sea, lean: F32) {
+  for socket, is_placed in @is_placed {
+    if is_placed { shine_from(socket, @tuning.light(), fish, edit sea, lean) }
+  }
+}
+
+// A lamp shines in the same fan as the daylight. One that's lower on the body is dimmer, just as
+// the water beside it is.
+fn shine_from(socket: Int, light: Rgb, fish: Fish, edit sea: Sea, lean: F32) {
+  from = fish.from_body(vec2(socket_x(socket) - socket_width / 2, 0)).x
+  to = fish.from_body(vec2(socket_x(socket) + socket_width / 2, 0)).x
+  for x in lattice.column_at(min(from, to))..=lattice.column_at(max(from, to)) {
+    y = lattice.row_at(fish.at.y + body.belly_at(fish.to_body(vec2(F32(x) + 0.5, 0)).x) + 1)
+    sea.shine_down(x, y, light * dimming(F32(y) - fish.at.y) * overlap(x, from, to), lean)
+  }
+}

@@ -1,0 +1,57 @@
+import ./sight { View }
+import ./sky { Sky }
+
+const all_placed = [true; 12]
+
+// What the eyes see once the light has settled. The lamps are tuned to hide the fish, and then
+// their tuning is changed by `adjust`.
+fn view_under(fish: Fish, is_placed: [Bool; 12], time: F32, adjust: fn(Tuning) -> Tuning) -> View {
+  var sea = Sea.new()
+  sky = Sky.new(time)
+  fish.cover(edit sea.water)
+  for _ in 0..90 {
+    sea.tick()
+    sea.let_in_daylight(sky, time)
+    Lamps { is_placed, tuning: adjust(Tuning.to_hide(fish, sea)) }.shine(
+      fish,
+      edit sea,
+      sky.sun.lean,
+    )
+  }
+
+  sea.view()
+}
+
+fn patches(view: View) -> List<Int> {
+  List.filled_by(lattice.columns, x => x).filter(x => view.patch_at(x) is not none)
+}
+
+test "a full row of matched lamps erases the shadow, at any hour or depth" {
+  set_time_limit(2m)
+  for time in [F32(0), 25, 85, 150, 205] {
+    for fish in [Fish { at: vec2(70.3, 12) }, Fish { at: vec2(101, 35.6), facing: -1 }] {
+      expect patches(view_under(fish, all_placed, time, tuning => tuning)) == []
+    }
+  }
+}
+
+test "lamps that are too dim, too bright or too red each leave a patch" {
+  fish = Fish {}
+  dim = view_under(fish, all_placed, 85, tuning => Tuning { ..tuning, brightness: 55 })
+  bright = view_under(fish, all_placed, 85, tuning => Tuning { ..tuning, brightness: 90 })
+  red = view_under(fish, all_placed, 85, tuning => Tuning { ..tuning, red: 70 })
+  expect dim.patch_at(88) == :dark and bright.patch_at(88) == :bright
+  expect red.patch_in(88, :red) == :bright and red.patch_in(88, :blue) is none
+}
+
+test "missing lamps leave a dark patch under their own end of the fish" {
+  front_only = [false, false, false, false, false, true, true, true, true, true, true, true]
+  rightward = view_under(Fish {}, front_only, 85, tuning => tuning)
+  leftward = view_under(Fish { facing: -1 }, front_only, 85, tuning => tuning)
+  expect rightward.patch_at(79) == :dark and rightward.patch_at(97) is none
+  expect leftward.patch_at(79) is none and leftward.patch_at(97) == :dark
+}
+
+test "a tuning is the nearest one to its own light" (tuning: Tuning) {
+  if tuning.brightness > 0 { expect Tuning.nearest_to(tuning.light()) == tuning }
+}

@@ -1,0 +1,44 @@
+// The lamps on the belly, and the empty sockets between them.
+import shading { Quad, Rgb, Rgba, Vec2, exp, gray, rgb, smoothstep, vec2 }
+import ../body
+import ../fish { Fish }
+import ../lamps { Lamps, socket_x }
+import ./shapes
+import ./stage { Stage }
+
+// `size` is the radius of the lens, which is narrower while the fish turns.
+pub data Photophore { at: Vec2, size: Vec2, light: Rgb, is_placed: Bool }
+
+pub fn along(fish: Fish, lamps: Lamps) -> List<Photophore> {
+  List.filled_by(lamps.is_placed.size, socket => {
+    belly = body.belly_at(socket_x(socket))
+    radius = min(0.5 + belly * 0.07, 0.9)
+    Photophore {
+      at: fish.from_body(vec2(socket_x(socket), belly - radius * 1.1)),
+      size: vec2(fish.stretch().abs(), 1) * radius,
+      light: lamps.tuning.light(),
+      is_placed: lamps.is_placed[socket],
+    }
+  })
+}
+
+pub fn Photophore.quad(self) -> Quad { Quad.square(@at, 6) }
+
+// The color is premultiplied, so that the housing can cover the skin while the halo adds to it.
+pub fn Photophore.color_at(self, at: Vec2, stage: Stage) -> Rgba {
+  offset = (at - @at) / @size
+  lens = stage.inside((offset.length() - 0.8) * @size.y)
+  if not @is_placed {
+    ring = stage.inside((offset.length() - 1) * @size.y)
+    return (rgb(0.2, 0.34, 0.42) * (ring - lens) + rgb(0, 0.004, 0.012) * lens).with_alpha(
+      ring * 0.9
+    )
+  }
+
+  housing = stage.inside(shapes.limb(offset, vec2(0, 0), vec2(0, -0.9), 1.05, 0.7) * @size.y)
+  light = @light * stage.exposure
+  core = (light * 9 + gray(light.b * 1.5 * exp(offset.length_squared() * -4))) * lens
+  from_halo = (at - @at - vec2(0, 0.7)).length()
+  halo = light * (exp(from_halo * -1.05) * 1.1 * smoothstep(5.2, 3, from_halo))
+  (core + halo * (@size.x / @size.y) + rgb(0.01, 0.015, 0.03) * housing).with_alpha(housing * 0.92)
+}
