@@ -9,8 +9,16 @@ fn open_sea() -> BrowserTab {
   tab.resize(704, 356)
   tab.set_frame_rate(15)
   tab.visit("/")
-  wait(200ms)
+  run_for(tab, 130ms)
   tab
+}
+
+// The GPU is slow in a test, so this only draws the last frame.
+fn run_for(tab: BrowserTab, time: Duration) {
+  tab.set_gpu_drawing(false)
+  wait(time)
+  tab.set_gpu_drawing(true)
+  wait(70ms)
 }
 
 // The color at a place in the world, which is measured in cells.
@@ -46,6 +54,13 @@ test "a socket glows if it has a lamp in it" {
   tab = open_sea()
   (lit, empty) = (seen_at(tab, 91.9, 32.6), seen_at(tab, 94.4, 32.6))
   expect lit.b > 230 and empty.b < lit.b - 60
+}
+
+test "the strip shows the shadow as a dark patch, and marks it" {
+  tab = open_sea()
+  (open, shadow) = (seen_at(tab, 130.0, 67.0), seen_at(tab, 82.0, 67.0))
+  expect open.b > 150 and shadow.b < 90
+  expect seen_at(tab, 82.0, 64.1).r > 200 and seen_at(tab, 130.0, 64.1).r < 90
 }
 
 test "a browser with no GPU is told so" {

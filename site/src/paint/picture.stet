@@ -1,13 +1,14 @@
 // Draws the world, from far to near.
 import browser
 import gpu
-import graphics { Frame, RenderPass }
-import shading { Camera2d, Rgb, black, exp, transparent }
+import graphics { Fragment, Frame, RenderPass }
+import shading { Camera2d, Rgb, black, exp, random, sqrt, transparent }
 import ../world { World }
 import ./hatchetfish
 import ./heavens
 import ./photophores
 import ./stage { Packets, Stage }
+import ./strip
 import ./water
 
 pub fn draw(world: World, camera: Camera2d, canvas: HTMLCanvasElement) {
@@ -27,14 +28,27 @@ pub fn draw(world: World, camera: Camera2d, canvas: HTMLCanvasElement) {
     draw_animals(edit pass, world, stage)
   })
 
+  readings = strip.readings(world.view)
   frame.render_to_screen(black, (edit pass) => {
     pass.camera = camera
-    pass.fill(pixel => develop(pixel.sample(scene, pixel.uv).rgb()))
+    pass.fill(pixel => {
+      at = pixel.position_2d()
+      light = if at.y < strip.top {
+        pixel.sample(scene, pixel.uv).rgb()
+      } else {
+        strip.color_at(at, readings, stage)
+      }
+
+      develop(light, pixel)
+    })
   })
 }
 
-// Lets bright colors fade gently to white, as film does.
-fn develop(light: Rgb) -> Rgb { light.map(amount => 1 - exp(amount * -1.25)) }
+// Bright colors fade gently to white, as on film, and a fine grain hides the steps in dark ones.
+fn develop(light: Rgb, pixel: Fragment) -> Rgb {
+  grain = (random(pixel.row() * 16384 + pixel.column()) - 0.5) * 0.005
+  light.map(amount => max(sqrt(1 - exp(max(amount, 0) * -1.25)) + grain, 0).powi(2))
+}
 
 fn draw_backdrop(edit pass: RenderPass, world: World, stage: Stage) {
   sun = world.sky.sun
