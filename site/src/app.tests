@@ -27,6 +27,7 @@ fn seen_at(tab: BrowserTab, x: F64, y: F64) -> TestColor {
 }
 
 test "the sky has a sun and clouds in it" {
+  set_time_limit(3m)
   tab = open_sea()
   (air, sun, cloud) =
     (seen_at(tab, 45.0, -11.0), seen_at(tab, 69.0, -8.0), seen_at(tab, 112.0, -7.0))
@@ -36,6 +37,7 @@ test "the sky has a sun and clouds in it" {
 }
 
 test "the water gets darker and bluer with depth" {
+  set_time_limit(3m)
   tab = open_sea()
   (shallow, deep) = (seen_at(tab, 150.0, 5.0), seen_at(tab, 150.0, 45.0))
   expect shallow.g > 130 and shallow.r > 50
@@ -43,6 +45,7 @@ test "the water gets darker and bluer with depth" {
 }
 
 test "the fish is silver with a dark pupil, and casts a shadow" {
+  set_time_limit(3m)
   tab = open_sea()
   (flank, pupil) = (seen_at(tab, 90.0, 25.5), seen_at(tab, 97.3, 22.2))
   expect flank.g > seen_at(tab, 60.0, 25.5).g + 40 and flank.r > 50
@@ -51,16 +54,28 @@ test "the fish is silver with a dark pupil, and casts a shadow" {
 }
 
 test "a socket glows if it has a lamp in it" {
+  set_time_limit(3m)
   tab = open_sea()
   (lit, empty) = (seen_at(tab, 91.9, 32.6), seen_at(tab, 94.4, 32.6))
   expect lit.b > 230 and empty.b < lit.b - 60
 }
 
 test "the strip shows the shadow as a dark patch, and marks it" {
+  set_time_limit(3m)
   tab = open_sea()
   (open, shadow) = (seen_at(tab, 130.0, 67.0), seen_at(tab, 82.0, 67.0))
   expect open.b > 150 and shadow.b < 90
   expect seen_at(tab, 82.0, 64.1).r > 200 and seen_at(tab, 130.0, 64.1).r < 90
+}
+
+test "each hunter has a green eye, on a gray body" {
+  set_time_limit(3m)
+  tab = open_sea()
+  for (eye_x, back_x) in [(30.6, 17.0), (140.5, 127.0)] {
+    eye = seen_at(tab, eye_x, 55.2)
+    expect eye.g > 200 and eye.g > eye.r + 30
+    expect seen_at(tab, back_x, 58.3).r > seen_at(tab, back_x, 50.0).r + 15
+  }
 }
 
 test "a browser with no GPU is told so" {

@@ -24,6 +24,11 @@ pub fn thickness_at(at: Vec2) -> F32 {
   fullness(at.x) - (at.y / (if at.y < 0 { height(at.x) } else { depth(at.x) })).powi(2)
 }
 
+// `facing` goes from 1 for right to -1 for left in a turn. Even head on, a body has some width.
+pub fn stretch(facing: F32) -> F32 {
+  if facing < 0 { min(facing, -0.12) } else { max(facing, 0.12) }
+}
+
 test "the back and the belly lie on the outline, and meet at both ends" {
   for k in -14..=14 {
     x = F32(k)

@@ -6,6 +6,12 @@ import ./lattice
 import ./optics { Cell }
 
 const cruising_speed: F32 = 1.5
+const darting_speed: F32 = 34
+
+// It keeps clear of the surface, the hunters and the sides of the sea.
+fn within_bounds(at: Vec2) -> Vec2 { at.max(vec2(44, 12)).min(vec2(132, 36)) }
+
+pub type Mood = cruising | fleeing
 
 // `facing` is 1 for right and -1 for left, and passes between them in a turn. `stroke` is the angle
 // that the tail has reached in its beat, and `trips` counts the goals that it has chosen.
@@ -16,13 +22,20 @@ pub data Fish {
   facing: F32 = 1,
   stroke: F32 = 0,
   trips: Int = 0,
+  mood: Mood = :cruising,
 }
 
 pub fn Fish.step(edit self, seconds: F32) {
   if (@goal - @at).length() < 2 { @choose_goal() }
   to_goal = @goal - @at
-  wanted_velocity = to_goal.normalize_or_zero() * cruising_speed
-  @velocity = @velocity.mix(wanted_velocity, seconds * 4)
+  speed = if @mood == :cruising {
+    cruising_speed
+  } else {
+    min(to_goal.length() * 1.6, darting_speed)
+  }
+
+  wanted_velocity = to_goal.normalize_or_zero() * speed
+  @velocity = @velocity.mix(wanted_velocity, seconds * 7)
   @at += @velocity * seconds
   @stroke = shading.modulo(@stroke + (3.5 + @velocity.length() * 0.7) * seconds, math.tau)
 
@@ -33,16 +46,21 @@ pub fn Fish.step(edit self, seconds: F32) {
 // It swims to and fro across the middle of the sea, and changes its depth as it goes.
 fn Fish.choose_goal(edit self) {
   @trips += 1
+  @mood = :cruising
   side: F32 = if @at.x < 88 { 1 } else { -1 }
   @goal = vec2(88 + side * mix(14, 30, random(@trips * 2)), mix(17, 31, random(@trips * 2 + 1)))
 }
 
+// It darts away from the hunter, unless there's no room on that side.
+pub fn Fish.flee(edit self, hunter_x: F32) {
+  is_leftward = @at.x > 104 or (@at.x > 72 and hunter_x > @at.x)
+  @goal = within_bounds(@at + vec2(if is_leftward { -32 } else { 32 }, -3))
+  @mood = :fleeing
+}
+
 // ## Its body
 
-// How much its length is scaled in the picture. Even head on, it has some width.
-pub fn Fish.stretch(self) -> F32 {
-  if @facing < 0 { min(@facing, -0.12) } else { max(@facing, 0.12) }
-}
+pub fn Fish.stretch(self) -> F32 { body.stretch(@facing) }
 
 // Where a place in the sea is on the body, as body.stet measures it.
 pub fn Fish.to_body(self, at: Vec2) -> Vec2 { (at - @at) / vec2(@stretch(), 1) }

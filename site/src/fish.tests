@@ -22,3 +22,14 @@ test "it swims to and fro, head first, in the middle of the sea" {
 
   expect fish.trips > 10 and backward_steps < 360
 }
+
+test "it darts well clear of a hunter, even from a corner, and then calms down" {
+  for (x, hunter_x, escape_x) in [
+    (F32(88), F32(80), F32(120)), (88, 95, 56), (130, 120, 98), (46, 50, 78),
+  ] {
+    var fish = Fish { at: vec2(x, 24) }
+    fish.flee(hunter_x)
+    for _ in 0..120 { fish.step(1.0 / 60.0) }
+    expect (fish.at.x - escape_x).abs() < 3 and fish.mood == :cruising
+  }
+}

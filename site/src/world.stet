@@ -1,5 +1,6 @@
 // The whole world, and the order in which things happen in it. Nothing here needs a GPU.
 import ./fish { Fish }
+import ./hunter { Hunter }
 import ./lamps { Lamps }
 import ./lattice
 import ./sea { Sea }
@@ -19,6 +20,8 @@ pub type World {
   pub readonly view: View,
   pub readonly fish: Fish = Fish {},
   pub readonly lamps: Lamps = Lamps {},
+  pub readonly hunters: List<Hunter> = [Hunter.new(30, 3.4), Hunter.new(140, 2.6)],
+  pub readonly times_spotted: Int = 0,
   steps: Int = 0,
 }
 
@@ -40,7 +43,20 @@ pub fn World.step(edit self) {
   @steps += 1
   @sky.step(@time(), step_seconds)
   @fish.step(step_seconds)
-  if @steps % 2 == 0 { @tick_light() }
+  for edit hunter in @hunters { hunter.step(step_seconds) }
+  if @steps % 2 == 0 {
+    @tick_light()
+    @let_hunters_look()
+  }
+}
+
+fn World.let_hunters_look(edit self) {
+  for edit hunter in @hunters {
+    if hunter.look(@view, @fish.at) == :spotted {
+      @times_spotted += 1
+      @fish.flee(hunter.at.x)
+    }
+  }
 }
 
 fn World.tick_light(edit self) {

@@ -4,6 +4,7 @@ import gpu
 import graphics { Fragment, Frame, RenderPass }
 import shading { Camera2d, Rgb, black, exp, random, sqrt, transparent }
 import ../world { World }
+import ./barreleye { Pose }
 import ./hatchetfish
 import ./heavens
 import ./photophores
@@ -25,7 +26,8 @@ pub fn draw(world: World, camera: Camera2d, canvas: HTMLCanvasElement) {
   scene = frame.render_to_texture(frame.width, frame.height, transparent, (edit pass) => {
     pass.camera = camera
     draw_backdrop(edit pass, world, stage)
-    draw_animals(edit pass, world, stage)
+    draw_hunters(edit pass, world, stage)
+    draw_fish(edit pass, world, stage)
   })
 
   readings = strip.readings(world.view)
@@ -69,7 +71,23 @@ fn draw_backdrop(edit pass: RenderPass, world: World, stage: Stage) {
   )
 }
 
-fn draw_animals(edit pass: RenderPass, world: World, stage: Stage) {
+fn draw_hunters(edit pass: RenderPass, world: World, stage: Stage) {
+  poses = gpu.Buffer.of(world.hunters.map(hunter => Pose.of(hunter)))
+  pass.draw_quads(
+    poses,
+    :add,
+    pose => pose.gaze_quad(),
+    (pixel, pose) => pose.gaze_at(pixel.position_2d(), stage),
+  )
+  pass.draw_quads(
+    poses,
+    :alpha,
+    pose => pose.quad(),
+    (pixel, pose) => pose.color_at(pixel.position_2d(), stage),
+  )
+}
+
+fn draw_fish(edit pass: RenderPass, world: World, stage: Stage) {
   pass.draw_quads(
     gpu.Buffer.of([world.fish]),
     :alpha,

@@ -1,0 +1,84 @@
+// The hunters, which patrol the deep with their eyes turned up. They swim just in front of the
+// cutaway, so they cast no shadows in it.
+import math { tau }
+import shading { Vec2, clamp, mix, modulo, vec2 }
+import ./lattice
+import ./sea
+import ./sight { Finding, View, Watch }
+
+const patrol_depth: F32 = F32(sea.eye_row)
+
+pub type Act = patrolling | lunging(target: Vec2) | sinking
+
+// `at` is the place of its eye. `heading` is 1 for right or -1 for left, and `facing` follows it
+// through a turn. `pitch` is the angle by which its nose is raised, and `gape` runs from 0 to 1.
+pub type Hunter {
+  pub readonly at: Vec2,
+  pub readonly facing: F32,
+  pub readonly pitch: F32 = 0,
+  pub readonly gape: F32 = 0,
+  pub readonly stroke: F32 = 0,
+  pub readonly act: Act = :patrolling,
+  pub readonly watch: Watch = Watch.new(),
+  heading: F32,
+  speed: F32,
+}
+
+// A negative speed sets it off to the left.
+pub fn Hunter.new(x: F32, speed: F32) -> Hunter {
+  heading = shading.sign(speed)
+  Hunter { at: vec2(x, patrol_depth), facing: heading, heading, speed: speed.abs() }
+}
+
+// This runs from 0 when it has seen nothing to 1 when it strikes.
+pub fn Hunter.alertness(self) -> F32 {
+  if @act is :lunging(_) { 1 } else { F32(@watch.suspicion) / F32(sight.patience) }
+}
+
+// It lunges at any patch that it's sure of, whether or not the fish is there.
+pub fn Hunter.look(edit self, view: View, fish_at: Vec2) -> Finding {
+  // Whatever else a hunter is doing, it only spots the fish by a patch in its own column.
+  claim if result == :spotted { view.patch_at(lattice.column_at((old @at).x)) is not none }
+
+  if @act != :patrolling { return :nothing }
+  finding = @watch.look(view, lattice.column_at(@at.x), lattice.column_at(fish_at.x))
+  if finding == :spotted { @act = :lunging(fish_at + vec2(0, 3)) }
+  if finding == :fooled { @act = :lunging(@at + vec2(@heading * 9, -22)) }
+  finding
+}
+
+pub fn Hunter.step(edit self, seconds: F32) {
+  match @act {
+    :patrolling => @patrol(seconds)
+    :lunging(target) => @lunge(target, seconds)
+    :sinking => @sink(seconds)
+  }
+
+  is_lunging = @act is :lunging(_)
+  @facing = clamp(@facing + @heading * seconds * (if is_lunging { 9 } else { 2.5 }), -1, 1)
+  @gape = mix(@gape, if is_lunging { 1 } else { @alertness() * 0.3 }, seconds * 14)
+  @stroke = modulo(@stroke + seconds * (if is_lunging { 20 } else { 3.2 }), tau)
+}
+
+// It slows down to stare at anything suspicious.
+fn Hunter.patrol(edit self, seconds: F32) {
+  if @at.x < 24 { @heading = 1 }
+  if @at.x > 152 { @heading = -1 }
+  @at.x += @facing * mix(@speed, 1.5, @alertness()) * seconds
+  @pitch = mix(@pitch, @alertness() * 0.12, seconds * 3)
+}
+
+fn Hunter.lunge(edit self, target: Vec2, seconds: F32) {
+  to_target = target - @at
+  if to_target.x.abs() > 1 { @heading = shading.sign(to_target.x) }
+  @pitch = mix(@pitch, (-to_target.y).atan2(to_target.x.abs()), seconds * 9)
+  @at += to_target.normalize_or_zero() * (min(8 + to_target.length() * 3, 42) * seconds)
+  if to_target.length() < 1 { @act = :sinking }
+}
+
+fn Hunter.sink(edit self, seconds: F32) {
+  height = patrol_depth - @at.y
+  @pitch = mix(@pitch, -min(height * 0.06, 0.7), seconds * 2)
+  @at += vec2(@facing * 5, clamp(0.3 - @pitch * 14, 0, 9)) * seconds
+  if @at.y >= patrol_depth { (@at.y, @act) = (patrol_depth, :patrolling) }
+}

@@ -1,0 +1,52 @@
+import ./optics { Spectrum }
+
+// Even light, with a shadow over the columns from 60 to 90.
+fn shadowed() -> View {
+  View {
+    light: List.filled_by(lattice.columns, x => Spectrum {
+      blue: if 60 <= x < 90 { 0 } else { 50_000 },
+    }),
+  }
+}
+
+// Lets it hunt, at 30 ticks a second, until it finds something.
+fn hunt(edit hunter: Hunter, view: View, fish_at: Vec2, seconds: Size) -> Finding {
+  for _ in 0..seconds * 30 {
+    hunter.step(1.0 / 30.0)
+    finding = hunter.look(view, fish_at)
+    if finding != :nothing { return finding }
+  }
+
+  :nothing
+}
+
+test "in even light it patrols to and fro under the fish, and never sees it" {
+  var hunter = Hunter.new(30, 5)
+  even = View { light: List.filled(lattice.columns, Spectrum { blue: 50_000 }) }
+  for _ in 0..200 {
+    expect hunt(edit hunter, even, vec2(75, 24), 1) == :nothing
+    expect 18 < hunter.at.x < 158 and hunter.at.y == 56
+  }
+}
+
+test "it swims into the shadow, lunges at the fish and sinks back" {
+  var hunter = Hunter.new(50, 5)
+  expect hunt(edit hunter, shadowed(), vec2(75, 24), 10) == :spotted
+  expect 60 < hunter.at.x < 75
+
+  for _ in 0..120 {
+    if hunter.act is :lunging(_) { hunter.step(1.0 / 60.0) }
+  }
+
+  expect (hunter.at - vec2(75, 24)).length() < 5 and hunter.act == :sinking
+  expect hunter.look(shadowed(), vec2(75, 24)) == :nothing
+
+  for _ in 0..600 { hunter.step(1.0 / 60.0) }
+  expect hunter.act == :patrolling and hunter.at.y == 56
+}
+
+test "it lunges at a shadow that isn't the fish's too" {
+  var hunter = Hunter.new(100, -5)
+  expect hunt(edit hunter, shadowed(), vec2(130, 24), 10) == :fooled
+  expect hunter.act is :lunging(_)
+}
