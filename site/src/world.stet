@@ -1,10 +1,12 @@
 // The whole world, and the order in which things happen in it. Nothing here needs a GPU.
+import shading { Vec2, mix, random, vec2 }
 import ./fish { Fish }
 import ./hunter { Hunter }
 import ./lamps { Lamps }
 import ./lattice
 import ./sea { Sea }
 import ./sight { View }
+import ./silt { Silt }
 import ./sky { Sky }
 
 pub const steps_per_second = 60
@@ -22,6 +24,7 @@ pub type World {
   pub readonly lamps: Lamps = Lamps {},
   pub readonly hunters: List<Hunter> = [Hunter.new(30, 3.4), Hunter.new(140, 2.6)],
   pub readonly times_spotted: Int = 0,
+  pub readonly silt: Silt = Silt.new(),
   steps: Int = 0,
 }
 
@@ -44,9 +47,21 @@ pub fn World.step(edit self) {
   @sky.step(@time(), step_seconds)
   @fish.step(step_seconds)
   for edit hunter in @hunters { hunter.step(step_seconds) }
+  @shed_silt()
+  @silt.step(@time(), step_seconds)
   if @steps % 2 == 0 {
     @tick_light()
     @let_hunters_look()
+  }
+}
+
+// Now and then a wave lets go of a plume of muddy water, for four seconds.
+fn World.shed_silt(edit self) {
+  period = 55 * steps_per_second
+  (plume, step_in_period) = (@steps / period, @steps % period)
+  if 30 * steps_per_second <= step_in_period < 34 * steps_per_second {
+    x = mix(30, 130, random(plume + 3)) + F32(step_in_period) * step_seconds * 3 - 90
+    @silt.pour(vec2(x, 1), vec2(2, 11))
   }
 }
 
@@ -61,6 +76,7 @@ fn World.let_hunters_look(edit self) {
 
 fn World.tick_light(edit self) {
   @fish.cover(edit @sea.water)
+  @silt.cloud(edit @sea.water)
   @sea.tick()
   @sea.let_in_daylight(@sky, @time())
   @lamps.shine(@fish, edit @sea, @sky.sun.lean)

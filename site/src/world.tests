@@ -14,3 +14,13 @@ test "a fish that's short of lamps is spotted, and darts away" {
   expect world.times_spotted == 1 and world.fish.mood == :fleeing
   expect world.hunters.count(hunter => hunter.act is :lunging(_)) == 1
 }
+
+test "a plume of silt comes by itself, and dims the light below it" {
+  var world = World.new()
+  world.steps = 30 * steps_per_second
+  run_for(edit world, 6)
+  thickest = world.sea.water.map(cell => cell.silt).max() else 0
+  under = lattice.column_at(world.silt.puffs.sum(puff => puff.at.x) / F32(world.silt.puffs.size))
+  expect thickest > 60
+  expect world.view.light[under].blue < world.view.light[160].blue * 3 / 4
+}

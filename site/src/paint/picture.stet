@@ -7,6 +7,7 @@ import ../world { World }
 import ./barreleye { Pose }
 import ./hatchetfish
 import ./heavens
+import ./murk
 import ./photophores
 import ./stage { Packets, Stage }
 import ./strip
@@ -26,6 +27,7 @@ pub fn draw(world: World, camera: Camera2d, canvas: HTMLCanvasElement) {
   scene = frame.render_to_texture(frame.width, frame.height, transparent, (edit pass) => {
     pass.camera = camera
     draw_backdrop(edit pass, world, stage)
+    draw_silt(edit pass, world, stage)
     draw_hunters(edit pass, world, stage)
     draw_fish(edit pass, world, stage)
   })
@@ -68,6 +70,15 @@ fn draw_backdrop(edit pass: RenderPass, world: World, stage: Stage) {
     :alpha,
     cloud => heavens.cloud_quad(cloud),
     (pixel, cloud) => heavens.cloud_color(pixel.position_2d(), cloud, sun, stage),
+  )
+}
+
+fn draw_silt(edit pass: RenderPass, world: World, stage: Stage) {
+  pass.draw_quads(
+    gpu.Buffer.of(world.silt.puffs),
+    :alpha,
+    puff => murk.quad(puff),
+    (pixel, puff) => murk.color_at(pixel.position_2d(), puff, stage),
   )
 }
 
