@@ -1,15 +1,25 @@
-// The page: it steps the world 60 times a second, and draws it on each frame.
+// The page: it passes input to the world, steps it 60 times a second, and draws it on each frame.
 import browser
 import gpu
 import graphics
+import shading { Vec2, vec2 }
 import ./camera
 import ./paint/picture
-import ./world { World }
+import ./world { Order, World }
 
 const step_ms = 1000.0 / F64(world.steps_per_second)
 
 var screen: HTMLCanvasElement? = none
 var has_gpu: Bool? = none
+var shown = camera.frame(2, 88)
+
+// What the player has done since the last frame. It's a list, so that a quick tap isn't missed.
+var orders: List<Order> = []
+
+fn place_of(event: PointerEvent) -> Vec2 {
+  in_window = vec2(F32(event.x / max(event.width, 1.0)), F32(event.y / max(event.height, 1.0)))
+  @shown.top_left + in_window * @shown.size
+}
 
 // A browser may take its GPU away, as after a long sleep, and then have none for a while.
 task find_gpu {
@@ -36,6 +46,7 @@ task play {
     // Steps are all the same length. A hidden tab gets no frames, so the gap is limited.
     unspent_ms = min(unspent_ms + now - last_frame, 4.25 * step_ms)
     last_frame = now
+    for order in replace(edit @orders, []) { world.obey(order) }
     if @has_gpu != true { continue }
 
     while unspent_ms >= step_ms {
@@ -45,7 +56,8 @@ task play {
 
     graphics.resize_to_display(canvas, most_pixels: 2_500_000)
     aspect = F32(canvas.width) / F32(max(canvas.height, 1))
-    picture.draw(world, camera.frame(aspect, world.fish.at.x), canvas)
+    @shown = camera.frame(aspect, world.focus_x)
+    picture.draw(world, @shown, canvas)
   }
 }
 
@@ -55,6 +67,11 @@ view Page() {
       role="img"
       aria-label="A cutaway of the sea, with daylight fading into the deep."
       on.mount={@screen = element}
+      on.pointerdown={if event.button == 0 { @orders.push(:press(place_of(event))) }}
+      on.pointermove={@orders.push(:point(place_of(event)))}
+      on.pointerup={@orders.push(:let_go)}
+      on.pointercancel={@orders.push(:leave)}
+      on.pointerleave={@orders.push(:leave)}
     ></canvas>
     if @has_gpu == false { <p role="alert">"This page needs WebGPU."</p> }
   </main>

@@ -26,6 +26,17 @@ fn seen_at(tab: BrowserTab, x: F64, y: F64) -> TestColor {
   tab.color_at(css("canvas"), x * 4.0, (y + 14.0) * 4.0)
 }
 
+fn point_to(tab: BrowserTab, x: F64, y: F64) {
+  tab.point_at(css("canvas"), x * 4.0, (y + 14.0) * 4.0)
+}
+
+fn stroke_belly(tab: BrowserTab) {
+  point_to(tab, 74.5, 24.5)
+  tab.pointer_down()
+  point_to(tab, 102.0, 29.0)
+  tab.pointer_up()
+}
+
 test "the sky has a sun and clouds in it" {
   set_time_limit(3m)
   tab = open_sea()
@@ -76,6 +87,37 @@ test "each hunter has a green eye, on a gray body" {
     expect eye.g > 200 and eye.g > eye.r + 30
     expect seen_at(tab, back_x, 58.3).r > seen_at(tab, back_x, 50.0).r + 15
   }
+}
+
+test "a stroke along the belly places lamps, which fill in the shadow" {
+  set_time_limit(3m)
+  tab = open_sea()
+  before = seen_at(tab, 80.0, 38.0)
+  stroke_belly(tab)
+  run_for(tab, 1500ms)
+  expect seen_at(tab, 80.0, 38.0).b > before.b + 25 and seen_at(tab, 82.0, 67.0).b > 130
+}
+
+test "a press in the water pours silt, which is sandy and shades the strip" {
+  set_time_limit(3m)
+  tab = open_sea()
+  (water, strip) = (seen_at(tab, 140.0, 11.0), seen_at(tab, 140.0, 67.0))
+  point_to(tab, 140.0, 10.0)
+  tab.pointer_down()
+  run_for(tab, 2500ms)
+  expect seen_at(tab, 140.0, 11.0).r > water.r + 50 and seen_at(tab, 140.0, 67.0).b < strip.b - 30
+}
+
+test "a cloud that's dragged over the sun hides it, and darkens the sea" {
+  set_time_limit(3m)
+  tab = open_sea()
+  before = seen_at(tab, 160.0, 12.0)
+  point_to(tab, 112.0, -6.5)
+  tab.pointer_down()
+  point_to(tab, 70.0, -8.0)
+  run_for(tab, 1500ms)
+  expect seen_at(tab, 112.0, -7.0).r < 170 and seen_at(tab, 77.0, -7.0).r > 190
+  expect seen_at(tab, 160.0, 12.0).g < before.g - 25
 }
 
 test "a browser with no GPU is told so" {

@@ -11,7 +11,7 @@ const darting_speed: F32 = 34
 // It keeps clear of the surface, the hunters and the sides of the sea.
 fn within_bounds(at: Vec2) -> Vec2 { at.max(vec2(44, 12)).min(vec2(132, 36)) }
 
-pub type Mood = cruising | fleeing
+pub type Mood = cruising | darting
 
 // `facing` is 1 for right and -1 for left, and passes between them in a turn. `stroke` is the angle
 // that the tail has reached in its beat, and `trips` counts the goals that it has chosen.
@@ -25,13 +25,12 @@ pub data Fish {
   mood: Mood = :cruising,
 }
 
-pub fn Fish.step(edit self, seconds: F32) {
-  if (@goal - @at).length() < 2 { @choose_goal() }
+// A calmed fish stops cruising, but still darts.
+pub fn Fish.step(edit self, seconds: F32, is_calmed: Bool = false) {
   to_goal = @goal - @at
-  speed = if @mood == :cruising {
-    cruising_speed
-  } else {
-    min(to_goal.length() * 1.6, darting_speed)
+  speed: F32 = match @mood {
+    :cruising => if is_calmed { 0 } else { cruising_speed }
+    :darting => min(to_goal.length() * 1.8, darting_speed)
   }
 
   wanted_velocity = to_goal.normalize_or_zero() * speed
@@ -41,6 +40,7 @@ pub fn Fish.step(edit self, seconds: F32) {
 
   heading = if to_goal.x.abs() > 3 { to_goal.x } else { @facing }
   @facing = clamp(@facing + (if heading < 0 { -3.5 } else { 3.5 }) * seconds, -1, 1)
+  if to_goal.length() < 1 { @choose_goal() }
 }
 
 // It swims to and fro across the middle of the sea, and changes its depth as it goes.
@@ -54,9 +54,10 @@ fn Fish.choose_goal(edit self) {
 // It darts away from the hunter, unless there's no room on that side.
 pub fn Fish.flee(edit self, hunter_x: F32) {
   is_leftward = @at.x > 104 or (@at.x > 72 and hunter_x > @at.x)
-  @goal = within_bounds(@at + vec2(if is_leftward { -32 } else { 32 }, -3))
-  @mood = :fleeing
+  @dart_to(@at + vec2(if is_leftward { -32 } else { 32 }, -3))
 }
+
+pub fn Fish.dart_to(edit self, place: Vec2) { (@goal, @mood) = (within_bounds(place), :darting) }
 
 // ## Its body
 

@@ -29,7 +29,7 @@ test "it darts well clear of a hunter, even from a corner, and then calms down" 
   ] {
     var fish = Fish { at: vec2(x, 24) }
     fish.flee(hunter_x)
-    for _ in 0..120 { fish.step(1.0 / 60.0) }
+    for _ in 0..150 { fish.step(1.0 / 60.0) }
     expect (fish.at.x - escape_x).abs() < 3 and fish.mood == :cruising
   }
 }

@@ -1,5 +1,5 @@
 // The lamps along the fish's belly, and how they're tuned.
-import shading { Rgb, rgb, sqrt, vec2 }
+import shading { Rgb, Vec2, rgb, sqrt, vec2 }
 import ./body
 import ./fish { Fish, overlap }
 import ./lattice
@@ -10,8 +10,16 @@ pub const socket_count = 12
 pub const socket_width: F32 = 2 * body.half_length / F32(socket_count)
 pub type Socket = Int where 0 <= it < socket_count
 
-// The x of a socket on the body.
-pub fn socket_x(socket: Int) -> F32 { (F32(socket) + 0.5) * socket_width - body.half_length }
+fn socket_x(socket: Int) -> F32 { (F32(socket) + 0.5) * socket_width - body.half_length }
+
+// A socket lies just inside the outline.
+pub fn socket_place(socket: Int) -> Vec2 {
+  vec2(socket_x(socket), body.belly_at(socket_x(socket)) * 0.92 - 0.4)
+}
+
+pub fn socket_nearest(x: F32) -> Socket {
+  ((x + body.half_length) / socket_width).to_int_clamped(0, socket_count - 1)
+}
 
 pub type Percent = Int where 0 <= it <= 100
 

@@ -63,6 +63,20 @@ pub fn Sky.step(edit self, time: F32, seconds: F32) {
   }
 }
 
+pub fn Sky.cloud_nearest(self, place: Vec2) -> Int {
+  var nearest = 0
+  for index, cloud in @clouds {
+    if (cloud.at - place).length() < (@clouds[nearest].at - place).length() { nearest = index }
+  }
+
+  nearest
+}
+
+pub fn Sky.pull_cloud(edit self, index: Int, toward: Vec2, seconds: F32) {
+  in_sky = toward.max(vec2(-20, 3 - height)).min(vec2(F32(columns) + 20, -3))
+  @clouds[index].at = @clouds[index].at.mix(in_sky, seconds * 7)
+}
+
 // The share of the sun's light that gets past the clouds in front of it.
 pub fn Sky.clearness(self) -> F32 {
   var clearness: F32 = 1

@@ -1,6 +1,7 @@
 // The whole world, and the order in which things happen in it. Nothing here needs a GPU.
 import shading { Vec2, mix, random, vec2 }
 import ./fish { Fish }
+import ./hand { Hand }
 import ./hunter { Hunter }
 import ./lamps { Lamps }
 import ./lattice
@@ -15,7 +16,8 @@ pub const step_seconds: F32 = 1.0 / 60.0
 // The world opens in the middle of the morning.
 const opening_time: F32 = 62
 
-// `view` is what the eyes in the deep received at the latest tick.
+// `view` is what the eyes in the deep received at the latest tick. A narrow window is centered on
+// `focus_x`, which follows the fish, but keeps still while anything is being dragged.
 pub type World {
   pub readonly sky: Sky,
   pub readonly sea: Sea,
@@ -25,6 +27,8 @@ pub type World {
   pub readonly hunters: List<Hunter> = [Hunter.new(30, 3.4), Hunter.new(140, 2.6)],
   pub readonly times_spotted: Int = 0,
   pub readonly silt: Silt = Silt.new(),
+  pub readonly hand: Hand = Hand {},
+  pub readonly focus_x: F32 = 88,
   steps: Int = 0,
 }
 
@@ -41,11 +45,25 @@ pub fn World.new() -> World {
 // The seconds since the first dawn.
 pub fn World.time(self) -> F32 { opening_time + F32(@steps) * step_seconds }
 
+// Everything that the player can do.
+pub type Order = press(at: Vec2) | point(at: Vec2) | let_go | leave
+
+pub fn World.obey(edit self, order: Order) {
+  match order {
+    :press(at) => @hand.press(at, @fish, @sky, edit @lamps)
+    :point(at) => @hand.move(at, @fish, edit @lamps)
+    :let_go => @hand.grip = :open
+    :leave => @hand = Hand {}
+  }
+}
+
 // Things move at every step, and the light ticks at every other one.
 pub fn World.step(edit self) {
   @steps += 1
   @sky.step(@time(), step_seconds)
-  @fish.step(step_seconds)
+  @hand.step(step_seconds, edit @fish, edit @sky, edit @silt)
+  @fish.step(step_seconds, is_calmed: @hand.is_calming(@fish))
+  if @hand.grip == :open { @focus_x = mix(@focus_x, @fish.at.x, step_seconds * 3) }
   for edit hunter in @hunters { hunter.step(step_seconds) }
   @shed_silt()
   @silt.step(@time(), step_seconds)

@@ -1,20 +1,21 @@
 // The lamps on the belly, and the empty sockets between them.
 import shading { Quad, Rgb, Rgba, Vec2, exp, gray, rgb, smoothstep, vec2 }
-import ../body
 import ../fish { Fish }
-import ../lamps { Lamps, socket_x }
+import ../hand { Target }
+import ../lamps { Lamps, socket_count, socket_place }
 import ./shapes
 import ./stage { Stage }
 
 // `size` is the radius of the lens, which is narrower while the fish turns.
 pub data Photophore { at: Vec2, size: Vec2, light: Rgb, is_placed: Bool }
 
-pub fn along(fish: Fish, lamps: Lamps) -> List<Photophore> {
-  List.filled_by(lamps.is_placed.size, socket => {
-    belly = body.belly_at(socket_x(socket))
-    radius = min(0.5 + belly * 0.07, 0.9)
+// The socket that the hand is over is drawn larger.
+pub fn along(fish: Fish, lamps: Lamps, target: Target?) -> List<Photophore> {
+  List.filled_by(socket_count, socket => {
+    place = socket_place(socket)
+    radius = min(0.6 + place.y * 0.05, 0.9) * (if target == :socket(socket) { 1.4 } else { 1 })
     Photophore {
-      at: fish.from_body(vec2(socket_x(socket), belly - radius * 1.1)),
+      at: fish.from_body(place),
       size: vec2(fish.stretch().abs(), 1) * radius,
       light: lamps.tuning.light(),
       is_placed: lamps.is_placed[socket],

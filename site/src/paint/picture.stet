@@ -107,7 +107,7 @@ fn draw_fish(edit pass: RenderPass, world: World, stage: Stage) {
   )
 
   pass.draw_quads(
-    gpu.Buffer.of(photophores.along(world.fish, world.lamps)),
+    gpu.Buffer.of(photophores.along(world.fish, world.lamps, world.hand.target(world.fish))),
     :premultiplied,
     lamp => lamp.quad(),
     (pixel, lamp) => lamp.color_at(pixel.position_2d(), stage),

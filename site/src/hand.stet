@@ -1,0 +1,90 @@
+// The player's pointer. What a press does depends on what's under it.
+import shading { Vec2 }
+import ./body
+import ./fish { Fish }
+import ./lamps { Lamps, Socket }
+import ./lattice
+import ./silt { Silt }
+import ./sky { Sky }
+
+pub type Target = sky | socket(Socket) | fish | water | strip
+
+pub fn target_at(at: Vec2, fish: Fish) -> Target {
+  if at.y < 0 { return :sky }
+  if at.y >= F32(lattice.rows) { return :strip }
+
+  on_body = fish.to_body(at)
+  socket = lamps.socket_nearest(on_body.x)
+  if (on_body - lamps.socket_place(socket)).length() < 2.6 { return :socket(socket) }
+  if body.thickness_at(on_body) > -0.3 { :fish } else { :water }
+}
+
+// An offset is from the hand to the thing that it holds. A stroke along the belly either places
+// lamps all the way or removes them all the way, and `latest` is the socket that it has reached.
+pub type Grip =
+  | open
+  | cloud(index: Int, offset: Vec2)
+  | lamps(is_placing: Bool, latest: Socket)
+  | fish(offset: Vec2)
+  | pouring(from: Vec2)
+
+// `at` is none while the pointer is away from the picture.
+pub data Hand { at: Vec2? = none, grip: Grip = :open }
+
+pub fn Hand.target(self, fish: Fish) -> Target? { @at.map(at => target_at(at, fish)) }
+
+pub fn Hand.press(edit self, at: Vec2, fish: Fish, sky: Sky, edit lamps: Lamps) {
+  @grip = match target_at(at, fish) {
+    :sky => grip_cloud(at, sky)
+    :socket(socket) => :lamps(not lamps.is_placed[socket], socket)
+    :fish => :fish(fish.at - at)
+    :water => :pouring(at)
+    :strip => :open
+  }
+
+  @move(at, fish, edit lamps)
+}
+
+// A press on empty sky calls the nearest cloud over.
+fn grip_cloud(at: Vec2, sky: Sky) -> Grip {
+  index = sky.cloud_nearest(at)
+  cloud = sky.clouds[index]
+  :cloud(index, if cloud.cover(at) > 0.3 { cloud.at - at } else { Vec2.zero() })
+}
+
+pub fn Hand.move(edit self, at: Vec2, fish: Fish, edit belly: Lamps) {
+  @at = at
+  if @grip is :lamps(is_placing, latest) {
+    // A quick stroke passes several sockets between one event and the next.
+    reached = lamps.socket_nearest(fish.to_body(at).x)
+    for socket in min(latest, reached)..=max(latest, reached) {
+      belly.is_placed[socket] = is_placing
+    }
+
+    @grip = :lamps(is_placing, reached)
+  }
+}
+
+// The fish waits while the hand is on it, so that its sockets are easy to hit.
+pub fn Hand.is_calming(self, fish: Fish) -> Bool {
+  @grip is :lamps(_, _) or (@grip == :open and @target(fish) is some(:socket(_) | :fish))
+}
+
+// Does one step's worth of dragging or pouring.
+pub fn Hand.step(edit self, seconds: F32, edit fish: Fish, edit sky: Sky, edit silt: Silt) {
+  at = @at else return
+  match @grip {
+    :cloud(index, offset) => sky.pull_cloud(index, at + offset, seconds)
+    :fish(offset) => fish.dart_to(at + offset)
+    :pouring(from) => {
+      // The spout trails the hand a little, so that a quick stroke leaves an unbroken line.
+      to = from.mix(at, 0.3)
+      for k in 0..3 {
+        silt.pour(from.mix(to, F32(k) / 3), (to - from) * 8 + shading.vec2(0, 5))
+      }
+
+      @grip = :pouring(to)
+    }
+    :lamps(_, _) | :open => {}
+  }
+}

@@ -1,0 +1,46 @@
+import shading { vec2 }
+
+// The fish in these tests is at (88, 24), and faces right unless it says otherwise.
+test "the hand finds what's under it" {
+  fish = Fish {}
+  expect target_at(vec2(88, -5), fish) == :sky and target_at(vec2(88, 70), fish) == :strip
+  expect target_at(vec2(92, 23), fish) == :fish and target_at(vec2(92, 40), fish) == :water
+  expect target_at(vec2(94, 33), fish) == :socket(8)
+  expect target_at(vec2(82, 33), Fish { facing: -1 }) == :socket(8)
+}
+
+test "a tap places one lamp, and another takes it away" {
+  var hand = Hand {}, belly = Lamps { is_placed: [false; 12] }
+  hand.press(vec2(94, 33), Fish {}, Sky.new(0), edit belly)
+  expect belly.is_placed[8] and belly.is_placed.count(is_placed => is_placed) == 1
+
+  hand.press(vec2(94, 33), Fish {}, Sky.new(0), edit belly)
+  expect belly.is_placed == [false; 12]
+}
+
+test "one quick stroke fills every socket that it passes, and removes no lamp on the way" {
+  var hand = Hand {}, belly = Lamps {}
+  hand.press(vec2(74, 24.5), Fish {}, Sky.new(0), edit belly)
+  hand.move(vec2(120, 30), Fish {}, edit belly)
+  expect belly.is_placed == [true; 12]
+}
+
+test "the fish can be led, but not out of its depth" {
+  var hand = Hand {}, fish = Fish {}, sky = Sky.new(0), silt = Silt.new(), belly = Lamps {}
+  hand.press(vec2(92, 23), fish, sky, edit belly)
+  hand.move(vec2(64, 63), fish, edit belly)
+  for _ in 0..240 {
+    hand.step(1.0 / 60.0, edit fish, edit sky, edit silt)
+    fish.step(1.0 / 60.0)
+  }
+
+  expect (fish.at - vec2(60, 36)).length() < 2 and silt.puffs.is_empty()
+}
+
+test "a press on empty sky calls the nearest cloud, which stays above the water" {
+  var hand = Hand {}, fish = Fish {}, sky = Sky.new(0), silt = Silt.new(), belly = Lamps {}
+  hand.press(vec2(80, -8), fish, sky, edit belly)
+  hand.move(vec2(70, 30), fish, edit belly)
+  for _ in 0..120 { hand.step(1.0 / 60.0, edit fish, edit sky, edit silt) }
+  expect (sky.clouds[1].at - vec2(70, -3)).length() < 0.1 and sky.clouds[0].at.x == 14
+}
