@@ -57,9 +57,7 @@ pub fn Hand.move(edit self, at: Vec2, fish: Fish, edit belly: Lamps) {
   if @grip is :lamps(is_placing, latest) {
     // A quick stroke passes several sockets between one event and the next.
     reached = lamps.socket_nearest(fish.to_body(at).x)
-    for socket in min(latest, reached)..=max(latest, reached) {
-      belly.is_placed[socket] = is_placing
-    }
+    for socket in min(latest, reached)..=max(latest, reached) { belly.place(socket, is_placing) }
 
     @grip = :lamps(is_placing, reached)
   }

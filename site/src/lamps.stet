@@ -65,7 +65,32 @@ pub data Lamps {
     false, false, false, false, false, false, true, true, false, true, false, false,
   ],
   tuning: Tuning = Tuning { brightness: 58, green: 72, red: 22 },
+  keeper: Keeper = :nobody,
 }
+
+// Who looks after the lamps. It's the player from the moment that they change one.
+pub type Keeper = nobody | player | instinct
+
+pub fn Lamps.place(edit self, socket: Socket, is_placed: Bool) {
+  (@is_placed[socket], @keeper) = (is_placed, :player)
+}
+
+pub fn Lamps.tune(edit self, tuning: Tuning) { (@tuning, @keeper) = (tuning, :player) }
+
+// By instinct, the fish grows any lamps that it lacks, and edges toward the tuning that it wants.
+// That takes a moment, so a sudden change in the light can still catch it out.
+pub fn Lamps.follow_instinct(edit self, wanted: Tuning, tick: Int) {
+  if @keeper != :instinct or tick % 2 != 0 { return }
+  @tuning = Tuning {
+    brightness: nudge(@tuning.brightness, wanted.brightness),
+    green: nudge(@tuning.green, wanted.green),
+    red: nudge(@tuning.red, wanted.red),
+  }
+
+  if tick % 12 == 0 and @is_placed.find(false) is some(socket) { @is_placed[socket] = true }
+}
+
+fn nudge(from: Percent, toward: Percent) -> Percent { from + (toward - from).clamp(-1, 1) }
 
 pub fn Lamps.shine(self, fish: Fish, edit sea: Sea, lean: F32) {
   for socket, is_placed in @is_placed {

@@ -3,8 +3,9 @@ import shading { Vec2, mix, random, vec2 }
 import ./fish { Fish }
 import ./hand { Hand }
 import ./hunter { Hunter }
-import ./lamps { Lamps }
+import ./lamps { Lamps, Socket, Tuning }
 import ./lattice
+import ./score { Score }
 import ./sea { Sea }
 import ./sight { View }
 import ./silt { Silt }
@@ -25,7 +26,7 @@ pub type World {
   pub readonly fish: Fish = Fish {},
   pub readonly lamps: Lamps = Lamps {},
   pub readonly hunters: List<Hunter> = [Hunter.new(30, 3.4), Hunter.new(140, 2.6)],
-  pub readonly times_spotted: Int = 0,
+  pub readonly score: Score = Score.new(),
   pub readonly silt: Silt = Silt.new(),
   pub readonly hand: Hand = Hand {},
   pub readonly focus_x: F32 = 88,
@@ -46,7 +47,14 @@ pub fn World.new() -> World {
 pub fn World.time(self) -> F32 { opening_time + F32(@steps) * step_seconds }
 
 // Everything that the player can do.
-pub type Order = press(at: Vec2) | point(at: Vec2) | let_go | leave
+pub type Order =
+  | press(at: Vec2)
+  | point(at: Vec2)
+  | let_go
+  | leave
+  | place_lamp(socket: Socket, is_placed: Bool)
+  | tune(Tuning)
+  | trust_instinct(Bool)
 
 pub fn World.obey(edit self, order: Order) {
   match order {
@@ -54,12 +62,16 @@ pub fn World.obey(edit self, order: Order) {
     :point(at) => @hand.move(at, @fish, edit @lamps)
     :let_go => @hand.grip = :open
     :leave => @hand = Hand {}
+    :place_lamp(socket, is_placed) => @lamps.place(socket, is_placed)
+    :tune(tuning) => @lamps.tune(tuning)
+    :trust_instinct(is_trusted) => @lamps.keeper = if is_trusted { :instinct } else { :player }
   }
 }
 
 // Things move at every step, and the light ticks at every other one.
 pub fn World.step(edit self) {
   @steps += 1
+  @score.step()
   @sky.step(@time(), step_seconds)
   @hand.step(step_seconds, edit @fish, edit @sky, edit @silt)
   @fish.step(step_seconds, is_calmed: @hand.is_calming(@fish))
@@ -70,6 +82,7 @@ pub fn World.step(edit self) {
   if @steps % 2 == 0 {
     @tick_light()
     @let_hunters_look()
+    @lamps.follow_instinct(Tuning.to_hide(@fish, @sea), @steps / 2)
   }
 }
 
@@ -86,10 +99,13 @@ fn World.shed_silt(edit self) {
 fn World.let_hunters_look(edit self) {
   for edit hunter in @hunters {
     if hunter.look(@view, @fish.at) == :spotted {
-      @times_spotted += 1
+      @score.record_sighting()
       @fish.flee(hunter.at.x)
     }
   }
+
+  // If the viewer only wants to watch, the fish learns to look after itself.
+  if @lamps.keeper == :nobody and @score.times_spotted >= 2 { @lamps.keeper = :instinct }
 }
 
 fn World.tick_light(edit self) {
