@@ -2,11 +2,11 @@ import test_tabs { BrowserTab, TestColor, css, open_blank_tab, wait }
 
 with test_tabs
 
-// This window shows the whole sea, with four pixels to a cell.
+// The picture in this window shows the whole sea, with four pixels to a cell.
 fn open_sea() -> BrowserTab {
   tab = open_blank_tab()
   tab.add_gpu()
-  tab.resize(704, 356)
+  tab.resize(704, 594)
   tab.set_frame_rate(15)
   tab.visit("/")
   run_for(tab, 130ms)
@@ -118,6 +118,49 @@ test "a cloud that's dragged over the sun hides it, and darkens the sea" {
   run_for(tab, 1500ms)
   expect seen_at(tab, 112.0, -7.0).r < 170 and seen_at(tab, 77.0, -7.0).r > 190
   expect seen_at(tab, 160.0, 12.0).g < before.g - 25
+}
+
+fn texts_of(tab: BrowserTab, selector: Str) -> List<Text> { tab.texts(css(selector)) }
+
+test "the panel leads a newcomer from a dark patch to a hidden fish" {
+  set_time_limit(3m)
+  tab = open_sea()
+  expect texts_of(tab, ".verdict") == ["Showing"] and texts_of(tab, ".telltale") == ["dark patch"]
+  expect tab.is_visible("Stroke along the belly to put lamps in the empty sockets.")
+  expect tab.count(css(".sockets [aria-pressed=true]")) == 3
+
+  stroke_belly(tab)
+  tab.type("Brightness", "100")
+  run_for(tab, 1500ms)
+  expect tab.count(css(".sockets [aria-pressed=true]")) == 12
+  expect tab.is_visible("The lamps are brighter than the water above.")
+  expect texts_of(tab, ".telltale") == ["bright patch"]
+  expect seen_at(tab, 88.0, 67.0).b > seen_at(tab, 140.0, 67.0).b + 30
+
+  tab.type("Brightness", "72")
+  run_for(tab, 1500ms)
+  expect texts_of(tab, ".verdict") == ["Hidden"] and texts_of(tab, ".telltale") == []
+  expect texts_of(tab, ".score dd") == ["0:03", "0:03", "0"]
+
+  tab.type("Red", "100")
+  run_for(tab, 1500ms)
+  expect tab.is_visible("The lamps aren’t the color of the water at this depth.")
+  expect seen_at(tab, 88.0, 67.0).r > seen_at(tab, 140.0, 67.0).r + 30
+}
+
+test "instinct moves the sliders, until the player takes a lamp back" {
+  set_time_limit(3m)
+  tab = open_sea()
+  tab.click("Leave it to instinct")
+  run_for(tab, 1500ms)
+  expect tab.is_checked("Leave it to instinct")
+  expect tab.attribute("Brightness", "aria-valuetext") == "73, and the water is 73"
+  expect tab.value("Brightness") == "73" and tab.attribute("Lamp 1", "aria-pressed") == "true"
+
+  tab.click("Lamp 1")
+  run_for(tab, 500ms)
+  expect not tab.is_checked("Leave it to instinct")
+  expect tab.attribute("Lamp 1", "aria-pressed") == "false"
 }
 
 test "a browser with no GPU is told so" {

@@ -1,0 +1,79 @@
+// The page's state. It passes input to the world, steps it 60 times a second, and draws it.
+import browser
+import gpu
+import graphics
+import shading { Vec2, vec2 }
+import ./camera
+import ./hand { Target }
+import ./lamps { Tuning }
+import ./paint/picture
+import ./report { Report }
+import ./world { Order, World }
+
+const step_ms = 1000.0 / F64(world.steps_per_second)
+
+var screen: HTMLCanvasElement? = none
+pub var has_gpu: Bool? = none
+pub var shown = camera.frame(2, 88)
+pub var latest: Report? = none
+pub var pointed_at: Target? = none
+
+// What the player has done since the last frame. It's a list, so that a quick tap isn't missed.
+var orders: List<Order> = []
+
+pub fn draw_on(canvas: HTMLCanvasElement) { @screen = canvas }
+
+pub fn order(next: Order) { @orders.push(next) }
+
+// The sliders show the new tuning at once, so that none jumps back while it waits for a frame.
+pub fn tune(tuning: Tuning) {
+  order(:tune(tuning))
+  if edit @latest is some(report) { report.lamps.tuning = tuning }
+}
+
+pub fn place_of(event: PointerEvent) -> Vec2 {
+  in_window = vec2(F32(event.x / max(event.width, 1.0)), F32(event.y / max(event.height, 1.0)))
+  @shown.top_left + in_window * @shown.size
+}
+
+// A browser may take its GPU away, as after a long sleep, and then have none for a while.
+task find_gpu {
+  loop {
+    @has_gpu = await gpu.start()
+    if @has_gpu == true {
+      await gpu.lost()
+      @has_gpu = none
+    }
+
+    await sleep(2s)
+  }
+}
+
+// The world isn't kept on the GPU, so it just waits while there's none.
+task play {
+  run while @screen is some(canvas)
+
+  var world = World.new()
+  var last_frame = await Window.next_frame(), unspent_ms = step_ms / 4.0
+  loop {
+    now = await Window.next_frame()
+
+    // Steps are all the same length. A hidden tab gets no frames, so the gap is limited.
+    unspent_ms = min(unspent_ms + now - last_frame, 4.25 * step_ms)
+    last_frame = now
+    for order in replace(edit @orders, []) { world.obey(order) }
+    if @has_gpu != true { continue }
+
+    while unspent_ms >= step_ms {
+      world.step()
+      unspent_ms -= step_ms
+    }
+
+    graphics.resize_to_display(canvas, most_pixels: 2_500_000)
+    aspect = F32(canvas.width) / F32(max(canvas.height, 1))
+    @shown = camera.frame(aspect, world.focus_x)
+    picture.draw(world, @shown, canvas)
+    @latest = Report.of(world)
+    @pointed_at = world.hand.target(world.fish)
+  }
+}

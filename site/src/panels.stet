@@ -1,0 +1,68 @@
+// The words and controls that go with the picture.
+import ./game
+import ./lamps { Lamps, Percent, Tuning, socket_count }
+import ./optics { Color }
+import ./report { Report, Telltale, clock }
+
+pub view LampPanel(report: Report) {
+  <section class="panel lamps" aria-label="Lamps">
+    <header>
+      <h1>"Hiding in the Light"</h1>
+      <p class="verdict verdict-{report.status.name}" role="status">{report.status.label}</p>
+    </header>
+    <p class="advice">{report.advice.text}</p>
+    <Sockets belly={report.lamps}/>
+    <Sliders tuning={report.lamps.tuning} wanted={report.wanted}/>
+    <label>
+      <input type="checkbox" role="switch" checked={report.lamps.keeper == :instinct} on.change={game.order(:trust_instinct(checked))}/>
+      "Leave it to instinct"
+    </label>
+    <dl class="score">
+      <div><dt>"Unseen for"</dt><dd>{clock(report.seconds_unseen)}</dd></div>
+      <div><dt>"Best"</dt><dd>{clock(report.best_seconds)}</dd></div>
+      <div><dt>"Spotted"</dt><dd>"{report.times_spotted}"</dd></div>
+    </dl>
+  </section>
+}
+
+view Sockets(belly: Lamps) {
+  <div class="sockets" role="group" aria-label="Lamps, from tail to chin">
+    for socket in 0..socket_count {
+      <button
+        class="plain"
+        aria-label="Lamp {socket + 1}"
+        aria-pressed={belly.is_placed[socket]}
+        on.click={game.order(:place_lamp(socket, not belly.is_placed[socket]))}
+      ></button>
+    }
+  </div>
+}
+
+view Sliders(tuning: Tuning, wanted: Tuning) {
+  <div class="sliders">
+    <Slider label="Brightness" color={:blue} amount={tuning.brightness} wanted={wanted.brightness} on.slide={game.tune(Tuning { ..tuning, brightness: value })}/>
+    <Slider label="Green" color={:green} amount={tuning.green} wanted={wanted.green} on.slide={game.tune(Tuning { ..tuning, green: value })}/>
+    <Slider label="Red" color={:red} amount={tuning.red} wanted={wanted.red} on.slide={game.tune(Tuning { ..tuning, red: value })}/>
+    <small class="muted"><span class="legend"></span>"marks the water above the fish"</small>
+  </div>
+}
+
+view Slider(label: Str, color: Color, amount: Percent, wanted: Percent, on.slide: Percent) {
+  <label class="slider tint-{color.name}">
+    <span>{label}</span>
+    <span class="track">
+      <input type="range" min="0" max="100" aria-label={label} aria-valuetext="{amount}, and the water is {wanted}" value={amount} on.input={on.slide(value)}/>
+      <span class="rail"><span class="mark" style.left="{wanted}%"></span></span>
+    </span>
+  </label>
+}
+
+pub view StripLabels(telltales: List<Telltale>) {
+  <div class="strip">
+    <span class="caption">"Seen from below"</span>
+    for k, telltale in telltales key k {
+      across = (telltale.x - game.shown.top_left.x) / game.shown.size.x
+      <span class="telltale" style.left="{across * 100}%">"{telltale.patch.name} patch"</span>
+    }
+  </div>
+}

@@ -1,0 +1,92 @@
+// What the page has to say about the world.
+import ./lamps { Lamps, Tuning }
+import ./lattice
+import ./sight { Patch, View }
+import ./world { World, steps_per_second }
+
+pub table Status | label: Str {
+  hidden         | "Hidden"
+  showing        | "Showing"
+  spotted        | "Spotted!"
+}
+
+pub table Advice | text: Str {
+  place_lamps    | "Stroke along the belly to put lamps in the empty sockets."
+  too_dim        | "The lamps are dimmer than the water above."
+  too_bright     | "The lamps are brighter than the water above."
+  wrong_color    | "The lamps aren’t the color of the water at this depth."
+  other_shade    | "The lamps match, but the light around the fish is uneven."
+  experiment     | "No patch gives it away. Try a cloud over the sun, or some silt."
+}
+
+// A run of columns that stand out in the same way. `x` is its middle.
+pub data Telltale { patch: Patch, x: F32 }
+
+// `wanted` is the tuning that would match the water above the fish.
+pub data Report {
+  status: Status,
+  advice: Advice,
+  lamps: Lamps,
+  wanted: Tuning,
+  seconds_unseen: Int,
+  best_seconds: Int,
+  times_spotted: Int,
+  telltales: List<Telltale>,
+}
+
+pub fn Report.of(world: World) -> Report {
+  wanted = Tuning.to_hide(world.fish, world.sea)
+  is_showing = has_patch_under(world.view, world.fish.at.x)
+  was_just_spotted = world.score.times_spotted > 0 and world.score.unseen < 2 * steps_per_second
+  Report {
+    status: if was_just_spotted { :spotted } else if is_showing { :showing } else { :hidden },
+    advice: if is_showing { advise(world.lamps, wanted) } else { :experiment },
+    lamps: world.lamps,
+    wanted,
+    seconds_unseen: world.score.unseen / steps_per_second,
+    best_seconds: world.score.best / steps_per_second,
+    times_spotted: world.score.times_spotted,
+    telltales: telltales(world.view),
+  }
+}
+
+// This looks in every column from which a hunter could spot the fish.
+fn has_patch_under(view: View, fish_x: F32) -> Bool {
+  reach = F32(sight.striking_range)
+  for x in lattice.column_at(fish_x - reach)..=lattice.column_at(fish_x + reach) {
+    if view.patch_at(x) is not none { return true }
+  }
+
+  false
+}
+
+// The likeliest cause of a patch.
+fn advise(lamps: Lamps, wanted: Tuning) -> Advice {
+  empty_sockets = lamps.is_placed.count(is_placed => not is_placed)
+  tuning = lamps.tuning
+  if empty_sockets > 2 { return :place_lamps }
+  if tuning.brightness * 100 < wanted.brightness * 95 { return :too_dim }
+  if tuning.brightness * 100 > wanted.brightness * 105 { return :too_bright }
+  if max((tuning.green - wanted.green).abs(), (tuning.red - wanted.red).abs()) > 5 {
+    return :wrong_color
+  }
+
+  if empty_sockets > 0 { :place_lamps } else { :other_shade }
+}
+
+// A run that's too narrow to hold a label is left out.
+fn telltales(view: View) -> List<Telltale> {
+  var found = List<Telltale>(), start = 0
+  for x in 1..=lattice.columns {
+    if x < lattice.columns and view.patch_at(x) == view.patch_at(start) { continue }
+    if view.patch_at(start) is some(patch) and x - start >= 10 {
+      found.push(Telltale { patch, x: F32(start + x) / 2 })
+    }
+
+    start = x
+  }
+
+  found
+}
+
+pub fn clock(seconds: Int) -> Text { "{seconds / 60}:{(seconds % 60).zero_pad(2)}" }

@@ -1,0 +1,35 @@
+import ./optics { Spectrum }
+
+expect clock(7) == "0:07" and clock(754) == "12:34"
+
+fn advice_for(brightness: lamps.Percent, red: lamps.Percent, missing: Int) -> Advice {
+  var is_placed = [true; 12]
+  for socket in 0..missing { is_placed[socket] = false }
+  wanted = Tuning { brightness: 70, green: 70, red: 20 }
+  advise(Lamps { is_placed, tuning: Tuning { brightness, green: 70, red } }, wanted)
+}
+
+test "the advice names the worst fault first" {
+  expect advice_for(30, 90, 3) == :place_lamps
+  expect advice_for(30, 90, 2) == :too_dim and advice_for(90, 90, 2) == :too_bright
+  expect advice_for(70, 90, 2) == :wrong_color
+  expect advice_for(70, 20, 2) == :place_lamps and advice_for(70, 20, 0) == :other_shade
+}
+
+fn dark_bright_and_narrow(x: Int) -> Spectrum {
+  match x {
+    20..=39 | 150..=153 => Spectrum { blue: 0 }
+    100..=111 => Spectrum { blue: 90_000 }
+    else => Spectrum { blue: 50_000 }
+  }
+}
+
+test "each wide patch gets one label, at its middle" {
+  view = View { light: List.filled_by(lattice.columns, x => dark_bright_and_narrow(x)) }
+  expect telltales(view) == [Telltale { patch: :dark, x: 30 }, Telltale { patch: :bright, x: 106 }]
+}
+
+test "the fish is showing just when a patch is within a hunter's range of it" {
+  view = View { light: List.filled_by(lattice.columns, x => dark_bright_and_narrow(x)) }
+  expect has_patch_under(view, 59.5) and not has_patch_under(view, 60.5)
+}
