@@ -36,6 +36,7 @@ h1 { margin: 0; font-size: 1.2rem; font-style: italic; font-weight: 400; white-s
     border: 1px solid #9fdcff26; border-radius: 12px; background: #03121fb8; backdrop-filter: blur(8px);
   }
   .lamps { left: 1rem; }
+  .guide { right: 1rem; width: auto; }
 }
 
 .verdict { padding: 0.1em 0.65em; border-radius: 1em; font-size: 12px; font-weight: 700; color: #04121c; }
@@ -65,3 +66,13 @@ h1 { margin: 0; font-size: 1.2rem; font-style: italic; font-weight: 400; white-s
 .score { display: flex; justify-content: space-between; margin: 0; padding-top: 0.7rem; border-top: 1px solid #9fdcff26; }
 .score dt { font-size: 12px; font-weight: 400; color: #93b2c6; }
 .score dd { margin: 0; font-size: 1.25rem; font-variant-numeric: tabular-nums; }
+
+.guide ul { display: grid; gap: 0.4rem; margin: 0; padding: 0; list-style: none; }
+.guide li { display: flex; align-items: center; gap: 0.6rem; }
+.guide li svg { flex: none; color: #8fd4f7; }
+.guide details { min-width: 0; margin: 0; padding: 0; border: 0; }
+.guide summary { padding: 0; font-weight: 400; }
+.ledger { margin-top: 0.5rem; }
+.ledger table, .ledger th, .ledger td { font-size: 11px; background: none; white-space: nowrap; }
+.ledger th, .ledger td { height: auto; padding: 0.25rem 0.3rem; }
+.ledger tbody tr:last-child { font-weight: 700; }

@@ -1,6 +1,7 @@
 // The page: the picture of the sea, with the panels over it.
 import browser
 import ./game
+import ./guide { GuidePanel }
 import ./panels { LampPanel, StripLabels }
 
 view Page() {
@@ -9,7 +10,10 @@ view Page() {
       <Picture/>
       if game.latest is some(report) { <StripLabels telltales={report.telltales}/> }
     </div>
-    if game.latest is some(report) { <LampPanel report={report}/> }
+    if game.latest is some(report) {
+      <LampPanel report={report}/>
+      <GuidePanel/>
+    }
     if game.has_gpu == false { <p class="alert" role="alert">"This page needs WebGPU."</p> }
   </main>
 }

@@ -163,6 +163,22 @@ test "instinct moves the sliders, until the player takes a lamp back" {
   expect tab.attribute("Lamp 1", "aria-pressed") == "false"
 }
 
+test "the figures in the ledger add up, and more red than blue has been absorbed" {
+  set_time_limit(3m)
+  tab = open_sea()
+  tab.click("Count the packets")
+  cells = texts_of(tab, ".ledger td")
+  expect [cells[0], cells[4], cells[8], cells[12]] == ["Traveling", "Absorbed", "Gone", "Emitted"]
+
+  counts = cells.filter_map(cell => cell.replace(",", "").to_int())
+  expect counts.size == 12 and counts.all(count => count > 1_000_000)
+  for color in 0..3 {
+    expect counts[color] + counts[3 + color] + counts[6 + color] == counts[9 + color]
+  }
+
+  expect counts[3] > counts[4] > counts[5]
+}
+
 test "a browser with no GPU is told so" {
   tab = test_tabs.open_tab("/")
   expect tab.is_visible("This page needs WebGPU.")

@@ -6,6 +6,7 @@ import shading { Vec2, vec2 }
 import ./camera
 import ./hand { Target }
 import ./lamps { Tuning }
+import ./ledger
 import ./paint/picture
 import ./report { Report }
 import ./world { Order, World }
@@ -16,6 +17,7 @@ var screen: HTMLCanvasElement? = none
 pub var has_gpu: Bool? = none
 pub var shown = camera.frame(2, 88)
 pub var latest: Report? = none
+pub var counted: List<ledger.Line> = []
 pub var pointed_at: Target? = none
 
 // What the player has done since the last frame. It's a list, so that a quick tap isn't missed.
@@ -54,7 +56,7 @@ task play {
   run while @screen is some(canvas)
 
   var world = World.new()
-  var last_frame = await Window.next_frame(), unspent_ms = step_ms / 4.0
+  var last_frame = await Window.next_frame(), unspent_ms = step_ms / 4.0, next_count = 0.0
   loop {
     now = await Window.next_frame()
 
@@ -75,5 +77,8 @@ task play {
     picture.draw(world, @shown, canvas)
     @latest = Report.of(world)
     @pointed_at = world.hand.target(world.fish)
+
+    // Counting is slow, and figures that changed at every frame couldn't be read.
+    if now >= next_count { (@counted, next_count) = (ledger.lines(world.sea.lights), now + 500.0) }
   }
 }

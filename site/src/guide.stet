@@ -1,0 +1,41 @@
+// The panel that says what can be done, and counts the packets.
+import extra/data_table
+import icons { Icon }
+import ./game
+import ./ledger { Line }
+
+pub view GuidePanel() {
+  <section class="panel guide" aria-label="Guide">
+    <ul>
+      <li><Icon name={icons.lightbulb}/>"Tap the belly to place lamps"</li>
+      <li><Icon name={icons.droplets}/>"Press the water to pour silt"</li>
+      <li><Icon name={icons.cloud_sun}/>"Drag a cloud over the sun"</li>
+      <li><Icon name={icons.fish}/>"Drag the fish to another depth"</li>
+    </ul>
+    <details>
+      <summary>"Count the packets"</summary>
+      <Ledger lines={game.counted}/>
+    </details>
+  </section>
+}
+
+view Ledger(lines: List<Line>) {
+  live columns = [
+    data_table.column("fate", "Packets", sortable: false),
+    data_table.column("red", "Red", sortable: false, numeric: true),
+    data_table.column("green", "Green", sortable: false, numeric: true),
+    data_table.column("blue", "Blue", sortable: false, numeric: true),
+  ]
+  live table = data_table.table(lines, line => line.fate, @columns)
+
+  <data_table.Table table={@table} label="Packets of light" cards={false} class="ledger">
+    view cell(line, field) {
+      match field {
+        "red" => "{line.red.with_commas()}"
+        "green" => "{line.green.with_commas()}"
+        "blue" => "{line.blue.with_commas()}"
+        else => "{line.fate}"
+      }
+    }
+  </data_table.Table>
+}
