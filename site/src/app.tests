@@ -179,6 +179,29 @@ test "the figures in the ledger add up, and more red than blue has been absorbed
   expect counts[3] > counts[4] > counts[5]
 }
 
+// How many of 50 places along a row of the sea show a streak of the color that `is_it` accepts.
+fn streaks_along(tab: BrowserTab, y: F64, is_it: fn(TestColor) -> Bool) -> Int {
+  var found = 0
+  for k in 0..50 {
+    if is_it(seen_at(tab, 108.0 + F64(k), y)) { found += 1 }
+  }
+
+  found
+}
+
+fn is_red(color: TestColor) -> Bool { color.r > 100 and color.r > color.b + 20 }
+
+test "the packets on show are red near the surface, and blue in the deep" {
+  set_time_limit(3m)
+  tab = open_sea()
+  expect streaks_along(tab, 6.0, is_red) == 0
+
+  tab.click("Show the packets")
+  run_for(tab, 0s)
+  expect streaks_along(tab, 6.0, is_red) >= 3 and streaks_along(tab, 48.0, is_red) <= 1
+  expect streaks_along(tab, 48.0, color => color.b > 110) >= 3
+}
+
 test "a browser with no GPU is told so" {
   tab = test_tabs.open_tab("/")
   expect tab.is_visible("This page needs WebGPU.")

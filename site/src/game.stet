@@ -18,12 +18,15 @@ pub var has_gpu: Bool? = none
 pub var shown = camera.frame(2, 88)
 pub var latest: Report? = none
 pub var counted: List<ledger.Line> = []
+pub var shows_packets = false
 pub var pointed_at: Target? = none
 
 // What the player has done since the last frame. It's a list, so that a quick tap isn't missed.
 var orders: List<Order> = []
 
 pub fn draw_on(canvas: HTMLCanvasElement) { @screen = canvas }
+
+pub fn show_packets(is_shown: Bool) { @shows_packets = is_shown }
 
 pub fn order(next: Order) { @orders.push(next) }
 
@@ -74,11 +77,13 @@ task play {
     graphics.resize_to_display(canvas, most_pixels: 2_500_000)
     aspect = F32(canvas.width) / F32(max(canvas.height, 1))
     @shown = camera.frame(aspect, world.focus_x)
-    picture.draw(world, @shown, canvas)
+    picture.draw(world, @shown, @shows_packets, canvas)
     @latest = Report.of(world)
     @pointed_at = world.hand.target(world.fish)
 
     // Counting is slow, and figures that changed at every frame couldn't be read.
-    if now >= next_count { (@counted, next_count) = (ledger.lines(world.sea.lights), now + 500.0) }
+    if now >= next_count {
+      (@counted, next_count) = (ledger.lines(world.sea.lights), now + 500.0)
+    }
   }
 }

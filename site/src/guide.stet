@@ -1,6 +1,6 @@
 // The panel that says what can be done, and counts the packets.
-import extra/data_table
 import icons { Icon }
+import extra/data_table
 import ./game
 import ./ledger { Line }
 
@@ -12,6 +12,15 @@ pub view GuidePanel() {
       <li><Icon name={icons.cloud_sun}/>"Drag a cloud over the sun"</li>
       <li><Icon name={icons.fish}/>"Drag the fish to another depth"</li>
     </ul>
+    <label>
+      <input
+        type="checkbox"
+        role="switch"
+        checked={game.shows_packets}
+        on.change={game.show_packets(checked)}
+      />
+      "Show the packets"
+    </label>
     <details>
       <summary>"Count the packets"</summary>
       <Ledger lines={game.counted}/>

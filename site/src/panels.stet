@@ -14,7 +14,12 @@ pub view LampPanel(report: Report) {
     <Sockets belly={report.lamps}/>
     <Sliders tuning={report.lamps.tuning} wanted={report.wanted}/>
     <label>
-      <input type="checkbox" role="switch" checked={report.lamps.keeper == :instinct} on.change={game.order(:trust_instinct(checked))}/>
+      <input
+        type="checkbox"
+        role="switch"
+        checked={report.lamps.keeper == :instinct}
+        on.change={game.order(:trust_instinct(checked))}
+      />
       "Leave it to instinct"
     </label>
     <dl class="score">
@@ -40,9 +45,27 @@ view Sockets(belly: Lamps) {
 
 view Sliders(tuning: Tuning, wanted: Tuning) {
   <div class="sliders">
-    <Slider label="Brightness" color={:blue} amount={tuning.brightness} wanted={wanted.brightness} on.slide={game.tune(Tuning { ..tuning, brightness: value })}/>
-    <Slider label="Green" color={:green} amount={tuning.green} wanted={wanted.green} on.slide={game.tune(Tuning { ..tuning, green: value })}/>
-    <Slider label="Red" color={:red} amount={tuning.red} wanted={wanted.red} on.slide={game.tune(Tuning { ..tuning, red: value })}/>
+    <Slider
+      label="Brightness"
+      color={:blue}
+      amount={tuning.brightness}
+      wanted={wanted.brightness}
+      on.slide={game.tune(Tuning { ..tuning, brightness: value })}
+    />
+    <Slider
+      label="Green"
+      color={:green}
+      amount={tuning.green}
+      wanted={wanted.green}
+      on.slide={game.tune(Tuning { ..tuning, green: value })}
+    />
+    <Slider
+      label="Red"
+      color={:red}
+      amount={tuning.red}
+      wanted={wanted.red}
+      on.slide={game.tune(Tuning { ..tuning, red: value })}
+    />
     <small class="muted"><span class="legend"></span>"marks the water above the fish"</small>
   </div>
 }
@@ -51,7 +74,15 @@ view Slider(label: Str, color: Color, amount: Percent, wanted: Percent, on.slide
   <label class="slider tint-{color.name}">
     <span>{label}</span>
     <span class="track">
-      <input type="range" min="0" max="100" aria-label={label} aria-valuetext="{amount}, and the water is {wanted}" value={amount} on.input={on.slide(value)}/>
+      <input
+        type="range"
+        min="0"
+        max="100"
+        aria-label={label}
+        aria-valuetext="{amount}, and the water is {wanted}"
+        value={amount}
+        on.input={on.slide(value)}
+      />
       <span class="rail"><span class="mark" style.left="{wanted}%"></span></span>
     </span>
   </label>

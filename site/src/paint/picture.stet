@@ -10,10 +10,11 @@ import ./heavens
 import ./murk
 import ./photophores
 import ./stage { Packets, Stage }
+import ./streaks
 import ./strip
 import ./water
 
-pub fn draw(world: World, camera: Camera2d, canvas: HTMLCanvasElement) {
+pub fn draw(world: World, camera: Camera2d, shows_packets: Bool, canvas: HTMLCanvasElement) {
   var frame = Frame.new(canvas)
   packets = Packets.of(world.sea)
   stage = Stage {
@@ -24,10 +25,12 @@ pub fn draw(world: World, camera: Camera2d, canvas: HTMLCanvasElement) {
     cells: packets.add_up(edit frame),
   }
 
+  sample = streaks.sample(if shows_packets { 54_000 } else { 2700 }, packets, stage)
   scene = frame.render_to_texture(frame.width, frame.height, transparent, (edit pass) => {
     pass.camera = camera
     draw_backdrop(edit pass, world, stage)
     draw_silt(edit pass, world, stage)
+    draw_packets(edit pass, sample, shows_packets, stage)
     draw_hunters(edit pass, world, stage)
     draw_fish(edit pass, world, stage)
   })
@@ -79,6 +82,29 @@ fn draw_silt(edit pass: RenderPass, world: World, stage: Stage) {
     :alpha,
     puff => murk.quad(puff),
     (pixel, puff) => murk.color_at(pixel.position_2d(), puff, stage),
+  )
+}
+
+// A few faint streaks are always there. On show, there are twenty times as many.
+fn draw_packets(
+  edit pass: RenderPass,
+  sample: gpu.Buffer<streaks.Streak>,
+  is_on_show: Bool,
+  stage: Stage,
+) {
+  if is_on_show {
+    pass.fill_with_alpha(
+      :multiply,
+      pixel => streaks.rule_cells(pixel.position_2d(), stage).opaque(),
+    )
+  }
+
+  strength: F32 = if is_on_show { 0.9 } else { 0.07 }
+  pass.draw_quads(
+    sample,
+    :add,
+    streak => streak.quad(stage),
+    (pixel, streak) => streak.color_at(pixel.position_2d(), strength, stage),
   )
 }
 
