@@ -202,6 +202,14 @@ test "the packets on show are red near the surface, and blue in the deep" {
   expect streaks_along(tab, 48.0, color => color.b > 110) >= 3
 }
 
+test "a jelly glows in its own color" {
+  set_time_limit(3m)
+  tab = open_sea()
+  (green, violet) = (seen_at(tab, 43.1, 35.5), seen_at(tab, 118.8, 24.4))
+  expect green.g > seen_at(tab, 50.0, 35.5).g + 60 and green.g > green.r + 60
+  expect violet.r > seen_at(tab, 130.0, 24.4).r + 80
+}
+
 test "a browser with no GPU is told so" {
   tab = test_tabs.open_tab("/")
   expect tab.is_visible("This page needs WebGPU.")

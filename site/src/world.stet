@@ -3,6 +3,7 @@ import shading { Vec2, mix, random, vec2 }
 import ./fish { Fish }
 import ./hand { Hand }
 import ./hunter { Hunter }
+import ./jellies
 import ./lamps { Lamps, Socket, Tuning }
 import ./lattice
 import ./score { Score }
@@ -114,5 +115,6 @@ fn World.tick_light(edit self) {
   @sea.tick()
   @sea.let_in_daylight(@sky, @time())
   @lamps.shine(@fish, edit @sea, @sky.sun.lean)
+  for jelly in jellies.swarm(@time()) { jelly.shine(edit @sea) }
   @view = @sea.view()
 }

@@ -3,10 +3,12 @@ import browser
 import gpu
 import graphics { Fragment, Frame, RenderPass }
 import shading { Camera2d, Rgb, black, exp, random, sqrt, transparent }
+import ../jellies
 import ../world { World }
 import ./barreleye { Pose }
 import ./hatchetfish
 import ./heavens
+import ./medusa
 import ./murk
 import ./photophores
 import ./stage { Packets, Stage }
@@ -31,6 +33,7 @@ pub fn draw(world: World, camera: Camera2d, shows_packets: Bool, canvas: HTMLCan
     draw_backdrop(edit pass, world, stage)
     draw_silt(edit pass, world, stage)
     draw_packets(edit pass, sample, shows_packets, stage)
+    draw_jellies(edit pass, stage)
     draw_hunters(edit pass, world, stage)
     draw_fish(edit pass, world, stage)
   })
@@ -105,6 +108,15 @@ fn draw_packets(
     :add,
     streak => streak.quad(stage),
     (pixel, streak) => streak.color_at(pixel.position_2d(), strength, stage),
+  )
+}
+
+fn draw_jellies(edit pass: RenderPass, stage: Stage) {
+  pass.draw_quads(
+    gpu.Buffer.of(jellies.swarm(stage.time)),
+    :add,
+    jelly => medusa.quad(jelly),
+    (pixel, jelly) => medusa.color_at(pixel.position_2d(), jelly, stage).opaque(),
   )
 }
 
