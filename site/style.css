@@ -54,8 +54,8 @@ h1 { margin: 0; font-size: 1.2rem; font-style: italic; font-weight: 400; white-s
 
 .sliders { display: grid; gap: 0.6rem; }
 .slider { grid-template-columns: 5.6em 1fr; align-items: center; gap: 0; font-weight: 400; }
-.tint-green { --primary: #58e0a0; }
-.tint-red { --primary: #ff7d6e; }
+.tint-green input { filter: hue-rotate(-60deg); }
+.tint-red input { filter: hue-rotate(160deg); }
 .track { position: relative; display: flex; }
 .track input { width: 100%; margin: 0; }
 .rail { position: absolute; inset: -6px 8px auto; pointer-events: none; }

@@ -3,7 +3,9 @@ import shading { Quad, Rgb, Vec2, cos, exp, rgb, sin, smoothstep, vec2 }
 import ../jellies { Jelly }
 import ./stage { Stage }
 
-pub fn quad(jelly: Jelly) -> Quad { Quad.rectangle(jelly.at + vec2(0, jelly.size * 1.3), vec2(5, 7.6) * jelly.size, 0) }
+pub fn quad(jelly: Jelly) -> Quad {
+  Quad.rectangle(jelly.at + vec2(0, jelly.size * 1.3), vec2(5, 7.6) * jelly.size, 0)
+}
 
 // This is light to add to the water behind it.
 pub fn color_at(at: Vec2, jelly: Jelly, stage: Stage) -> Rgb {
@@ -12,7 +14,8 @@ pub fn color_at(at: Vec2, jelly: Jelly, stage: Stage) -> Rgb {
   flesh = bell(squeezed) + threads(squeezed, jelly.pulse)
   glow = jelly.color * (0.16 + jelly.flash * 1.5)
   halo = exp(offset.length() * -2) * smoothstep(2.4, 1.2, offset.length()) * 0.5
-  (stage.light_at(at) * rgb(0.6, 0.5, 0.45) + glow) * flesh + glow * (beads(squeezed, jelly.pulse) + halo)
+  (stage.light_at(at) * rgb(0.6, 0.5, 0.45) + glow) * flesh
+    + glow * (beads(squeezed, jelly.pulse) + halo)
 }
 
 // The bell is brightest where it's seen edge on, and has a dense core.
@@ -29,7 +32,8 @@ fn hem(x: F32) -> F32 { 0.2 * (1 - x * x) }
 // A wave of light chases around the hem.
 fn beads(at: Vec2, pulse: F32) -> F32 {
   bead = vec2(sin(at.x * 11) / 11, at.y - hem(at.x)).length()
-  smoothstep(0.09, 0.02, bead) * smoothstep(1, 0.9, at.x.abs()) * (3 + sin(at.x * 4 - pulse * 2) * 2)
+  smoothstep(0.09, 0.02, bead) * smoothstep(1, 0.9, at.x.abs())
+    * (3 + sin(at.x * 4 - pulse * 2) * 2)
 }
 
 fn threads(at: Vec2, pulse: F32) -> F32 {

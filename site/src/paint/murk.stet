@@ -15,6 +15,6 @@ pub fn color_at(at: Vec2, puff: Puff, stage: Stage) -> Rgba {
   speck = stage.inside((at - puff.at).length() - 0.07) * 0.5
 
   // The tops of the puffs catch more light than their undersides, which gives the cloud some shape.
-  light = stage.light_at(at) * rgb(1.35, 1, 0.85) * (1 - offset.y * 0.7 + speck * 2) + gray(0.004)
-  light.with_alpha((cloud + speck) * puff.strength())
+  light = stage.light_at(at) * rgb(1.3, 0.95, 0.6) * (1 - offset.y * 0.7 + speck * 2) + gray(0.004)
+  light.with_alpha((cloud + speck) * puff.strength() * smoothstep(0, 1, at.y))
 }

@@ -37,8 +37,10 @@ pub fn Photophore.color_at(self, at: Vec2, stage: Stage) -> Rgba {
   }
 
   housing = stage.inside(shapes.limb(offset, vec2(0, 0), vec2(0, -0.9), 1.05, 0.7) * @size.y)
-  light = @light * stage.exposure
-  core = (light * 9 + gray(light.b * 1.5 * exp(offset.length_squared() * -4))) * lens
+
+  // The color is deepened, or the glare of the lens would wash it out.
+  light = @light * @light * (stage.exposure / max(@light.b, 0.001))
+  core = (light * 5 + gray(light.b * 4 * exp(offset.length_squared() * -4))) * lens
   from_halo = (at - @at - vec2(0, 0.7)).length()
   halo = light * (exp(from_halo * -1.05) * 1.1 * smoothstep(5.2, 3, from_halo))
   (core + halo * (@size.x / @size.y) + rgb(0.01, 0.015, 0.03) * housing).with_alpha(housing * 0.92)

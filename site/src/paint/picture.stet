@@ -11,6 +11,7 @@ import ./heavens
 import ./medusa
 import ./murk
 import ./photophores
+import ./scenery
 import ./stage { Packets, Stage }
 import ./streaks
 import ./strip
@@ -23,7 +24,7 @@ pub fn draw(world: World, camera: Camera2d, shows_packets: Bool, canvas: HTMLCan
     camera,
     pixel: camera.size.y / F32(frame.height),
     time: world.time(),
-    exposure: world.sky.sun.light.b.pow(-0.6),
+    exposure: world.sky.sun.light.b.pow(-0.38),
     cells: packets.add_up(edit frame),
   }
 
@@ -31,6 +32,8 @@ pub fn draw(world: World, camera: Camera2d, shows_packets: Bool, canvas: HTMLCan
   scene = frame.render_to_texture(frame.width, frame.height, transparent, (edit pass) => {
     pass.camera = camera
     draw_backdrop(edit pass, world, stage)
+    scenery.draw_school(edit pass, stage)
+    scenery.draw_snow(edit pass, stage)
     draw_silt(edit pass, world, stage)
     draw_packets(edit pass, sample, shows_packets, stage)
     draw_jellies(edit pass, stage)

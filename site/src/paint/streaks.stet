@@ -73,5 +73,11 @@ pub fn Streak.color_at(self, at: Vec2, strength: F32, stage: Stage) -> Rgba {
 // The water is dimmed and ruled into its cells while the packets are on show.
 pub fn rule_cells(at: Vec2, stage: Stage) -> Rgb {
   from_line = min((fract(at.x + 0.5) - 0.5).abs(), (fract(at.y + 0.5) - 0.5).abs())
-  shading.gray(if at.y < water.surface_at(at.x, stage.time) + 0.3 { 1 } else { 0.1 + 0.12 * smoothstep(stage.pixel, 0, from_line) })
+  shading.gray(
+    if at.y < water.surface_at(at.x, stage.time) + 0.3 {
+      1
+    } else {
+      0.1 + 0.12 * smoothstep(stage.pixel, 0, from_line)
+    }
+  )
 }

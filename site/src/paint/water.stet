@@ -26,7 +26,7 @@ pub fn color_at(at: Vec2, sun: Sun, stage: Stage) -> Rgb {
 fn catching(depth: F32) -> Rgb {
   rgb(0.02, 0.05, 0.1)
     + rgb(0.01, 0.42, 0.56) * exp(depth * -0.055)
-    + rgb(0.2, 0.3, 0.1) * exp(depth * -0.2)
+    + rgb(0.22, 0.26, 0.1) * exp(depth * -0.2)
 }
 
 // Sunbeams are too fine for the cells to hold, so they're painted over the light that's there.
