@@ -1,5 +1,7 @@
 // A hunter. Like a barreleye, it looks up through a clear dome, with eyes that are shaped like
 // tubes.
+import gpu
+import graphics { RenderPass }
 import shading {
   Quad, Rgb, Rgba, Vec2, direction, exp, fract, gray, mix, rgb, saturate, sin, smoothstep, sqrt,
   vec2,
@@ -9,9 +11,25 @@ import ../hunter { Hunter }
 import ./shapes { limb, over }
 import ./stage { Stage }
 
-pub data Pose { eye: Vec2, stretch: F32, pitch: F32, gape: F32, stroke: F32, alertness: F32 }
+data Pose { eye: Vec2, stretch: F32, pitch: F32, gape: F32, stroke: F32, alertness: F32 }
 
-pub fn Pose.of(hunter: Hunter) -> Pose {
+pub fn draw(edit pass: RenderPass, hunters: [Hunter], stage: Stage) {
+  poses = gpu.Buffer.of(hunters.map(hunter => Pose.of(hunter)))
+  pass.draw_quads(
+    poses,
+    :add,
+    pose => pose.gaze_quad(),
+    (pixel, pose) => pose.gaze_at(pixel.position_2d(), stage),
+  )
+  pass.draw_quads(
+    poses,
+    :alpha,
+    pose => pose.quad(),
+    (pixel, pose) => pose.color_at(pixel.position_2d(), stage),
+  )
+}
+
+fn Pose.of(hunter: Hunter) -> Pose {
   Pose {
     eye: hunter.at,
     stretch: body.stretch(hunter.facing),
@@ -22,18 +40,18 @@ pub fn Pose.of(hunter: Hunter) -> Pose {
   }
 }
 
-pub fn Pose.quad(self) -> Quad {
+fn Pose.quad(self) -> Quad {
   forward = direction(-@pitch) * vec2(@stretch, 1)
   down = direction(-@pitch).perpendicular() * vec2(@stretch, 1)
   Quad { center: @eye - forward * 10 + down * 2, across: forward * 19, down: down * 9 }
 }
 
 // The eyes go from green to red as it grows sure.
-pub fn Pose.eye_color(self) -> Rgb {
+fn Pose.eye_color(self) -> Rgb {
   rgb(0.25, 1.7, 0.3).mix(rgb(3.2, 0.3, 0.03), sqrt(@alertness))
 }
 
-pub fn Pose.color_at(self, at: Vec2, stage: Stage) -> Rgba {
+fn Pose.color_at(self, at: Vec2, stage: Stage) -> Rgba {
   // `place` is measured from the eye of a hunter that faces right, with its swimming taken out.
   straight = ((at - @eye) / vec2(@stretch, 1)).rotate(direction(@pitch))
   place =
@@ -113,10 +131,10 @@ fn dome(at: Vec2, light: Rgb, stage: Stage) -> Rgba {
 
 // ## Its line of sight
 
-pub fn Pose.gaze_quad(self) -> Quad { Quad.rectangle(@eye - vec2(0, 13), vec2(10, 20), 0) }
+fn Pose.gaze_quad(self) -> Quad { Quad.rectangle(@eye - vec2(0, 13), vec2(10, 20), 0) }
 
 // A stack of arcs rises from the eye, and grows toward the fish as the hunter grows sure.
-pub fn Pose.gaze_at(self, at: Vec2, stage: Stage) -> Rgba {
+fn Pose.gaze_at(self, at: Vec2, stage: Stage) -> Rgba {
   offset = at - @eye - vec2(0, 3)
   reach = mix(11, 25, @alertness)
   arcs = stage.inside((fract(offset.length() / 2 + stage.time * 0.8) - 0.5).abs() * 2 - 0.06)

@@ -1,4 +1,6 @@
 // The hatchetfish, with its dark back, mirrored flanks and upturned eye.
+import gpu
+import graphics { RenderPass }
 import shading {
   Quad, Rgb, Rgba, Vec2, cos, exp, floor, fract, gray, noise, rgb, saturate, sin, smoothstep, sqrt,
   vec2,
@@ -8,11 +10,20 @@ import ../fish { Fish }
 import ./shapes { over }
 import ./stage { Stage }
 
-pub fn quad(fish: Fish) -> Quad {
+pub fn draw(edit pass: RenderPass, player: Fish, stage: Stage) {
+  pass.draw_quads(
+    gpu.Buffer.of([player]),
+    :alpha,
+    fish => quad(fish),
+    (pixel, fish) => color_at(pixel.position_2d(), fish, stage),
+  )
+}
+
+fn quad(fish: Fish) -> Quad {
   Quad.rectangle(fish.from_body(vec2(-3.5, 0.5)), vec2(41 * fish.stretch().abs(), 26), 0)
 }
 
-pub fn color_at(at: Vec2, fish: Fish, stage: Stage) -> Rgba {
+fn color_at(at: Vec2, fish: Fish, stage: Stage) -> Rgba {
   place = fish.to_body(at)
 
   // The cells inside the body are dark, so it's lit by the water just above it.

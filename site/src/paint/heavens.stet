@@ -1,9 +1,20 @@
 // The air above the sea, with the sun or the moon, the stars and the clouds.
+import gpu
+import graphics { RenderPass }
 import shading {
   Quad, Rgb, Rgba, Vec2, exp, floor, noise, random, rgb, saturate, sin, smoothstep, vec2,
 }
 import ../sky { Cloud, Sun }
 import ./stage { Stage, billows }
+
+pub fn draw_clouds(edit pass: RenderPass, clouds: [Cloud], sun: Sun, stage: Stage) {
+  pass.draw_quads(
+    gpu.Buffer.of(clouds),
+    :alpha,
+    cloud => cloud_quad(cloud),
+    (pixel, cloud) => cloud_color(pixel.position_2d(), cloud, sun, stage),
+  )
+}
 
 // This runs from 0 at twilight and all through the night to 1 in the middle of the day.
 fn day(sun: Sun) -> F32 {
@@ -51,7 +62,7 @@ fn stars(at: Vec2, time: F32) -> Rgb {
   rgb(0.8, 0.9, 1) * (brightness * smoothstep(0.2, 0, (at - star).length()))
 }
 
-pub fn cloud_quad(cloud: Cloud) -> Quad { Quad.rectangle(cloud.at, cloud.size * vec2(2.8, 3.6), 0) }
+fn cloud_quad(cloud: Cloud) -> Quad { Quad.rectangle(cloud.at, cloud.size * vec2(2.8, 3.6), 0) }
 
 // A cloud is a lumpy dome with a flat base. This is positive inside it.
 fn thickness(offset: Vec2, cloud: Cloud, time: F32) -> F32 {
@@ -60,7 +71,7 @@ fn thickness(offset: Vec2, cloud: Cloud, time: F32) -> F32 {
   1 - vec2(dome.x, max(dome.y * 2.4, dome.y * -0.72)).length() + (lumps - 0.5) * 0.85
 }
 
-pub fn cloud_color(at: Vec2, cloud: Cloud, sun: Sun, stage: Stage) -> Rgba {
+fn cloud_color(at: Vec2, cloud: Cloud, sun: Sun, stage: Stage) -> Rgba {
   offset = at - cloud.at
   thick = thickness(offset, cloud, stage.time)
 

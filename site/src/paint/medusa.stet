@@ -1,14 +1,25 @@
 // A jellyfish: a clear bell with a ring of lights, and threads that trail below it.
+import gpu
+import graphics { RenderPass }
 import shading { Quad, Rgb, Vec2, cos, exp, rgb, sin, smoothstep, vec2 }
 import ../jellies { Jelly }
 import ./stage { Stage }
 
-pub fn quad(jelly: Jelly) -> Quad {
+pub fn draw(edit pass: RenderPass, stage: Stage) {
+  pass.draw_quads(
+    gpu.Buffer.of(jellies.swarm(stage.time)),
+    :add,
+    jelly => quad(jelly),
+    (pixel, jelly) => color_at(pixel.position_2d(), jelly, stage).opaque(),
+  )
+}
+
+fn quad(jelly: Jelly) -> Quad {
   Quad.rectangle(jelly.at + vec2(0, jelly.size * 1.3), vec2(5, 7.6) * jelly.size, 0)
 }
 
 // This is light to add to the water behind it.
-pub fn color_at(at: Vec2, jelly: Jelly, stage: Stage) -> Rgb {
+fn color_at(at: Vec2, jelly: Jelly, stage: Stage) -> Rgb {
   offset = (at - jelly.at) / jelly.size
   squeezed = vec2(offset.x * (1.05 + sin(jelly.pulse - offset.y * 1.5) * 0.13), offset.y - 0.3)
   flesh = bell(squeezed) + threads(squeezed, jelly.pulse)

@@ -1,4 +1,6 @@
 // The lamps on the belly, and the empty sockets between them.
+import gpu
+import graphics { RenderPass }
 import shading { Quad, Rgb, Rgba, Vec2, exp, gray, rgb, smoothstep, vec2 }
 import ../fish { Fish }
 import ../hand { Target }
@@ -7,10 +9,19 @@ import ./shapes
 import ./stage { Stage }
 
 // `size` is the radius of the lens, which is narrower while the fish turns.
-pub data Photophore { at: Vec2, size: Vec2, light: Rgb, is_placed: Bool }
+data Photophore { at: Vec2, size: Vec2, light: Rgb, is_placed: Bool }
+
+pub fn draw(edit pass: RenderPass, fish: Fish, lamps: Lamps, target: Target?, stage: Stage) {
+  pass.draw_quads(
+    gpu.Buffer.of(along(fish, lamps, target)),
+    :premultiplied,
+    lamp => lamp.quad(),
+    (pixel, lamp) => lamp.color_at(pixel.position_2d(), stage),
+  )
+}
 
 // The socket that the hand is over is drawn larger.
-pub fn along(fish: Fish, lamps: Lamps, target: Target?) -> List<Photophore> {
+fn along(fish: Fish, lamps: Lamps, target: Target?) -> List<Photophore> {
   List.filled_by(socket_count, socket => {
     place = socket_place(socket)
     radius = min(0.6 + place.y * 0.05, 0.9) * (if target == :socket(socket) { 1.4 } else { 1 })
@@ -23,10 +34,10 @@ pub fn along(fish: Fish, lamps: Lamps, target: Target?) -> List<Photophore> {
   })
 }
 
-pub fn Photophore.quad(self) -> Quad { Quad.square(@at, 6) }
+fn Photophore.quad(self) -> Quad { Quad.square(@at, 6) }
 
 // The color is premultiplied, so that the housing can cover the skin while the halo adds to it.
-pub fn Photophore.color_at(self, at: Vec2, stage: Stage) -> Rgba {
+fn Photophore.color_at(self, at: Vec2, stage: Stage) -> Rgba {
   offset = (at - @at) / @size
   lens = stage.inside((offset.length() - 0.8) * @size.y)
   if not @is_placed {

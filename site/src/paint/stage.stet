@@ -1,7 +1,7 @@
-// What every shader needs to know: where the camera is, and how much light there is in each cell.
+// What every shader needs to know: the time, the scale, and how much light there is in each cell.
 import gpu
 import graphics { Frame, Texture }
-import shading { Camera2d, Rgb, Rgba, Vec2, noise, rgb, smoothstep, transparent, vec2 }
+import shading { Rgb, Rgba, Vec2, noise, rgb, smoothstep, transparent, vec2 }
 import ../lattice { Direction, columns, direction_count, rows }
 import ../sea { Sea, packets_at_noon }
 
@@ -42,7 +42,7 @@ pub fn Packets.add_up(self, edit frame: Frame) -> Texture {
 }
 
 // `pixel` is the size of one in cells. `exposure` rises at night, as a viewer's eyes adjust.
-pub data Stage { camera: Camera2d, pixel: F32, time: F32, exposure: F32, cells: Texture }
+pub data Stage { pixel: F32, time: F32, exposure: F32, cells: Texture }
 
 // Four samples around the place hide the corners of the cells.
 pub fn Stage.light_at(self, at: Vec2) -> Rgb {

@@ -2,6 +2,7 @@
 // A streak has one color and one direction, and only shows where there are enough such packets.
 // So streaks end where light is absorbed, and begin where it's emitted or scattered.
 import gpu
+import graphics { RenderPass }
 import shading { Quad, Rgb, Rgba, Vec2, fract, random, rgb, smoothstep, vec2 }
 import ../lattice { Direction, column_at, columns, direction_count, row_at, rows }
 import ./stage { Packets, Stage }
@@ -11,9 +12,30 @@ const lifetime: F32 = 0.8
 const cells_per_second: F32 = 30
 
 // `trail` goes from the front of the streak to the back.
-pub data Streak { at: Vec2, trail: Vec2, color: Rgb }
+data Streak { at: Vec2, trail: Vec2, color: Rgb }
 
-pub fn sample(count: Size, packets: Packets, stage: Stage) -> gpu.Buffer<Streak> {
+pub type Sample { streaks: gpu.Buffer<Streak>, is_on_show: Bool }
+
+// A few faint streaks are always there. On show, there are twenty times as many.
+pub fn Sample.of(packets: Packets, is_on_show: Bool, stage: Stage) -> Sample {
+  Sample { streaks: pick(if is_on_show { 54_000 } else { 2700 }, packets, stage), is_on_show }
+}
+
+pub fn Sample.draw(self, edit pass: RenderPass, stage: Stage) {
+  if @is_on_show {
+    pass.fill_with_alpha(:multiply, pixel => rule_cells(pixel.position_2d(), stage).opaque())
+  }
+
+  strength: F32 = if @is_on_show { 0.9 } else { 0.07 }
+  pass.draw_quads(
+    @streaks,
+    :add,
+    streak => streak.quad(stage),
+    (pixel, streak) => streak.color_at(pixel.position_2d(), strength, stage),
+  )
+}
+
+fn pick(count: Size, packets: Packets, stage: Stage) -> gpu.Buffer<Streak> {
   (time, exposure) = (stage.time, stage.exposure)
   headings = gpu.Buffer.of(Direction.all.map(direction => heading(direction)))
   gpu.Buffer.filled_by(count, k => {
@@ -54,7 +76,7 @@ fn paint(channel: Rgb) -> Rgb {
 }
 
 // One that doesn't show gets an empty quad, which costs nothing to draw.
-pub fn Streak.quad(self, stage: Stage) -> Quad {
+fn Streak.quad(self, stage: Stage) -> Quad {
   if @color.g > 0 {
     Quad.stroke(@at, @at + @trail, max(0.14, stage.pixel))
   } else {
@@ -62,7 +84,7 @@ pub fn Streak.quad(self, stage: Stage) -> Quad {
   }
 }
 
-pub fn Streak.color_at(self, at: Vec2, strength: F32, stage: Stage) -> Rgba {
+fn Streak.color_at(self, at: Vec2, strength: F32, stage: Stage) -> Rgba {
   along = shading.saturate((at - @at).dot(@trail) / @trail.length_squared())
   off_line = (at - @at - @trail * along).length()
   @color.with_alpha(
@@ -71,7 +93,7 @@ pub fn Streak.color_at(self, at: Vec2, strength: F32, stage: Stage) -> Rgba {
 }
 
 // The water is dimmed and ruled into its cells while the packets are on show.
-pub fn rule_cells(at: Vec2, stage: Stage) -> Rgb {
+fn rule_cells(at: Vec2, stage: Stage) -> Rgb {
   from_line = min((fract(at.x + 0.5) - 0.5).abs(), (fract(at.y + 0.5) - 0.5).abs())
   shading.gray(
     if at.y < water.surface_at(at.x, stage.time) + 0.3 {
