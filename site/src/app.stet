@@ -25,10 +25,10 @@ view Picture() {
     class.over-socket={game.pointed_at is some(:socket(_))}
     class.over-movable={game.pointed_at is some(:fish | :sky)}
     on.mount={game.draw_on(element)}
-    on.pointerdown={if event.button == 0 { game.order(:press(game.place_of(event))) }}
-    on.pointermove={game.order(:point(game.place_of(event)))}
-    on.pointerup={game.order(:let_go)}
-    on.pointercancel={game.order(:leave)}
-    on.pointerleave={game.order(:leave)}
+    on.pointerdown={game.press(event)}
+    on.pointermove={game.point(event)}
+    on.pointerup={game.release(event, :let_go)}
+    on.pointercancel={game.release(event, :leave)}
+    on.pointerleave={game.release(event, :leave)}
   ></canvas>
 }

@@ -210,6 +210,54 @@ test "a jelly glows in its own color" {
   expect violet.r > seen_at(tab, 130.0, 24.4).r + 80
 }
 
+test "on a phone, the panels lie below the sea, and a second finger doesn't spoil a stroke" {
+  set_time_limit(3m)
+  tab = open_blank_tab()
+  tab.add_gpu()
+  tab.add_touch_screen()
+  tab.resize(356, 594)
+  tab.set_frame_rate(15)
+  tab.visit("/")
+  run_for(tab, 130ms)
+  expect not tab.overflows_horizontally(css("html"))
+  expect tab.bounding_box(css(".lamps")).y >= tab.bounding_box(css("canvas")).height
+
+  // The fish is in the middle, and this strokes the four sockets that are nearest to its tail.
+  tab.finger_down(css("canvas"), 124.0, 154.0)
+  tab.finger_down(css("canvas"), 300.0, 100.0, finger: 2)
+  tab.finger_move(css("canvas"), 310.0, 100.0, finger: 2)
+  tab.finger_move(css("canvas"), 154.0, 164.0)
+  tab.finger_up()
+  run_for(tab, 0s)
+  expect tab.count(css(".sockets [aria-pressed=true]")) == 3 + 4
+}
+
+test "in a large window, the panels float clear of the sky, the strip and the fish" {
+  set_time_limit(3m)
+  tab = open_sea()
+  tab.set_gpu_drawing(false)
+  tab.resize(1246, 623)
+  wait(100ms)
+  for panel in tab.bounding_boxes(css(".panel")) {
+    expect panel.y > 14.0 * 7.0 and panel.y + panel.height < 78.0 * 7.0
+    expect panel.x + panel.width < 400.0 or panel.x > 846.0
+  }
+
+  label = tab.bounding_box(css(".telltale"))
+  expect label.x < 623.0 < label.x + label.width and 78.0 * 7.0 < label.y < 84.0 * 7.0
+}
+
+test "the world carries on where it was, after the GPU has been lost" {
+  set_time_limit(3m)
+  tab = open_sea()
+  stroke_belly(tab)
+  run_for(tab, 0s)
+  tab.lose_gpu(missing_for: 1s)
+  run_for(tab, 5s)
+  expect tab.count(css(".sockets [aria-pressed=true]")) == 12
+  expect seen_at(tab, 150.0, 5.0).g > 130
+}
+
 test "a browser with no GPU is told so" {
   tab = test_tabs.open_tab("/")
   expect tab.is_visible("This page needs WebGPU.")

@@ -36,7 +36,28 @@ pub fn tune(tuning: Tuning) {
   if edit @latest is some(report) { report.lamps.tuning = tuning }
 }
 
-pub fn place_of(event: PointerEvent) -> Vec2 {
+// The finger that's down. Any others are ignored, or the hand would jump between them.
+var pressing_id: Int? = none
+
+fn is_other_finger(event: PointerEvent) -> Bool { @pressing_id is some(id) and id != event.id }
+
+pub fn press(event: PointerEvent) {
+  if event.button != 0 or is_other_finger(event) { return }
+  @pressing_id = event.id
+  order(:press(place_of(event)))
+}
+
+pub fn point(event: PointerEvent) {
+  if not is_other_finger(event) { order(:point(place_of(event))) }
+}
+
+pub fn release(event: PointerEvent, ending: Order) {
+  if is_other_finger(event) { return }
+  @pressing_id = none
+  order(ending)
+}
+
+fn place_of(event: PointerEvent) -> Vec2 {
   in_window = vec2(F32(event.x / max(event.width, 1.0)), F32(event.y / max(event.height, 1.0)))
   @shown.top_left + in_window * @shown.size
 }
