@@ -20,7 +20,7 @@ main > .alert { position: fixed; z-index: 2; inset: 1rem auto auto 1rem; }
 }
 .strip .caption { left: 1rem; color: #fff; }
 .strip .telltale {
-  translate: -50% -50%; padding: 0 0.7em; border-radius: 1em; color: var(--alarm); background: #020812d0;
+  top: -0.9em; translate: -50% -50%; padding: 0 0.7em; border-radius: 1em; color: var(--alarm); background: #020812d0;
 }
 
 /* The panels lie below the picture in a small window, and float in the water in a large one. */
@@ -31,6 +31,7 @@ h1 { margin: 0; font-size: 1.2rem; font-style: italic; font-weight: 400; white-s
 
 @media (min-width: 1000px) and (min-height: 540px) {
   .sea { height: 100dvh; }
+  .strip .telltale { top: 55%; }
   .panel {
     position: fixed; z-index: 2; top: 18.5dvh; width: 270px; max-height: 67dvh; overflow: auto;
     border: 1px solid #9fdcff26; border-radius: 12px; background: #03121fb8; backdrop-filter: blur(8px);

@@ -210,6 +210,24 @@ test "a jelly glows in its own color" {
   expect violet.r > seen_at(tab, 130.0, 24.4).r + 80
 }
 
+test "left alone, the fish is spotted, learns to hide, and glows under the moon" {
+  set_time_limit(15m)
+  tab = open_sea()
+  tab.set_gpu_drawing(false)
+  expect test_tabs.becomes_true(25s, () => tab.is_visible("Spotted!"))
+  run_for(tab, 0s)
+  expect texts_of(tab, ".score dd") == ["0:00", "0:17", "1"]
+
+  // The hunter that's lunging has a red eye.
+  expect seen_at(tab, 120.5, 52.8).r > 200
+
+  run_for(tab, 110s)
+  expect tab.is_checked("Leave it to instinct")
+  (air, moon) = (seen_at(tab, 30.0, -3.0), seen_at(tab, 55.7, -7.0))
+  expect air.b < 90 and moon.g > 170
+  expect seen_at(tab, 20.0, 5.0).g < 130
+}
+
 test "on a phone, the panels lie below the sea, and a second finger doesn't spoil a stroke" {
   set_time_limit(3m)
   tab = open_blank_tab()

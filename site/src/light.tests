@@ -45,3 +45,16 @@ test "a flash dies away until no packet is left traveling" {
   expect light.traveling() == 0 and light.absorbed + light.gone == 1_000_000
   expect light.absorbed > 0 and light.gone > 0
 }
+
+test "a beam keeps to its own direction, whichever that is" {
+  for direction in Direction.all {
+    var light = Light.new(:blue), at: (Column, Row) = (80, 30)
+    light.emit(80, 30, direction, 1_000_000)
+    for _ in 0..8 {
+      light.tick(clear_water())
+      at = lattice.neighbor(at.0, at.1, direction) else panic("the beam is far from any edge")
+    }
+
+    expect light.at(at.0, at.1, direction) > 850_000
+  }
+}

@@ -49,3 +49,36 @@ test "once the player has touched the lamps, instinct leaves them alone" {
   expect world.lamps
     == Lamps { tuning: Tuning { brightness: 5, green: 6, red: 7 }, keeper: :player }
 }
+
+// Presses and drags land anywhere in the window, and sometimes beyond it.
+fn random_order(seed: Int) -> Order {
+  at = vec2(random(seed + 1) * 240 - 32, random(seed + 2) * 120 - 30)
+  percent = (random(seed + 3) * 101).to_int_clamped(0, 100)
+  match (random(seed) * 8).to_int_clamped(0, 7) {
+    0 => :press(at)
+    1 => :press(vec2(88, 24).mix(at, 0.2))
+    2 | 3 => :point(at)
+    4 => if percent < 50 { :let_go } else { :leave }
+    5 => :place_lamp(percent % 12, percent < 70)
+    6 => :tune(Tuning { brightness: percent, green: 100 - percent, red: percent })
+    else => :trust_instinct(percent < 50)
+  }
+}
+
+test "a minute of wild play keeps the fish in bounds, and every sighting comes from a patch" {
+  set_time_limit(3m)
+  var world = World.new()
+  for step in 0..60 * steps_per_second {
+    if step % 10 == 0 { world.obey(random_order(step)) }
+    times_before = world.score.times_spotted
+    world.step()
+    expect 40 < world.fish.at.x < 136 and 10 < world.fish.at.y < 38
+    if world.score.times_spotted > times_before {
+      expect world.hunters.any(
+        hunter => world.view.patch_at(lattice.column_at(hunter.at.x)) is not none
+      )
+    }
+  }
+
+  expect world.score.times_spotted > 0
+}
