@@ -77,6 +77,12 @@ test "the strip shows the shadow as a dark patch, and marks it" {
   (open, shadow) = (seen_at(tab, 130.0, 67.0), seen_at(tab, 82.0, 67.0))
   expect open.b > 150 and shadow.b < 90
   expect seen_at(tab, 82.0, 64.1).r > 200 and seen_at(tab, 130.0, 64.1).r < 90
+
+  // The graph has blue on top and red at the bottom, and they all dip in the shadow.
+  (blue, green, red) =
+    (seen_at(tab, 130.0, 71.65), seen_at(tab, 130.0, 72.9), seen_at(tab, 130.0, 74.4))
+  expect blue.b > 170 and green.g > 140 and red.r > 160
+  expect seen_at(tab, 82.0, 71.65).b < 50 and seen_at(tab, 82.0, 74.4).b > 170
 }
 
 test "each hunter has a green eye, on a gray body" {
@@ -87,6 +93,9 @@ test "each hunter has a green eye, on a gray body" {
     expect eye.g > 200 and eye.g > eye.r + 30
     expect seen_at(tab, back_x, 58.3).r > seen_at(tab, back_x, 50.0).r + 15
   }
+
+  // Green arcs show where it's looking.
+  expect seen_at(tab, 30.5, 51.5).g > seen_at(tab, 30.5, 50.5).g + 40
 }
 
 test "a stroke along the belly places lamps, which fill in the shadow" {
@@ -202,12 +211,13 @@ test "the packets on show are red near the surface, and blue in the deep" {
   expect streaks_along(tab, 48.0, color => color.b > 110) >= 3
 }
 
-test "a jelly glows in its own color" {
+test "a jelly glows in its own color, and a far-off fish is a dark shape" {
   set_time_limit(3m)
   tab = open_sea()
   (green, violet) = (seen_at(tab, 43.1, 35.5), seen_at(tab, 118.8, 24.4))
   expect green.g > seen_at(tab, 50.0, 35.5).g + 60 and green.g > green.r + 60
   expect violet.r > seen_at(tab, 130.0, 24.4).r + 80
+  expect seen_at(tab, 39.0, 30.0).b < seen_at(tab, 36.0, 30.0).b - 8
 }
 
 test "left alone, the fish is spotted, learns to hide, and glows under the moon" {
