@@ -82,3 +82,35 @@ test "a minute of wild play keeps the fish in bounds, and every sighting comes f
 
   expect world.score.times_spotted > 0
 }
+
+test "the fish waits under the pointer, and swims on when it has gone" {
+  var world = World.new()
+  world.obey(:point(vec2(92, 24)))
+  run_for(edit world, 2)
+  expect world.fish.at == vec2(88, 24)
+
+  world.obey(:leave)
+  run_for(edit world, 2)
+  expect world.fish.at.x > 90
+}
+
+test "a narrow window follows the fish, but not while it's being dragged" {
+  var world = World.new()
+  world.obey(:press(vec2(92, 24)))
+  world.obey(:point(vec2(62, 24)))
+  run_for(edit world, 2)
+  expect world.fish.at.x < 62 and world.focus_x == 88
+
+  world.obey(:leave)
+  run_for(edit world, 2)
+  expect (world.focus_x - world.fish.at.x).abs() < 1
+}
+
+test "a jelly's flash lights the water above it" {
+  var world = World.new()
+  jelly =
+    jellies.swarm(world.time()).first_where(each => each.flash > 0) else panic("one is flashing")
+  world.tick_light()
+  (x, y) = (lattice.column_at(jelly.at.x), lattice.row_at(jelly.at.y) - 10)
+  expect world.sea.lights[2].at(x, y, :up) > 3 * world.sea.lights[2].at(x + 10, y, :up)
+}
