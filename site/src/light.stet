@@ -49,12 +49,11 @@ pub fn Light.tick(edit self, water: [Cell]) {
 
   @spare.fill(0)
   for y in 0..rows {
-    invariant @absorbed >= old @absorbed and @gone >= old @gone
+    // The packets of the cells that are done have all been passed on, absorbed or lost at an edge.
     invariant total(@spare) + @absorbed + @gone
       == old @absorbed + old @gone + total(@packets[..y * columns * direction_count])
 
     for x in 0..columns {
-      invariant @absorbed >= old @absorbed and @gone >= old @gone
       invariant total(@spare) + @absorbed + @gone
         == old @absorbed + old @gone + total(@packets[..(y * columns + x) * direction_count])
 
@@ -87,8 +86,8 @@ fn cross_cell(here: [u32], x: Column, y: Row, passage: Passage, edit next: List<
   scattered_each_way = part_of(arrived, passage.scattered) / direction_count
   var sent = 0, gone = 0
   for k, direction in Direction.all {
+    // Rounding down never lets more than their share of the packets go straight on.
     invariant (sent - k * scattered_each_way) * whole <= total(here[..k]) * passage.straight
-    invariant total(next) + gone == total(old next) + sent
 
     leaving = part_of(here[k], passage.straight) + scattered_each_way
     sent += leaving

@@ -1,4 +1,4 @@
-// The water and the three colors of light in it. Outside this module, an amount of light is an Rgb,
+// The water and the three colors of light in it. An Rgb here is an amount of light,
 // in which 1 is what enters one column of the sea in one tick at noon.
 import shading { Rgb, noise, rgb, vec2 }
 import ./lattice { Column, Direction, Row, cell_count, columns, rows }
