@@ -23,9 +23,13 @@ pub type Hunter {
   heading: F32,
   speed: F32,
 }
+  // It only keeps watch on patrol, when its eye is in the row whose light a View holds.
+  claim if @act is :patrolling { @at.y == 56 } else { @watch.suspicion == 0 }
 
 // A negative speed sets it off to the left.
 pub fn Hunter.new(x: F32, speed: F32) -> Hunter {
+  claim result.watch.suspicion == 0
+
   heading = shading.sign(speed)
   Hunter { at: vec2(x, patrol_depth), facing: heading, heading, speed: speed.abs() }
 }
@@ -35,10 +39,34 @@ pub fn Hunter.alertness(self) -> F32 {
   if @act is :lunging(_) { 1 } else { F32(@watch.suspicion) / F32(sight.patience) }
 }
 
+// It's on patrol, and there's a patch in its own column.
+pub spec fn Hunter.sees_patch(self, view: View) -> Bool {
+  @act is :patrolling and view.patch_at(lattice.column_at(@at.x)) is not none
+}
+
+// The fish is within 20 columns of an eye at this place.
+pub spec fn is_in_range(eye_at: Vec2, fish_at: Vec2) -> Bool {
+  (lattice.column_at(eye_at.x) - lattice.column_at(fish_at.x)).abs() <= 20
+}
+
 // It lunges at any patch that it's sure of, whether or not the fish is there.
 pub fn Hunter.look(edit self, view: View, fish_at: Vec2) -> Finding {
+  spec sees_patch = (old self).sees_patch(view)
+  spec before = old @watch.suspicion
+  spec is_sure = sees_patch and before == 59
+
   // Whatever else a hunter is doing, it only spots the fish by a patch in its own column.
   claim if result == :spotted { view.patch_at(lattice.column_at((old @at).x)) is not none }
+
+  // Once it's sure of a patch, it spots the fish if that's in range, and is fooled if not.
+  claim (result == :spotted) == (is_sure and is_in_range(old @at, fish_at))
+  claim (result == :nothing) == not is_sure
+  claim @watch.suspicion
+    == if is_sure { 0 } else if sees_patch { before + 1 } else { max(before - 1, 0) }
+
+  // It lunges just when it's sure, and looking doesn't move it.
+  claim if is_sure { @act is :lunging(_) } else { identical(@act, old @act) }
+  claim identical(@at, old @at)
 
   if @act != :patrolling { return :nothing }
   finding = @watch.look(view, lattice.column_at(@at.x), lattice.column_at(fish_at.x))
@@ -48,6 +76,10 @@ pub fn Hunter.look(edit self, view: View, fish_at: Vec2) -> Finding {
 }
 
 pub fn Hunter.step(edit self, seconds: F32) {
+  // Only a look can change its suspicion, or end its patrol.
+  claim @watch == old @watch
+  claim if old @act is :patrolling { @act is :patrolling }
+
   match @act {
     :patrolling => @patrol(seconds)
     :lunging(target) => @lunge(target, seconds)
@@ -69,6 +101,8 @@ fn Hunter.patrol(edit self, seconds: F32) {
 }
 
 fn Hunter.lunge(edit self, target: Vec2, seconds: F32) {
+  proved require @act is :lunging(_)
+
   to_target = target - @at
   if to_target.x.abs() > 1 { @heading = shading.sign(to_target.x) }
   @pitch = mix(@pitch, (-to_target.y).atan2(to_target.x.abs()), seconds * 9)
@@ -77,6 +111,8 @@ fn Hunter.lunge(edit self, target: Vec2, seconds: F32) {
 }
 
 fn Hunter.sink(edit self, seconds: F32) {
+  proved require @act is :sinking
+
   height = patrol_depth - @at.y
   @pitch = mix(@pitch, -min(height * 0.06, 0.7), seconds * 2)
   @at += vec2(@facing * 5, clamp(0.3 - @pitch * 14, 0, 9)) * seconds

@@ -50,3 +50,23 @@ test "it lunges at a shadow that isn't the fish's too" {
   expect hunt(edit hunter, shadowed(), vec2(130, 24), 10) == :fooled
   expect hunter.act is :lunging(_)
 }
+
+// What a hunter that keeps still in the shadow, in column 75, finds at its sixtieth look.
+fn finding_for(fish_x: F32) -> Finding {
+  var hunter = Hunter.new(75.5, 5)
+  for _ in 0..59 { expect hunter.look(shadowed(), vec2(fish_x, 24)) == :nothing }
+  hunter.look(shadowed(), vec2(fish_x, 24))
+}
+
+test "its range is 20 columns to each side, and not one more" {
+  expect finding_for(54.9) == :fooled and finding_for(55) == :spotted
+  expect finding_for(95.9) == :spotted and finding_for(96) == :fooled
+}
+
+test "it lunges at the fish that it spots, and up at a patch that fools it" {
+  for (fish_x, target) in [(F32(60), vec2(60, 27)), (F32(130), vec2(84, 34))] {
+    var hunter = Hunter.new(75, 5)
+    for _ in 0..60 { _ = hunter.look(shadowed(), vec2(fish_x, 24)) }
+    expect hunter.act == :lunging(target)
+  }
+}

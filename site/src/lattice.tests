@@ -17,3 +17,13 @@ test "light leaves by all four edges, and doesn't wrap around" {
   expect follow(0, 30, :left, 1) is none and follow(175, 30, :right, 1) is none
   expect follow(80, 0, :up, 1) is none and follow(80, 63, :down, 1) is none
 }
+
+// The claims about hunters speak of columns, and this ties those to the places that are drawn.
+test "a place is in the cell that it's drawn in, or else in the nearest one" {
+  for k in -20..200 {
+    for within in [F32(0), 0.5, 0.999] {
+      expect column_at(F32(k) + within) == k.clamp(0, 175)
+      expect row_at(F32(k) + within) == k.clamp(0, 63)
+    }
+  }
+}

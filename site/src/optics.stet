@@ -53,6 +53,8 @@ pub fn Spectrum.by(count: fn(Color) -> u32) -> Spectrum {
 }
 
 pub fn Spectrum.of(self, color: Color) -> u32 {
+  claim result == [@red, @green, @blue][Int(color)]
+
   match color {
     :red => @red
     :green => @green

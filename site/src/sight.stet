@@ -39,6 +39,7 @@ pub fn View.patch_in(self, x: Column, color: Color) -> Patch? {
 // A patch in any color. Blue comes first, since most of the light down here is blue.
 pub fn View.patch_at(self, x: Column) -> Patch? {
   claim (result is none) == every color: Color { @patch_in(x, color) is none }
+  claim any color: Color { @patch_in(x, color) == result }
 
   @patch_in(x, :blue) else @patch_in(x, :green) else @patch_in(x, :red)
 }
@@ -55,12 +56,13 @@ pub fn Watch.new() -> Watch { Watch {} }
 
 pub fn Watch.look(edit self, view: View, eye: Column, fish: Column) -> Finding {
   spec sees_patch = view.patch_at(eye) is not none
-  spec is_sure = sees_patch and old @suspicion == patience - 1
+  spec is_sure = sees_patch and old @suspicion == 59
 
   // The fish is spotted only by an eye that sees a patch, and always by one that goes on seeing it.
-  claim (result == :spotted) == (is_sure and (eye - fish).abs() <= striking_range)
+  claim (result == :spotted) == (is_sure and (eye - fish).abs() <= 20)
   claim (result == :nothing) == not is_sure
   claim if sees_patch and not is_sure { @suspicion == old @suspicion + 1 }
+  claim if is_sure { @suspicion == 0 }
   claim if not sees_patch { @suspicion == max(old @suspicion - 1, 0) }
 
   // A fish whose light is a good match is never attacked, however suspicious the hunter was.
@@ -81,7 +83,7 @@ pub fn Watch.look(edit self, view: View, eye: Column, fish: Column) -> Finding {
 }
 
 // No column gets over a tenth more of any color than another does.
-spec fn is_nearly_even(view: View) -> Bool {
+pub spec fn is_nearly_even(view: View) -> Bool {
   every color: Color {
     every a in view.light {
       every b in view.light { 10 * Int(a.of(color)) <= 11 * Int(b.of(color)) }
