@@ -39,9 +39,9 @@ pub fn Hunter.alertness(self) -> F32 {
   if @act is :lunging(_) { 1 } else { F32(@watch.suspicion) / F32(sight.patience) }
 }
 
-// It's on patrol, and there's a patch in its own column.
-pub spec fn Hunter.sees_patch(self, view: View) -> Bool {
-  @act is :patrolling and view.patch_at(lattice.column_at(@at.x)) is not none
+// There's a patch in its own column.
+pub spec fn Hunter.is_under_patch(self, view: View) -> Bool {
+  view.patch_at(lattice.column_at(@at.x)) is not none
 }
 
 // The fish is within 20 columns of an eye at this place.
@@ -51,7 +51,7 @@ pub spec fn is_in_range(eye_at: Vec2, fish_at: Vec2) -> Bool {
 
 // It lunges at any patch that it's sure of, whether or not the fish is there.
 pub fn Hunter.look(edit self, view: View, fish_at: Vec2) -> Finding {
-  spec sees_patch = (old self).sees_patch(view)
+  spec sees_patch = old @act is :patrolling and (old self).is_under_patch(view)
   spec before = old @watch.suspicion
   spec is_sure = sees_patch and before == 59
 

@@ -2,7 +2,7 @@
 import shading { Vec2, mix, random, vec2 }
 import ./fish { Fish }
 import ./hand { Hand }
-import ./hunter { Hunter }
+import ./hunter { Hunter, is_in_range }
 import ./jellies
 import ./lamps { Lamps, Socket, Tuning }
 import ./lattice
@@ -35,6 +35,9 @@ pub type World {
 }
 
 pub fn World.new() -> World {
+  claim result.score.times_spotted == 0 and result.score.best == 0
+  claim every hunter in result.hunters { hunter.watch.suspicion == 0 }
+
   sea = Sea.new()
   var world = World { sky: Sky.new(opening_time), view: sea.view(), sea }
 
@@ -58,6 +61,9 @@ pub type Order =
   | trust_instinct(Bool)
 
 pub fn World.obey(edit self, order: Order) {
+  // An order only moves the hand or changes the lamps. So none counts a sighting, or undoes one.
+  claim identical(self, World { ..old self, hand: @hand, lamps: @lamps })
+
   match order {
     :press(at) => @hand.press(at, @fish, @sky, edit @lamps)
     :point(at) => @hand.move(at, @fish, edit @lamps)
@@ -71,13 +77,41 @@ pub fn World.obey(edit self, order: Order) {
 
 // Things move at every step, and the light ticks at every other one.
 pub fn World.step(edit self) {
+  spec spotted_before = old @score.times_spotted
+  spec unseen_before = old @score.unseen
+  spec is_tick = (old @steps + 1) % 2 == 0
+  claim @steps == old @steps + 1 and @hunters.size == old @hunters.size
+
+  // The fish is never spotted unless a hunter near it has a patch in its eye.
+  claim if @score.times_spotted != spotted_before {
+    any hunter in @hunters {
+      hunter.is_under_patch(@view) and is_in_range(hunter.at, @fish.at)
+    }
+  }
+
+  // The hunters look once at each tick, and the score counts every one that spots the fish.
+  claim every k, hunter in @hunters {
+    if is_tick {
+      has_looked(old @hunters[k], hunter, @view)
+    } else {
+      hunter.watch == old @hunters[k].watch
+    }
+  }
+
+  claim @score.times_spotted
+    == spotted_before + if is_tick { spotters(old @hunters, @hunters, @view, @fish.at) } else { 0 }
+
+  // The clock starts again at a sighting, and at no other time.
+  claim @score.unseen == if @score.times_spotted == spotted_before { unseen_before + 1 } else { 0 }
+  claim @score.best == max(old @score.best, unseen_before + 1)
+
   @steps += 1
   @score.step()
   @sky.step(@time(), step_seconds)
   @hand.step(step_seconds, edit @fish, edit @sky, edit @silt)
   @fish.step(step_seconds, is_calmed: @hand.is_calming(@fish))
   if @hand.grip == :open { @focus_x = mix(@focus_x, @fish.at.x, step_seconds * 3) }
-  for edit hunter in @hunters { hunter.step(step_seconds) }
+  move_hunters(edit @hunters)
   @shed_silt()
   @silt.step(@time(), step_seconds)
   if @steps % 2 == 0 {
@@ -97,8 +131,33 @@ fn World.shed_silt(edit self) {
   }
 }
 
+fn move_hunters(edit hunters: [Hunter]) {
+  claim every k, hunter in hunters {
+    hunter.watch == old hunters[k].watch
+      and if old hunters[k].act is :patrolling { hunter.act is :patrolling }
+  }
+
+  for edit hunter in hunters { hunter.step(step_seconds) }
+}
+
 fn World.let_hunters_look(edit self) {
-  for edit hunter in @hunters {
+  spec before = old @hunters
+  spec score = old @score
+  claim @steps == old @steps and @view == old @view and @hunters.size == before.size
+  claim every k, hunter in @hunters { has_looked(before[k], hunter, @view) }
+  claim @score.times_spotted == score.times_spotted + spotters(before, @hunters, @view, @fish.at)
+  claim has_kept_time(score, @score)
+
+  for k, edit hunter in @hunters {
+    invariant identical(@fish.at, old @fish.at) and has_kept_time(score, @score)
+    invariant every j in 0..k {
+      has_looked(before[j], @hunters[j], @view) and identical(@hunters[j].at, before[j].at)
+    }
+
+    invariant @score.times_spotted
+      == score.times_spotted
+        + range_list(0, k).count(j => spots(before[j], before[j], @view, @fish.at))
+
     if hunter.look(@view, @fish.at) == :spotted {
       @score.record_sighting()
       @fish.flee(hunter.at.x)
@@ -117,4 +176,33 @@ fn World.tick_light(edit self) {
   @lamps.shine(@fish, edit @sea, @sky.sun.lean)
   for jelly in jellies.swarm(@time()) { jelly.shine(edit @sea) }
   @view = @sea.view()
+}
+
+// ## What a tick does to the hunters and the score
+
+// On patrol, its suspicion has risen if it's under a patch, and has faded if it isn't.
+spec fn has_looked(before: Hunter, after: Hunter, view: View) -> Bool {
+  suspicion = before.watch.suspicion + if after.is_under_patch(view) { 1 } else { -1 }
+  if after.act is :patrolling {
+    after.watch.suspicion == max(suspicion, 0)
+  } else {
+    suspicion == 60 or before.act is not :patrolling
+  }
+}
+
+// It was one look short of being sure, and is now under a patch with the fish in range.
+spec fn spots(before: Hunter, after: Hunter, view: View, fish_at: Vec2) -> Bool {
+  before.watch.suspicion == 59 and after.is_under_patch(view) and is_in_range(after.at, fish_at)
+}
+
+spec fn spotters(before: [Hunter], after: [Hunter], view: View, fish_at: Vec2) -> Int {
+  require before.size == after.size
+
+  range_list(0, after.size).count(k => spots(before[k], after[k], view, fish_at))
+}
+
+// The clock is as it was, unless a sighting has started it again.
+spec fn has_kept_time(before: Score, after: Score) -> Bool {
+  after.best == before.best
+    and after.unseen == if after.times_spotted == before.times_spotted { before.unseen } else { 0 }
 }

@@ -17,6 +17,30 @@ test "a fish that's short of lamps is spotted, and darts away" {
   expect world.hunters.count(hunter => hunter.act is :lunging(_)) == 1
 }
 
+test "a hunter that's fooled by silt far from the fish lunges, but that isn't a sighting" {
+  var world = World.new()
+  world.obey(:press(vec2(148, 45)))
+  var steps = 0
+  while steps < 600 and world.hunters[1].act == :patrolling {
+    world.step()
+    steps += 1
+  }
+
+  expect world.hunters[1].act is :lunging(_) and world.hunters[1].at.x - world.fish.at.x > 40
+  expect world.score.times_spotted == 0 and world.score.unseen == steps
+  expect world.fish.mood == :cruising
+}
+
+test "two hunters that are sure at the same tick each count a sighting" {
+  var world = World.new()
+  world.hunters = [Hunter.new(80, 0), Hunter.new(80, 0), Hunter.new(140, 0)]
+  for _ in 0..119 { world.step() }
+  expect world.score.times_spotted == 0
+
+  world.step()
+  expect (world.score.times_spotted, world.score.unseen, world.score.best) == (2, 0, 120)
+}
+
 test "a plume of silt comes by itself, and dims the light below it" {
   var world = World.new()
   world.steps = 30 * steps_per_second
