@@ -176,6 +176,8 @@ test "the figures in the ledger add up, and more red than blue has been absorbed
   set_time_limit(3m)
   tab = open_sea()
   tab.click("Count the packets")
+  expect texts_of(tab, ".ledger th") == ["Packets", "Red", "Green", "Blue"]
+
   cells = texts_of(tab, ".ledger td")
   expect [cells[0], cells[4], cells[8], cells[12]] == ["Traveling", "Absorbed", "Gone", "Emitted"]
 

@@ -104,7 +104,7 @@ task play {
 
     // Counting is slow, and figures that changed at every frame couldn't be read.
     if now >= next_count {
-      (@counted, next_count) = (ledger.lines(world.sea.lights), now + 500.0)
+      (@counted, next_count) = (ledger.lines(world.sea), now + 500.0)
     }
   }
 }

@@ -12,11 +12,18 @@ pub const packets_at_noon: F32 = 200_000
 // The hunters' eyes are at this depth.
 pub const eye_row = 56
 
-// `lights` has one for each Color, in order.
 pub type Sea { pub water: List<Cell>, pub readonly lights: List<Light> }
+  // There's one light for each Color, in order.
+  claim @lights.size == 3 and every k, light in @lights { Int(light.color) == k }
 
 pub fn Sea.new() -> Sea {
   Sea { water: List.filled(cell_count, Cell {}), lights: Color.all.map(color => Light.new(color)) }
+}
+
+pub fn Sea.light(self, color: Color) -> read Light {
+  claim result.color == color
+
+  @lights[Int(color)]
 }
 
 pub fn Sea.tick(edit self) {
@@ -95,7 +102,7 @@ fn let_in_from_side(edit light: Light, direction: Direction) {
 
 // The packets in a cell that are coming from straight above, or nearly so.
 fn Sea.from_above(self, x: Column, y: Row, color: Color) -> Int {
-  light = @lights[Int(color)]
+  light = @light(color)
   Int(light.at(x, y, :steep_left)) + light.at(x, y, :down) + light.at(x, y, :steep_right)
 }
 

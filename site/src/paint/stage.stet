@@ -10,9 +10,9 @@ pub data Packets { red: gpu.Buffer<u32>, green: gpu.Buffer<u32>, blue: gpu.Buffe
 
 pub fn Packets.of(sea: Sea) -> Packets {
   Packets {
-    red: gpu.Buffer.of(sea.lights[0].packets),
-    green: gpu.Buffer.of(sea.lights[1].packets),
-    blue: gpu.Buffer.of(sea.lights[2].packets),
+    red: gpu.Buffer.of(sea.light(:red).packets),
+    green: gpu.Buffer.of(sea.light(:green).packets),
+    blue: gpu.Buffer.of(sea.light(:blue).packets),
   }
 }
 
