@@ -123,6 +123,8 @@ fn by_color(amount: fn(Color) -> F32) -> Rgb { rgb(amount(:red), amount(:green),
 
 // An eye gathers light from a few columns on each side, and most from its own.
 fn Sea.seen_from(self, x: Column, color: Color) -> u32 {
+  claim result == received(@light(color), x)
+
   var sum = 0
   for offset in -4..=4 {
     sum += @from_above((x + offset).clamp(0, columns - 1), eye_row, color) * (5 - offset.abs())
@@ -132,5 +134,65 @@ fn Sea.seen_from(self, x: Column, color: Color) -> u32 {
 }
 
 pub fn Sea.view(self) -> View {
+  claim @is_seen_as(result)
+
   View { light: List.filled_by(columns, x => Spectrum.by(color => @seen_from(x, color))) }
+}
+
+// ## What an eye should receive
+
+// In each column and each color, the view has what an eye receives from that color's packets.
+pub spec fn Sea.is_seen_as(self, view: View) -> Bool {
+  every light in @lights {
+    every x in 0..columns { view.light[x].of(light.color) == received(light, x) }
+  }
+}
+
+// An average of nine columns, in which the eye's own counts five times and the farthest count once.
+spec fn received(light: Light, x: Int) -> Int {
+  own = 5 * falling(light, x)
+  near = 4 * (falling(light, x - 1) + falling(light, x + 1))
+    + 3 * (falling(light, x - 2) + falling(light, x + 2))
+  far = 2 * (falling(light, x - 3) + falling(light, x + 3))
+    + falling(light, x - 4)
+    + falling(light, x + 4)
+  (own + near + far) / 25
+}
+
+// The packets at the hunters' depth that are going straight down, or steeply. Past a side of the
+// sea, the last column stands in.
+spec fn falling(light: Light, x: Int) -> Int {
+  column = x.clamp(0, columns - 1)
+  Int(light.at(column, 56, :steep_left))
+    + light.at(column, 56, :down)
+    + light.at(column, 56, :steep_right)
+}
+
+// If what's falling in every column is at most a tenth above some level, no eye sees a patch,
+// whatever other light there is in the sea.
+pub proof fn even_light_has_no_patch(sea: Sea, view: View, level: Spectrum, eye: Column) {
+  require sea.is_seen_as(view)
+  require every color: Color {
+    every x in 0..columns { is_near(falling(sea.light(color), x), level.of(color)) }
+  }
+
+  claim view.patch_at(eye) is none
+
+  prove every color: Color { view.patch_in(eye, color) is none } by {
+    prove every x in 0..columns { is_near(view.light[x].of(color), level.of(color)) } by {
+      average_is_near(sea.light(color), level.of(color), x)
+    }
+  }
+}
+
+spec fn is_near(packets: Int, level: Int) -> Bool { level <= packets <= level + level / 10 }
+
+proof fn average_is_near(light: Light, level: Int, x: Column) {
+  require every column in 0..columns { is_near(falling(light, column), level) }
+
+  claim is_near(received(light, x), level)
+
+  prove every column in -4..columns + 4 { is_near(falling(light, column), level) } by {
+    prove falling(light, column) == falling(light, column.clamp(0, columns - 1))
+  }
 }

@@ -34,3 +34,25 @@ test "open water has no patches, and a body casts one straight below it" {
   shine(edit sea, 40)
   expect sea.view().patch_at(60) == :dark and sea.view().patch_at(100) is none
 }
+
+// What the eyes see of 25,000 blue packets in one slot.
+fn blue_seen(x: Column, y: Row, direction: Direction) -> List<u32> {
+  var sea = Sea.new()
+  sea.emit(x, y, direction, rgb(0, 0, 0.125))
+  view = sea.view()
+  expect view.light.all(seen => seen.red == 0 and seen.green == 0)
+  view.light.map(seen => seen.blue)
+}
+
+test "an eye only receives the packets in its own row that are going down, or steeply down" {
+  seen = Direction.all.filter(direction => blue_seen(80, 56, direction).any(n => n > 0))
+  expect seen == [:steep_left, :down, :steep_right]
+  expect blue_seen(80, 55, :down).max() == 0 and blue_seen(80, 57, :down).max() == 0
+}
+
+test "an eye gathers from four columns on each side, and the last column stands in past an edge" {
+  expect blue_seen(80, 56, :down)[75..86]
+    == [0, 1000, 2000, 3000, 4000, 5000, 4000, 3000, 2000, 1000, 0]
+  expect blue_seen(0, 56, :down)[..6] == [15_000, 10_000, 6000, 3000, 1000, 0]
+  expect blue_seen(175, 56, :down)[170..] == [0, 1000, 3000, 6000, 10_000, 15_000]
+}

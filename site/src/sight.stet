@@ -83,7 +83,7 @@ pub fn Watch.look(edit self, view: View, eye: Column, fish: Column) -> Finding {
 }
 
 // No column gets over a tenth more of any color than another does.
-pub spec fn is_nearly_even(view: View) -> Bool {
+spec fn is_nearly_even(view: View) -> Bool {
   every color: Color {
     every a in view.light {
       every b in view.light { 10 * Int(a.of(color)) <= 11 * Int(b.of(color)) }

@@ -33,6 +33,8 @@ pub type World {
   pub readonly focus_x: F32 = 88,
   steps: Int = 0,
 }
+  // The view is never out of date, so the hunters and the strip go by the packets in the sea.
+  claim @sea.is_seen_as(@view)
 
 pub fn World.new() -> World {
   claim result.score.times_spotted == 0 and result.score.best == 0
@@ -169,12 +171,13 @@ fn World.let_hunters_look(edit self) {
 }
 
 fn World.tick_light(edit self) {
+  time = @time()
   @fish.cover(edit @sea.water)
   @silt.cloud(edit @sea.water)
   @sea.tick()
-  @sea.let_in_daylight(@sky, @time())
+  @sea.let_in_daylight(@sky, time)
   @lamps.shine(@fish, edit @sea, @sky.sun.lean)
-  for jelly in jellies.swarm(@time()) { jelly.shine(edit @sea) }
+  for jelly in jellies.swarm(time) { jelly.shine(edit @sea) }
   @view = @sea.view()
 }
 
