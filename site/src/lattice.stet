@@ -50,6 +50,25 @@ pub inline fn neighbor(x: Column, y: Row, direction: Direction) -> (Column, Row)
   (try Column.of(x + across), try Row.of(y + direction.dy))
 }
 
+// A slot, as the claims name it.
+pub data Slot { x: Column, y: Row, direction: Direction }
+
+pub spec fn Slot.index(self) -> Int { slot_at(@x, @y, @direction) }
+
+// The cell that its packets have just come from, or none if that would be outside the sea.
+pub spec fn Slot.origin(self) -> (Column, Row)? {
+  opaque
+
+  from_y = try Row.of(@y - @direction.dy)
+  is_sidestep = from_y % @direction.period == @direction.period / 2
+  (try Column.of(if is_sidestep { @x - @direction.dx } else { @x }), from_y)
+}
+
+// Only one cell sends packets to a slot, and it's the one whose `neighbor` that slot is in.
+pub proof fn origin_undoes_neighbor(x: Column, y: Row, to: Slot) {
+  claim (to.origin() == some((x, y))) == (neighbor(x, y, to.direction) == some((to.x, to.y)))
+}
+
 // The column or the row that a place is in. Past an edge, it's the nearest one inside.
 pub inline fn column_at(x: F32) -> Column { x.to_int_clamped(0, columns - 1) }
 

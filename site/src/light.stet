@@ -1,7 +1,9 @@
 // The packets of light of one color. Other modules can only add packets and let a tick pass, so the
 // count is kept whatever they do.
-import ./lattice { Column, Direction, Row, cell_at, columns, direction_count, rows, slot_at }
+import ./lattice { Column, Direction, Row, Slot, cell_at, columns, direction_count, rows, slot_at }
 import ./optics { Cell, Color, Passage, part_of, whole }
+
+part light_proofs
 
 // `packets` has the number that are traveling in each of the lattice's slots. A tick moves them to
 // `spare`, and then the two lists trade places.
@@ -17,6 +19,8 @@ pub type Light {
   claim @emitted == total(@packets) + @absorbed + @gone
 
 pub fn Light.new(color: Color) -> Light {
+  claim result.color == color and result.emitted == 0 and result.absorbed == 0 and result.gone == 0
+
   dark = List.filled(lattice.slot_count, u32(0))
   Light { color, packets: dark, spare: dark }
 }
@@ -35,6 +39,7 @@ pub fn Light.traveling(self) -> Int {
 pub fn Light.emit(edit self, x: Column, y: Row, direction: Direction, count: u32) {
   claim @emitted == old @emitted + count and @absorbed == old @absorbed and @gone == old @gone
   claim @at(x, y, direction) == (old self).at(x, y, direction) + count
+  claim every k, packets in @packets { k == slot_at(x, y, direction) or packets == old @packets[k] }
 
   @packets[slot_at(x, y, direction)] += count
   @emitted += count
@@ -47,13 +52,29 @@ pub fn Light.tick(edit self, water: [Cell]) {
   // A tick makes no light, and nothing that's absorbed or gone comes back.
   claim @emitted == old @emitted and @absorbed >= old @absorbed and @gone >= old @gone
 
+  // Every packet goes just where the lattice and the optics say.
+  claim @follows(old self, water)
+
+  // No packet jumps a cell, or gets through a body.
+  claim every slot: Slot {
+    @packets[slot.index()] == 0 or (old self).had_next_to(slot, @packets[slot.index()], water)
+  } by {
+    comes_from_next_door(old self, water, slot)
+  }
+
+  spec before = self
   @spare.fill(0)
   for y in 0..rows {
+    invariant has_passed_on(before, water, y * columns, @spare)
+    invariant @gone == old @gone + before.escaping(water, y * columns)
+
     // The packets of the cells that are done have all been passed on, absorbed or lost at an edge.
     invariant total(@spare) + @absorbed + @gone
       == old @absorbed + old @gone + total(@packets[..y * columns * direction_count])
 
     for x in 0..columns {
+      invariant has_passed_on(before, water, y * columns + x, @spare)
+      invariant @gone == old @gone + before.escaping(water, y * columns + x)
       invariant total(@spare) + @absorbed + @gone
         == old @absorbed + old @gone + total(@packets[..(y * columns + x) * direction_count])
 
@@ -74,10 +95,14 @@ data Losses { absorbed: Int, gone: Int }
 // are shared equally among the directions, and any that are left over by rounding are absorbed.
 fn cross_cell(here: [u32], x: Column, y: Row, passage: Passage, edit next: List<u32>) -> Losses {
   require here.size == direction_count
+  proved require next.size == lattice.slot_count
 
   // A cell never sends on more than it was given, and none of it goes missing.
   claim result.absorbed >= 0 and result.gone >= 0
   claim total(next) + result.absorbed + result.gone == total(old next) + total(here)
+
+  claim has_sent(here, x, y, passage, direction_count, old next, next)
+  claim result.gone == spill(here, x, y, passage, direction_count)
 
   // Light is only counted as gone at the edge of the sea.
   claim if 0 < x < columns - 1 and 0 < y < rows - 1 { result.gone == 0 }
@@ -85,12 +110,24 @@ fn cross_cell(here: [u32], x: Column, y: Row, passage: Passage, edit next: List<
   arrived = here.sum(count => Int(count))
   scattered_each_way = part_of(arrived, passage.scattered) / direction_count
   var sent = 0, gone = 0
+
+  // The slots that this cell writes to are just those whose origin it is.
+  prove every to: Slot {
+    (to.origin() == some((x, y))) == (lattice.neighbor(x, y, to.direction) == some((to.x, to.y)))
+  } by {
+    lattice.origin_undoes_neighbor(x, y, to)
+  }
+
   for k, direction in Direction.all {
+    invariant has_sent(here, x, y, passage, k, old next, next)
+    invariant gone == spill(here, x, y, passage, k)
+
     // Rounding down never lets more than their share of the packets go straight on.
     invariant (sent - k * scattered_each_way) * whole <= total(here[..k]) * passage.straight
 
     leaving = part_of(here[k], passage.straight) + scattered_each_way
     sent += leaving
+    prove leaving == outflow(here, passage, direction)
     if lattice.neighbor(x, y, direction) is some((next_x, next_y)) {
       next[slot_at(next_x, next_y, direction)] += u32(leaving)
     } else {
@@ -99,6 +136,75 @@ fn cross_cell(here: [u32], x: Column, y: Row, passage: Passage, edit next: List<
   }
 
   Losses { absorbed: arrived - sent, gone }
+}
+
+// ## What a tick should do
+
+// It's what `before` becomes in one tick. Since the count is kept, this also fixes what's absorbed.
+pub spec fn Light.follows(self, before: Light, water: [Cell]) -> Bool {
+  water.size == lattice.cell_count
+    and @color == before.color
+    and @emitted == before.emitted
+    and @gone == before.gone + before.escaping(water, lattice.cell_count)
+    and every slot: Slot { @packets[slot.index()] == before.arriving(water, slot) }
+}
+
+// A slot gets what the cell behind it sends that way, and nothing else.
+spec fn Light.arriving(self, water: [Cell], slot: Slot) -> Int {
+  require water.size == lattice.cell_count
+
+  (x, y) = slot.origin() else return 0
+  outflow(@in_cell(x, y), optics.passage(water[cell_at(x, y)], @color), slot.direction)
+}
+
+// What a cell sends one way: the straight share of the packets that were going that way, and a
+// twelfth of the scattered share of all of them.
+spec fn outflow(here: [u32], passage: Passage, direction: Direction) -> Int {
+  require here.size == direction_count
+
+  here[Int(direction)] * passage.straight / 4096 + total(here) * passage.scattered / 4096 / 12
+}
+
+// What the first so many cells send off the edge.
+spec fn Light.escaping(self, water: [Cell], cells: Int) -> Int {
+  require water.size == lattice.cell_count
+
+  range_list(0, cells).sum(cell => @escaping_from(water, cell))
+}
+
+spec fn Light.escaping_from(self, water: [Cell], cell: Int) -> Int {
+  require water.size == lattice.cell_count
+
+  x = Column.of(cell % columns) else return 0
+  y = Row.of(cell / columns) else return 0
+  spill(@in_cell(x, y), x, y, optics.passage(water[cell], @color), direction_count)
+}
+
+// What a cell sends off the edge, in the first so many directions.
+spec fn spill(here: [u32], x: Column, y: Row, passage: Passage, directions: Int) -> Int {
+  require here.size == direction_count, 0 <= directions <= direction_count
+
+  Direction.all[..directions].sum(direction => {
+    if lattice.neighbor(x, y, direction) is none { outflow(here, passage, direction) } else { 0 }
+  })
+}
+
+// There were at least this many packets in a cell that touches the slot's, and no body filled it.
+spec fn Light.had_next_to(self, slot: Slot, count: Int, water: [Cell]) -> Bool {
+  require water.size == lattice.cell_count
+
+  any x: Column {
+    any y: Row {
+      max((x - slot.x).abs(), (y - slot.y).abs()) == 1
+        and count <= total(@in_cell(x, y))
+        and water[cell_at(x, y)].cover < 255
+    }
+  }
+}
+
+spec fn Light.in_cell(self, x: Column, y: Row) -> [u32] {
+  first = cell_at(x, y) * direction_count
+  @packets[first..first + direction_count]
 }
 
 spec fn total(packets: [u32]) -> Int { packets.sum(count => Int(count)) }

@@ -27,6 +27,10 @@ pub fn Sea.light(self, color: Color) -> read Light {
 }
 
 pub fn Sea.tick(edit self) {
+  // Each color goes through the same water, once.
+  claim @water == old @water
+  claim every k, light in @lights { light.follows(old @lights[k], @water) }
+
   for edit light in @lights { light.tick(@water) }
 }
 
