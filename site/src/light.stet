@@ -138,6 +138,57 @@ fn cross_cell(here: [u32], x: Column, y: Row, passage: Passage, edit next: List<
   Losses { absorbed: arrived - sent, gone }
 }
 
+// ## Red is lost before blue
+
+// No slot holds more of this light than of the other.
+pub spec fn Light.is_fainter(self, other: Light) -> Bool {
+  every k, count in @packets { count <= other.packets[k] }
+}
+
+// As much of it was emitted as of the other, but no more is anywhere, and no less has been
+// absorbed.
+pub spec fn Light.trails(self, other: Light) -> Bool {
+  @emitted == other.emitted
+    and @is_fainter(other)
+    and @gone <= other.gone
+    and @absorbed >= other.absorbed
+}
+
+// `red` is any color that comes before `blue`, and each has had a tick in the same water.
+pub proof fn red_stays_behind(
+  red: Light,
+  blue: Light,
+  next_red: Light,
+  next_blue: Light,
+  water: [Cell],
+) {
+  require Int(red.color) < Int(blue.color), red.is_fainter(blue)
+  require next_red.follows(red, water), next_blue.follows(blue, water)
+
+  claim next_red.is_fainter(next_blue)
+  claim if red.trails(blue) { next_red.trails(next_blue) }
+
+  // A beam of 4,096 packets or more comes out of a cell with strictly less red, if no body is
+  // there.
+  claim every slot: Slot {
+    if slot.origin() is some((x, y))
+        and water[cell_at(x, y)].cover == 0
+        and blue.at(x, y, slot.direction) >= 4096 {
+      next_red.packets[slot.index()] < next_blue.packets[slot.index()]
+    }
+  } by {
+    if slot.origin() is some((x, y)) { less_flows_out(red, blue, water, x, y, slot.direction) }
+  }
+
+  prove every k in 0..lattice.slot_count { next_red.packets[k] <= next_blue.packets[k] } by {
+    spec slot = slot_numbered(k)
+    if slot.origin() is some((x, y)) { less_flows_out(red, blue, water, x, y, slot.direction) }
+  }
+
+  less_escapes(red, blue, water)
+  total_is_less(next_red.packets, next_blue.packets)
+}
+
 // ## What a tick should do
 
 // It's what `before` becomes in one tick. Since the count is kept, this also fixes what's absorbed.

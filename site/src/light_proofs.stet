@@ -58,3 +58,87 @@ proof fn outflow_is_limited(here: [u32], passage: Passage, direction: Direction)
   prove here[Int(direction)] * passage.straight <= total(here) * passage.straight
   prove total(here) * passage.straight + total(here) * passage.scattered <= total(here) * 4096
 }
+
+// ## Comparing two colors
+
+spec fn slot_numbered(index: Int) -> Slot {
+  require 0 <= index < lattice.slot_count
+  claim result.index() == index
+
+  cell = index / direction_count
+  Slot { x: cell % columns, y: cell / columns, direction: Direction.all[index % direction_count] }
+}
+
+proof fn total_is_less(fewer: [u32], more: [u32]) {
+  require fewer.size == more.size, every k, count in fewer { count <= more[k] }
+
+  claim total(fewer) <= total(more)
+
+  if fewer.size > 0 { total_is_less(fewer[1..], more[1..]) }
+}
+
+proof fn less_flows_out(
+  red: Light,
+  blue: Light,
+  water: [Cell],
+  x: Column,
+  y: Row,
+  direction: Direction,
+) {
+  require water.size == lattice.cell_count, Int(red.color) < Int(blue.color), red.is_fainter(blue)
+
+  spec cell = water[cell_at(x, y)]
+  spec of_red = outflow(red.in_cell(x, y), optics.passage(cell, red.color), direction)
+  spec of_blue = outflow(blue.in_cell(x, y), optics.passage(cell, blue.color), direction)
+  claim of_red <= of_blue
+  claim if cell.cover == 0 and blue.at(x, y, direction) >= 4096 { of_red < of_blue }
+
+  optics.red_is_lost_before_blue(cell)
+  total_is_less(red.in_cell(x, y), blue.in_cell(x, y))
+  outflow_grows(
+    red.in_cell(x, y),
+    blue.in_cell(x, y),
+    optics.passage(cell, red.color),
+    optics.passage(cell, blue.color),
+    direction,
+  )
+}
+
+proof fn outflow_grows(
+  fewer: [u32],
+  more: [u32],
+  narrow: Passage,
+  wide: Passage,
+  direction: Direction,
+) {
+  require fewer.size == direction_count, more.size == direction_count
+  require fewer[Int(direction)] <= more[Int(direction)], total(fewer) <= total(more)
+  require narrow.straight <= wide.straight, narrow.scattered <= wide.scattered
+
+  claim outflow(fewer, narrow, direction) <= outflow(more, wide, direction)
+  claim if narrow.straight < wide.straight and more[Int(direction)] >= 4096 {
+    outflow(fewer, narrow, direction) < outflow(more, wide, direction)
+  }
+
+  prove total(fewer) * narrow.scattered <= total(more) * wide.scattered
+  prove fewer[Int(direction)] * narrow.straight <= more[Int(direction)] * narrow.straight
+  prove more[Int(direction)] * narrow.straight <= more[Int(direction)] * wide.straight
+}
+
+proof fn less_escapes(red: Light, blue: Light, water: [Cell]) {
+  require water.size == lattice.cell_count, Int(red.color) < Int(blue.color), red.is_fainter(blue)
+
+  claim red.escaping(water, lattice.cell_count) <= blue.escaping(water, lattice.cell_count)
+
+  prove every cell in 0..lattice.cell_count {
+    red.escaping_from(water, cell) <= blue.escaping_from(water, cell)
+  } by {
+    spec (x, y) = (cell % columns, cell / columns)
+    prove every direction: Direction {
+      outflow(red.in_cell(x, y), optics.passage(water[cell], red.color), direction)
+        <= outflow(blue.in_cell(x, y), optics.passage(water[cell], blue.color), direction)
+    } by {
+      less_flows_out(red, blue, water, x, y, direction)
+    }
+  }
+}

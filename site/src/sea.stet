@@ -31,6 +31,16 @@ pub fn Sea.tick(edit self) {
   claim @water == old @water
   claim every k, light in @lights { light.follows(old @lights[k], @water) }
 
+  // Red never overtakes green, or green blue.
+  claim every k in 0..2 {
+    if old @lights[k].is_fainter(old @lights[k + 1]) {
+      @lights[k].is_fainter(@lights[k + 1])
+        and if old @lights[k].trails(old @lights[k + 1]) { @lights[k].trails(@lights[k + 1]) }
+    }
+  } by {
+    light.red_stays_behind(old @lights[k], old @lights[k + 1], @lights[k], @lights[k + 1], @water)
+  }
+
   for edit light in @lights { light.tick(@water) }
 }
 

@@ -56,3 +56,18 @@ test "an eye gathers from four columns on each side, and the last column stands 
   expect blue_seen(0, 56, :down)[..6] == [15_000, 10_000, 6000, 3000, 1000, 0]
   expect blue_seen(175, 56, :down)[170..] == [0, 1000, 3000, 6000, 10_000, 15_000]
 }
+
+test "a white flash loses red first, in every slot, as it meets silt, a body and a corner" {
+  var sea = Sea.new()
+  for k, edit cell in sea.water { cell.silt = u8(k * 37 % 256) }
+  for x in 0..6 { sea.water[lattice.cell_at(x, 7)].cover = u8(x * 51) }
+  for direction in Direction.all { sea.emit(3, 3, direction, rgb(5, 5, 5)) }
+  for _ in 0..12 {
+    sea.tick()
+    (red, green, blue) = (sea.light(:red), sea.light(:green), sea.light(:blue))
+    expect red.absorbed > green.absorbed > blue.absorbed
+    for k in 0..lattice.slot_count { expect red.packets[k] <= green.packets[k] <= blue.packets[k] }
+  }
+
+  expect 0 < sea.light(:red).gone < sea.light(:blue).gone
+}
