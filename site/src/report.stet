@@ -35,6 +35,19 @@ pub data Report {
 }
 
 pub fn Report.of(world: World) -> Report {
+  // The page is given the world's own score, in whole seconds.
+  claim result.times_spotted == world.score.times_spotted
+  claim result.seconds_unseen == world.score.unseen / 60
+    and result.best_seconds == world.score.best / 60
+
+  // It says "Spotted!" for two seconds after a sighting, and at no other time.
+  spec is_just_spotted = world.score.times_spotted > 0 and world.score.unseen < 120
+  claim (result.status == :spotted) == is_just_spotted
+
+  // Otherwise it says "Hidden" just when there's no column from which the fish could be spotted.
+  claim (result.status == :hidden)
+    == (not is_just_spotted and not is_exposed(world.view, world.fish.at.x))
+
   wanted = Tuning.to_hide(world.fish, world.sea)
   is_showing = has_patch_under(world.view, world.fish.at.x)
   was_just_spotted = world.score.times_spotted > 0 and world.score.unseen < 2 * steps_per_second
@@ -52,12 +65,20 @@ pub fn Report.of(world: World) -> Report {
 
 // This looks in every column from which a hunter could spot the fish.
 fn has_patch_under(view: View, fish_x: F32) -> Bool {
-  reach = F32(sight.striking_range)
-  for x in lattice.column_at(fish_x - reach)..=lattice.column_at(fish_x + reach) {
+  claim result == is_exposed(view, fish_x)
+
+  (fish, reach) = (lattice.column_at(fish_x), sight.striking_range)
+  for x in max(fish - reach, 0)..min(fish + reach + 1, lattice.columns) {
     if view.patch_at(x) is not none { return true }
   }
 
   false
+}
+
+spec fn is_exposed(view: View, fish_x: F32) -> Bool {
+  any eye in 0..lattice.columns {
+    (eye - lattice.column_at(fish_x)).abs() <= 20 and view.patch_at(eye) is not none
+  }
 }
 
 // The likeliest cause of a patch.
