@@ -107,6 +107,12 @@ pub fn World.step(edit self) {
   claim @score.unseen == if @score.times_spotted == spotted_before { unseen_before + 1 } else { 0 }
   claim @score.best == max(old @score.best, unseen_before + 1)
 
+  // Instinct never touches a player's lamps, and only takes over by itself after two sightings.
+  claim if old @lamps.keeper == :player { @lamps == old @lamps }
+  claim if old @lamps.keeper == :nobody {
+    @lamps.keeper == if is_tick and @score.times_spotted >= 2 { :instinct } else { :nobody }
+  }
+
   @steps += 1
   @score.step()
   @sky.step(@time(), step_seconds)
@@ -149,6 +155,11 @@ fn World.let_hunters_look(edit self) {
   claim every k, hunter in @hunters { has_looked(before[k], hunter, @view) }
   claim @score.times_spotted == score.times_spotted + spotters(before, @hunters, @view, @fish.at)
   claim has_kept_time(score, @score)
+  claim if old @lamps.keeper == :nobody and @score.times_spotted >= 2 {
+    @lamps.keeper == :instinct
+  } else {
+    @lamps == old @lamps
+  }
 
   for k, edit hunter in @hunters {
     invariant identical(@fish.at, old @fish.at) and has_kept_time(score, @score)

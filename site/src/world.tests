@@ -74,6 +74,24 @@ test "once the player has touched the lamps, instinct leaves them alone" {
     == Lamps { tuning: Tuning { brightness: 5, green: 6, red: 7 }, keeper: :player }
 }
 
+test "two steps give the light one tick, and nothing else takes a packet away" {
+  var world = World.new()
+  world.obey(:press(vec2(60, 10)))
+  for _ in 0..20 {
+    var ticked = copy world.sea
+    world.step()
+    expect world.sea == ticked
+
+    world.step()
+    ticked.water = world.sea.water
+    ticked.tick()
+    for k, light in world.sea.lights {
+      expect (light.absorbed, light.gone) == (ticked.lights[k].absorbed, ticked.lights[k].gone)
+      for slot, count in ticked.lights[k].packets { expect light.packets[slot] >= count }
+    }
+  }
+}
+
 // Presses and drags land anywhere in the window, and sometimes beyond it.
 fn random_order(seed: Int) -> Order {
   at = vec2(random(seed + 1) * 240 - 32, random(seed + 2) * 120 - 30)
