@@ -55,3 +55,10 @@ test "missing lamps leave a dark patch under their own end of the fish" {
 test "a tuning is the nearest one to its own light" (tuning: Tuning) {
   if tuning.brightness > 0 { expect Tuning.nearest_to(tuning.light()) == tuning }
 }
+
+test "instinct moves each slider by one at every other tick, and stops at what it wants" {
+  var lamps = Lamps { tuning: Tuning { brightness: 50, green: 50, red: 50 }, keeper: :instinct }
+  wanted = Tuning { brightness: 52, green: 90, red: 10 }
+  for tick in 1..=10 { lamps.follow_instinct(wanted, tick) }
+  expect lamps.tuning == Tuning { brightness: 52, green: 55, red: 45 }
+}

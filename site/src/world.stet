@@ -66,6 +66,10 @@ pub fn World.obey(edit self, order: Order) {
   // An order only moves the hand or changes the lamps. So none counts a sighting, or undoes one.
   claim identical(self, World { ..old self, hand: @hand, lamps: @lamps })
 
+  // Once an order has changed a lamp, they're the player's.
+  claim @lamps.keeper == :player
+    or (@lamps.is_placed == old @lamps.is_placed and @lamps.tuning == old @lamps.tuning)
+
   match order {
     :press(at) => @hand.press(at, @fish, @sky, edit @lamps)
     :point(at) => @hand.move(at, @fish, edit @lamps)

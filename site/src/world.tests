@@ -74,6 +74,44 @@ test "once the player has touched the lamps, instinct leaves them alone" {
     == Lamps { tuning: Tuning { brightness: 5, green: 6, red: 7 }, keeper: :player }
 }
 
+test "a lamp can be placed and taken away, and either takes the lamps back from instinct" {
+  var world = World.new()
+  for is_placed in [true, false] {
+    world.obey(:trust_instinct(true))
+    expect world.lamps.keeper == :instinct
+
+    world.obey(:place_lamp(2, is_placed))
+    expect world.lamps.is_placed[2] == is_placed and world.lamps.keeper == :player
+  }
+}
+
+test "instinct that's been switched off doesn't come back by itself" {
+  var world = World.new()
+  world.obey(:trust_instinct(false))
+  world.score.record_sighting()
+  world.score.record_sighting()
+  run_for(edit world, 1)
+  expect world.lamps == Lamps { keeper: :player }
+}
+
+test "letting go stops the pouring" {
+  var world = World.new()
+  world.obey(:press(vec2(40, 20)))
+  world.step()
+  world.obey(:let_go)
+  world.step()
+  expect world.silt.puffs.size == 3
+}
+
+test "the fish darts away from the side that the hunter is on" {
+  for (hunter_x, is_leftward) in [(F32(80), false), (F32(99), true)] {
+    var world = World.new()
+    world.hunters = [Hunter.new(hunter_x, 0)]
+    run_for(edit world, 2)
+    expect world.score.times_spotted == 1 and (world.fish.goal.x < world.fish.at.x) == is_leftward
+  }
+}
+
 test "two steps give the light one tick, and nothing else takes a packet away" {
   var world = World.new()
   world.obey(:press(vec2(60, 10)))
