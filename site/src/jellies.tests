@@ -21,3 +21,14 @@ test "every jelly flashes, but never for as long as a hunter's patience" {
     expect 30 < longest < sight.patience
   }
 }
+
+fn emitted_at(flash: F32) -> Int {
+  var sea = Sea.new()
+  Jelly { at: vec2(80.5, 30.5), size: 2, color: rgb(0, 0, 1), pulse: 0, flash }.shine(edit sea)
+  sea.light(:blue).emitted
+}
+
+test "a flash that's half as strong sends out half as many packets" {
+  expect emitted_at(0) == 0 and emitted_at(0.5) > 100_000
+  expect (emitted_at(1) - 2 * emitted_at(0.5)).abs() < 500
+}

@@ -62,3 +62,34 @@ test "instinct moves each slider by one at every other tick, and stops at what i
   for tick in 1..=10 { lamps.follow_instinct(wanted, tick) }
   expect lamps.tuning == Tuning { brightness: 52, green: 55, red: 45 }
 }
+
+// The blue packets that the lamps put in each column, in one tick.
+fn shone_by(is_placed: [Bool; 12]) -> List<Int> {
+  var sea = Sea.new(), shone = List.filled(lattice.columns, 0)
+  Lamps { is_placed, tuning: Tuning { brightness: 100, green: 0, red: 0 } }.shine(
+    Fish {},
+    edit sea,
+    0,
+  )
+  for slot, count in sea.light(:blue).packets {
+    shone[slot / lattice.direction_count % lattice.columns] += count
+  }
+
+  shone
+}
+
+test "a lamp lights just its own length of the belly, and an empty socket lights nothing" {
+  expect shone_by([false; 12]).sum() == 0
+  for socket in 0..12 {
+    var is_placed = [false; 12]
+    is_placed[socket] = true
+    shone = shone_by(is_placed)
+
+    // The fish's tail is at 73, and each socket is two and a half columns long.
+    first = 73 + socket * 5 / 2
+    for x, count in shone { expect (count > 0) == (first <= x < first + 3) }
+
+    // That length would get 600,000 at the spine, and the belly is at most ten rows deeper.
+    expect 490_000 < shone.sum() < 600_000
+  }
+}

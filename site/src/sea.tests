@@ -71,3 +71,30 @@ test "a white flash loses red first, in every slot, as it meets silt, a body and
 
   expect 0 < sea.light(:red).gone < sea.light(:blue).gone
 }
+
+test "light that leans to the right sends more of its fan that way" {
+  var sea = Sea.new()
+  sea.shine_down(80, 10, rgb(0, 0, 1), 0.5)
+  for k, count in [4000, 11_000, 21_000, 56_000, 63_000, 33_000, 12_000, 0, 0, 0, 0, 0] {
+    expect (Int(sea.light(:blue).at(80, 10, Direction.all[k])) - count).abs() <= 1
+  }
+}
+
+test "the waves even out, so that each column gets the light of the sky above it" {
+  var sea = Sea.new()
+  sky = Sky.new(85)
+  for tick in 0..1000 { sea.let_in_daylight(sky, F32(tick) * 7) }
+  for x in 0..columns {
+    entered = Direction.all.sum(direction => Int(sea.light(:blue).at(x, 0, direction)))
+    expect (F32(entered) / (1000 * 200_000 * sky.light_at(F32(x) + 0.5).b) - 1).abs() < 0.02
+  }
+}
+
+test "slanting light comes in at each side, as strong as it is just inside" {
+  var sea = Sea.new()
+  sea.emit(6, 10, :down_right, rgb(0, 0, 3))
+  sea.emit(169, 10, :down_left, rgb(0, 0, 6))
+  sea.let_in_daylight(Sky.new(85), 0)
+  expect sea.light(:blue).at(0, 10, :down_right) == 100_000
+  expect sea.light(:blue).at(175, 10, :down_left) == 200_000
+}

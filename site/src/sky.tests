@@ -28,3 +28,15 @@ test "the clouds keep coming back" {
   for second in 0..1000 { sky.step(F32(second), 1) }
   expect sky.clouds.all(cloud => -30 <= cloud.at.x <= 206)
 }
+
+test "the sun's rays lean away from the side that it's on" {
+  (morning, evening) = (Sun.at_time(40), Sun.at_time(130))
+  expect morning.at.x < 88 and morning.lean > 0.4
+  expect evening.at.x > 88 and evening.lean < -0.4
+}
+
+test "a day and a night take four minutes" {
+  expect [F32(169), 171, 239, 241].map(time => Sun.at_time(time).is_moon)
+    == [false, true, true, false]
+  expect Sun.at_time(240 + noon) == Sun.at_time(noon)
+}

@@ -194,3 +194,22 @@ test "a jelly's flash lights the water above it" {
   (x, y) = (lattice.column_at(jelly.at.x), lattice.row_at(jelly.at.y) - 10)
   expect world.sea.lights[2].at(x, y, :up) > 3 * world.sea.lights[2].at(x + 10, y, :up)
 }
+
+// The blue packets that are going one way, a tick after the lamps are set to this brightness.
+fn going(direction: lattice.Direction, brightness: lamps.Percent) -> Int {
+  var world = World.new(), count = 0
+  world.obey(:tune(Tuning { brightness, green: 0, red: 0 }))
+  world.tick_light()
+  for y in 0..lattice.rows {
+    for x in 0..lattice.columns { count += world.sea.light(:blue).at(x, y, direction) }
+  }
+
+  count
+}
+
+test "the lamps lean their light as far as the sun does" {
+  left = F32(going(:steep_left, 100) - going(:steep_left, 0))
+  right = F32(going(:steep_right, 100) - going(:steep_right, 0))
+  lean = Sky.new(opening_time).sun.lean
+  expect lean > 0.2 and ((right - left) / (right + left) - lean).abs() < 0.001
+}
