@@ -33,3 +33,15 @@ test "it darts well clear of a hunter, even from a corner, and then calms down" 
     expect (fish.at.x - escape_x).abs() < 3 and fish.mood == :cruising
   }
 }
+
+test "a cell on the outline is only partly covered, and the silt is left as it was" {
+  var water = List.filled(lattice.cell_count, Cell { silt: 9 })
+  Fish { at: vec2(60, 20.3) }.cover(edit water)
+  for x in 45..75 {
+    along = F32(x) + 0.5 - 60
+    covered = List.filled_by(lattice.rows, y => Int(cover_at(water, x, y))).sum()
+    expect (F32(covered) / 255 - (body.belly_at(along) - body.back_at(along))).abs() < 0.02
+  }
+
+  expect water.all(cell => cell.silt == 9)
+}

@@ -70,3 +70,11 @@ test "it lunges at the fish that it spots, and up at a patch that fools it" {
     expect hunter.act == :lunging(target)
   }
 }
+
+test "it slows down to stare at a patch" {
+  var calm = Hunter.new(70, 5), wary = Hunter.new(70, 5)
+  for _ in 0..59 { _ = wary.look(shadowed(), vec2(75, 24)) }
+  calm.step(1)
+  wary.step(1)
+  expect calm.at.x == 75 and 71.5 < wary.at.x < 71.6
+}

@@ -48,6 +48,9 @@ pub fn Report.of(world: World) -> Report {
   claim (result.status == :hidden)
     == (not is_just_spotted and not is_exposed(world.view, world.fish.at.x))
 
+  // The advice only says that no patch gives it away when that's so.
+  claim (result.advice == :experiment) == not is_exposed(world.view, world.fish.at.x)
+
   wanted = Tuning.to_hide(world.fish, world.sea)
   is_showing = has_patch_under(world.view, world.fish.at.x)
   was_just_spotted = world.score.times_spotted > 0 and world.score.unseen < 2 * steps_per_second

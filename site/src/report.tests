@@ -16,6 +16,20 @@ test "the advice names the worst fault first" {
   expect advice_for(70, 20, 2) == :place_lamps and advice_for(70, 20, 0) == :other_shade
 }
 
+test "the advice allows a twentieth in the brightness, and five points in each color" {
+  wanted = Tuning { brightness: 80, green: 70, red: 20 }
+  for (tuning, advice) in [
+    (Tuning { ..wanted, brightness: 75 }, Advice.too_dim),
+    (Tuning { ..wanted, brightness: 85 }, Advice.too_bright),
+    (Tuning { ..wanted, green: 64 }, Advice.wrong_color),
+    (Tuning { ..wanted, red: 26 }, Advice.wrong_color),
+    (Tuning { brightness: 76, green: 65, red: 25 }, Advice.other_shade),
+    (Tuning { brightness: 84, green: 75, red: 15 }, Advice.other_shade),
+  ] {
+    expect advise(Lamps { is_placed: [true; 12], tuning }, wanted) == advice
+  }
+}
+
 fn dark_bright_and_narrow(x: Int) -> Spectrum {
   match x {
     20..=39 | 150..=153 => Spectrum { blue: 0 }
@@ -27,6 +41,16 @@ fn dark_bright_and_narrow(x: Int) -> Spectrum {
 test "each wide patch gets one label, at its middle" {
   view = View { light: List.filled_by(lattice.columns, x => dark_bright_and_narrow(x)) }
   expect telltales(view) == [Telltale { patch: :dark, x: 30 }, Telltale { patch: :bright, x: 106 }]
+}
+
+test "a patch needs ten columns for a label" {
+  view = View {
+    light: List.filled_by(lattice.columns, x => Spectrum {
+      blue: if x is 40..=48 | 120..=129 { 0 } else { 50_000 },
+    }),
+  }
+
+  expect telltales(view) == [Telltale { patch: :dark, x: 125 }]
 }
 
 test "the fish is showing just when a patch is within a hunter's range of it" {

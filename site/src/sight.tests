@@ -18,6 +18,11 @@ test "light of the right brightness but the wrong color stands out" {
   expect view_with(Spectrum { red: 6500, green: 20_000, blue: 45_000 }).patch_at(80) == :bright
 }
 
+test "where the colors disagree, blue names the patch, and then green" {
+  expect view_with(Spectrum { red: 9000, green: 40_000, blue: 0 }).patch_at(80) == :dark
+  expect view_with(Spectrum { red: 9000, green: 0, blue: 50_000 }).patch_at(80) == :dark
+}
+
 test "only the shadow is a patch, and not the water beside it" {
   view = with_blue(0)
   for x in 0..columns { expect (view.patch_at(x) is not none) == (65 <= x < 95) }

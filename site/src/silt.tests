@@ -25,6 +25,36 @@ test "pouring for ever doesn't pile up puffs" {
   expect silt.puffs.size == 2000
 }
 
+test "in a sea that's full of puffs, new ones take the place of the oldest" {
+  var silt = Silt.new()
+  for _ in 0..2000 { silt.pour(vec2(40, 20), Vec2.zero()) }
+  for _ in 0..500 { silt.pour(vec2(140, 20), Vec2.zero()) }
+  expect silt.puffs.count(puff => puff.at.x > 100) == 500
+}
+
+test "a puff fades in and out, and leaves a body's cover alone" {
+  for (age, least, most) in [
+    (F32(0), 0, 0), (F32(2), 70, 85), (F32(17), 25, 43), (F32(25.9), 0, 0),
+  ] {
+    var water = List.filled(cell_count, Cell { cover: 7 })
+    Silt { puffs: [Puff { at: vec2(40, 20), velocity: Vec2.zero(), grain: 0, age }] }.cloud(
+      edit water
+    )
+    expect least <= water.sum(cell => Int(cell.silt)) <= most
+    expect water.all(cell => cell.cover == 7)
+  }
+}
+
+test "a puff sinks through the current, and a coarse one sinks faster" {
+  flow = current(vec2(40, 20), 0)
+  var silt = Silt {
+    puffs: [F32(0), 1].map(grain => Puff { at: vec2(40, 20), velocity: flow, grain }),
+  }
+
+  silt.step(0, 0.1)
+  expect flow.y < silt.puffs[0].velocity.y < silt.puffs[1].velocity.y
+}
+
 test "silt that's poured anywhere stays in the water or leaves it" (x: i16, y: i8) {
   var silt = Silt.new()
   silt.pour(vec2(F32(x), F32(y)), vec2(0, -30))
