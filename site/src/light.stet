@@ -65,6 +65,7 @@ pub fn Light.tick(edit self, water: [Cell]) {
   spec before = self
   @spare.fill(0)
   for y in 0..rows {
+    // The cells that are done have sent just what they should, to their neighbors or off the edge.
     invariant has_passed_on(before, water, y * columns, @spare)
     invariant @gone == old @gone + before.escaping(water, y * columns)
 
@@ -115,6 +116,7 @@ fn cross_cell(here: [u32], x: Column, y: Row, passage: Passage, edit next: List<
   prove every to: Slot {
     (to.origin() == some((x, y))) == (lattice.neighbor(x, y, to.direction) == some((to.x, to.y)))
   } by {
+    // This is why no two cells add to the same slot.
     lattice.origin_undoes_neighbor(x, y, to)
   }
 
@@ -127,7 +129,6 @@ fn cross_cell(here: [u32], x: Column, y: Row, passage: Passage, edit next: List<
 
     leaving = part_of(here[k], passage.straight) + scattered_each_way
     sent += leaving
-    prove leaving == outflow(here, passage, direction)
     if lattice.neighbor(x, y, direction) is some((next_x, next_y)) {
       next[slot_at(next_x, next_y, direction)] += u32(leaving)
     } else {
@@ -186,7 +187,6 @@ pub proof fn red_stays_behind(
   }
 
   less_escapes(red, blue, water)
-  total_is_less(next_red.packets, next_blue.packets)
 }
 
 // ## What a tick should do

@@ -37,15 +37,11 @@ proof fn comes_from_next_door(light: Light, water: [Cell], slot: Slot) {
   claim count == 0 or light.had_next_to(slot, count, water)
 
   if slot.origin() is some((x, y)) {
-    lattice.origin_undoes_neighbor(x, y, slot)
-    prove max((x - slot.x).abs(), (y - slot.y).abs()) == 1
     outflow_is_limited(
       light.in_cell(x, y),
       optics.passage(water[cell_at(x, y)], light.color),
       slot.direction,
     )
-    prove count <= total(light.in_cell(x, y))
-    prove count == 0 or water[cell_at(x, y)].cover < 255
   }
 }
 
@@ -53,10 +49,6 @@ proof fn outflow_is_limited(here: [u32], passage: Passage, direction: Direction)
   require here.size == direction_count
 
   claim outflow(here, passage, direction) <= total(here)
-
-  prove here[Int(direction)] <= total(here)
-  prove here[Int(direction)] * passage.straight <= total(here) * passage.straight
-  prove total(here) * passage.straight + total(here) * passage.scattered <= total(here) * 4096
 }
 
 // ## Comparing two colors
@@ -67,14 +59,6 @@ spec fn slot_numbered(index: Int) -> Slot {
 
   cell = index / direction_count
   Slot { x: cell % columns, y: cell / columns, direction: Direction.all[index % direction_count] }
-}
-
-proof fn total_is_less(fewer: [u32], more: [u32]) {
-  require fewer.size == more.size, every k, count in fewer { count <= more[k] }
-
-  claim total(fewer) <= total(more)
-
-  if fewer.size > 0 { total_is_less(fewer[1..], more[1..]) }
 }
 
 proof fn less_flows_out(
@@ -94,7 +78,6 @@ proof fn less_flows_out(
   claim if cell.cover == 0 and blue.at(x, y, direction) >= 4096 { of_red < of_blue }
 
   optics.red_is_lost_before_blue(cell)
-  total_is_less(red.in_cell(x, y), blue.in_cell(x, y))
   outflow_grows(
     red.in_cell(x, y),
     blue.in_cell(x, y),
@@ -122,7 +105,6 @@ proof fn outflow_grows(
 
   prove total(fewer) * narrow.scattered <= total(more) * wide.scattered
   prove fewer[Int(direction)] * narrow.straight <= more[Int(direction)] * narrow.straight
-  prove more[Int(direction)] * narrow.straight <= more[Int(direction)] * wide.straight
 }
 
 proof fn less_escapes(red: Light, blue: Light, water: [Cell]) {

@@ -205,8 +205,4 @@ proof fn average_is_near(light: Light, level: Int, x: Column) {
   require every column in 0..columns { is_near(falling(light, column), level) }
 
   claim is_near(received(light, x), level)
-
-  prove every column in -4..columns + 4 { is_near(falling(light, column), level) } by {
-    prove falling(light, column) == falling(light, column.clamp(0, columns - 1))
-  }
 }
