@@ -66,7 +66,8 @@ pub fn World.obey(edit self, order: Order) {
   // An order only moves the hand or changes the lamps. So none counts a sighting, or undoes one.
   claim identical(self, World { ..old self, hand: @hand, lamps: @lamps })
 
-  // Once an order has changed a lamp, they're the player's.
+  // Once an order has changed a lamp, they're the player's, until the switch hands them over.
+  claim order is :trust_instinct(_) or @lamps.keeper == :player or @lamps == old @lamps
   claim @lamps.keeper == :player
     or (@lamps.is_placed == old @lamps.is_placed and @lamps.tuning == old @lamps.tuning)
 
