@@ -4,6 +4,7 @@ A hatchetfish hides from the hunters below it by glowing as brightly as the wate
 
     stet run     # serves it at http://127.0.0.1:8080, for a browser that has WebGPU
     stet test    # runs the tests, some of which need Chromium
+    stet prove   # proves the claims
 
 ## What you can do
 - **Place lamps.** Tap a socket on the belly, or stroke along several. The panel has the same twelve sockets.
@@ -17,19 +18,25 @@ A hunter that sees a patch for about two seconds lunges. The fish always gets aw
 
 ## Its rules
 These are proved:
-- **No packet goes missing.** In each color, those that were emitted equal those that are traveling, absorbed and gone, and the figures for the page's table add up in the same way. A tick of the light makes none, and brings none back. Only a cell at the edge counts any as gone. (light.stet, ledger.stet)
-- **A packet's next cell touches its own.** (lattice.stet)
-- **Red is lost before blue.** Whatever silt it holds, a cell passes on no greater a share of red than of green, or of green than of blue. Unless a body is in the cell, the shares that go straight on are strictly smaller. A cell that's full of a body passes on no share at all. (optics.stet)
-- **A patch differs enough from its background.** In some color, it's darker than the light 34 columns away on both sides, or brighter than both, by over a fifth of that light plus 600 packets. Near a side of the sea, the last column stands in for that background. (sight.stet)
-- **A hunter spots the fish only when its own eye sees a patch.** A lookout's suspicion rises by one at each tick that it sees one, and falls by one otherwise. At 60 it spots the fish if that's within 20 columns, and is fooled if not. If no column gets over a tenth more of any color than another, it finds nothing. (sight.stet, hunter.stet)
-- The best time is never less than the current one. (score.stet)
+- **No packet goes missing.** In each color, those that were emitted equal those that are traveling, absorbed and gone. A tick of the light makes none, and brings none back. Each figure for the page's table is the count of its own fate and its own color. (light.stet, ledger.stet)
+- **A tick moves each packet to a cell that touches its own.** A cell sends its straight share of each beam on in the same direction, and a twelfth of its scattered share in every direction. Just what it sends over an edge is gone, and the rest is absorbed. Nothing comes out of a cell that's full of a body. All three colors go through the same water. (light.stet, lattice.stet, sea.stet)
+- **Red is lost before blue.** Whatever silt it holds, a cell passes on no greater a share of red than of green, or of green than of blue. So if no cell has more red than blue going any one way, the same is true after a tick. Equal flashes stay in that order for good, with at least as much red absorbed. Where no body is in the cell, a beam of 4,096 packets or more comes out with strictly less red. The same holds for red against green, and green against blue. (optics.stet, light.stet, sea.stet)
+- **An eye receives only what's falling on it.** That's the packets in row 56 that are going straight down or steeply down, averaged over nine columns with the weights 1, 2, 3, 4, 5, 4, 3, 2, 1. The view that the hunters use is always that of the packets that are in the sea now, and a hunter only keeps watch while it's in that row. (sea.stet, world.stet, hunter.stet)
+- **A patch differs enough from its background.** In some color, it's darker than the light 34 columns away on both sides, or brighter than both, by over a fifth of that light plus 600 packets. Near a side of the sea, the last column stands in for that background. If no column has over a tenth more of any color falling on it than another, there's no patch. (sight.stet, sea.stet)
+- **A hunter spots the fish only when its own eye sees a patch.** On patrol, its suspicion rises by one at each tick that it sees one, and falls by one otherwise. At 60 it lunges, and its suspicion starts again. It has then spotted the fish if that's within 20 columns, and is fooled if not. (sight.stet, hunter.stet)
+- **The score counts just those sightings,** one for each hunter. The clock starts again at a sighting and at no other time, and the best time is the longest that it has reached. An order from the player only moves the hand or changes the lamps, so none counts a sighting or undoes one. (world.stet, score.stet)
+- **The panel is given that score, and a true verdict.** It's "Spotted!" for two seconds after a sighting. Otherwise it's "Hidden" just when there's no patch within 20 columns of the fish. (report.stet)
+- **Instinct leaves a player's lamps alone.** They're the player's once an order has changed one, until the switch hands them over. If nobody has touched them or the switch, instinct takes over at the second sighting. (world.stet)
+
+The proofs stop at the values that the page is given, and say nothing about a step that panics. Indexes, the water's size and overflow are checked at run time wherever they aren't proved, so a count can't wrap around.
 
 These are only tested:
-- How much light each cell really absorbs and scatters, and that each beam keeps to its direction. The proofs of the count would still hold if a cell absorbed too much.
-- How much light the sky, the lamps and the jellyfish emit, and how an eye gathers it from the cells.
+- The sizes of a cell's shares, and the slope of each direction. The proofs would still hold if water absorbed too much of every color.
+- Which column a hunter or the fish is in, given its place, and which cells the fish and the silt fill.
+- How much light the sky, the lamps and the jellyfish emit, which way it leans, and that the world ticks its light once in every two steps.
 - That a full row of matched lamps erases the shadow, at five times of day and two depths, and that dim, bright, red or missing lamps don't.
-- That the score counts the hunters' sightings, and all motion, input and advice.
-- The picture and the words. site/src/app.tests opens the page with a GPU, and looks at the sky, the water, the animals, the lamps, the silt, the packets and the strip. That GPU is drawn in software, so the frame rate on a real one hasn't been measured.
+- All motion and input, how instinct tunes the lamps, which fault the advice names, and where the strip's labels go.
+- The picture and the words, including the score and the table as they're shown. site/src/app.tests opens the page with a GPU, and looks at the sky, the water, the animals, the lamps, the silt, the packets and the strip. That GPU is drawn in software, so the frame rate on a real one hasn't been measured.
 
 The sunbeams, the ripples, the halos, the marine snow and the distant school are only painted, and aren't packets. No test looks for the first four. Hunters, jellyfish and fins cast no shadows.
 
@@ -38,7 +45,7 @@ It's all in site/src. The world runs on the CPU, in whole numbers where it count
 
 | For | Read |
 |-|-|
-| The rules | lattice, optics, light and sight |
+| The rules | lattice, optics, light and sight. light_proofs has only lemmas |
 | The world | world, and then sea, sky, fish, lamps, hunter, silt, jellies and hand |
 | The shaders | paint/picture, which lists the layers |
 | The page | app, game, panels and guide. report and ledger work out what they say |
