@@ -213,3 +213,13 @@ test "the lamps lean their light as far as the sun does" {
   lean = Sky.new(opening_time).sun.lean
   expect lean > 0.2 and ((right - left) / (right + left) - lean).abs() < 0.001
 }
+
+test "a tap on one lamp leaves the others alone, though the fish bolts before the finger lifts" {
+  var world = World.new()
+  world.lamps.is_placed = [true; 12]
+  world.obey(:press(vec2(101, 28)))
+  world.fish.flee(80)
+  run_for(edit world, 1)
+  world.obey(:point(vec2(101.1, 28)))
+  expect world.lamps.is_placed.count(is_placed => is_placed) == 11
+}
