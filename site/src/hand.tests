@@ -44,3 +44,33 @@ test "a press on empty sky calls the nearest cloud, which stays above the water"
   for _ in 0..120 { hand.step(1.0 / 60.0, edit fish, edit sky, edit silt) }
   expect (sky.clouds[1].at - vec2(70, -3)).length() < 0.1 and sky.clouds[0].at.x == 14
 }
+
+// A fish that's up to 43 columns from the middle, and at any stage of a turn.
+fn fish_at(across: i8, turn: i8) -> Fish {
+  Fish { at: vec2(88 + F32(across) / 3, 24), facing: F32(turn) / 128 }
+}
+
+test "a stroke changes just the lamps that the hand passes, however the fish moves meanwhile" (
+  first: Socket,
+  is_lit: Bool,
+  moves: List<(i8, i8, i8)>,
+) {
+  var hand = Hand {}, belly = Lamps { is_placed: [is_lit; 12] }
+  var at = Fish {}.from_body(lamps.socket_place(first))
+  hand.press(at, Fish {}, Sky.new(0), edit belly)
+  expect belly.is_placed[first] != is_lit
+
+  for (across, turn, reach) in moves {
+    (fish, before, from) = (fish_at(across, turn), belly.is_placed, at.x)
+    at.x += F32(reach) / 8
+    hand.move(at, fish, edit belly)
+    for socket in 0..12 {
+      x = fish.from_body(lamps.socket_place(socket)).x
+      from_path = max(min(from, at.x) - x, x - max(from, at.x))
+      if from_path < 0 { expect belly.is_placed[socket] != is_lit }
+
+      // A socket is two and a half columns long.
+      if from_path > 1.26 { expect belly.is_placed[socket] == before[socket] }
+    }
+  }
+}
