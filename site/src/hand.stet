@@ -20,11 +20,11 @@ pub fn target_at(at: Vec2, fish: Fish) -> Target {
 }
 
 // An offset is from the hand to the thing that it holds. A stroke along the belly either places
-// lamps all the way or removes them all the way, and `latest` is the socket that it has reached.
+// lamps all the way or removes them all the way.
 pub type Grip =
   | open
   | cloud(index: Int, offset: Vec2)
-  | lamps(is_placing: Bool, latest: Socket)
+  | lamps(is_placing: Bool)
   | fish(offset: Vec2)
   | pouring(from: Vec2)
 
@@ -34,15 +34,17 @@ pub data Hand { at: Vec2? = none, grip: Grip = :open }
 pub fn Hand.target(self, fish: Fish) -> Target? { @at.map(at => target_at(at, fish)) }
 
 pub fn Hand.press(edit self, at: Vec2, fish: Fish, sky: Sky, edit lamps: Lamps) {
+  @at = at
   @grip = match target_at(at, fish) {
     :sky => grip_cloud(at, sky)
-    :socket(socket) => :lamps(not lamps.is_placed[socket], socket)
+    :socket(socket) => {
+      lamps.place(socket, not lamps.is_placed[socket])
+      :lamps(lamps.is_placed[socket])
+    }
     :fish => :fish(fish.at - at)
     :water => :pouring(at)
     :strip => :open
   }
-
-  @move(at, fish, edit lamps)
 }
 
 // A press on empty sky calls the nearest cloud over.
@@ -53,19 +55,21 @@ fn grip_cloud(at: Vec2, sky: Sky) -> Grip {
 }
 
 pub fn Hand.move(edit self, at: Vec2, fish: Fish, edit belly: Lamps) {
-  @at = at
-  if @grip is :lamps(is_placing, latest) {
-    // A quick stroke passes several sockets between one event and the next.
-    reached = lamps.socket_nearest(fish.to_body(at).x)
-    for socket in min(latest, reached)..=max(latest, reached) { belly.place(socket, is_placing) }
-
-    @grip = :lamps(is_placing, reached)
+  // A quick stroke passes several sockets between one event and the next. Both ends are measured on
+  // the fish as it is now, so that its own movement is never taken for a stroke.
+  if @grip is :lamps(is_placing) and @at is some(from) {
+    (start, end) = (fish.to_body(from).x, fish.to_body(at).x)
+    for socket in 0..lamps.socket_count {
+      if lamps.passes_socket(start, end, socket) { belly.place(socket, is_placing) }
+    }
   }
+
+  @at = at
 }
 
 // The fish waits while the hand is on it, so that its sockets are easy to hit.
 pub fn Hand.is_calming(self, fish: Fish) -> Bool {
-  @grip is :lamps(_, _) or (@grip == :open and @target(fish) is some(:socket(_) | :fish))
+  @grip is :lamps(_) or (@grip == :open and @target(fish) is some(:socket(_) | :fish))
 }
 
 // Does one step's worth of dragging or pouring.
@@ -83,6 +87,6 @@ pub fn Hand.step(edit self, seconds: F32, edit fish: Fish, edit sky: Sky, edit s
 
       @grip = :pouring(to)
     }
-    :lamps(_, _) | :open => {}
+    :lamps(_) | :open => {}
   }
 }

@@ -21,6 +21,14 @@ pub fn socket_nearest(x: F32) -> Socket {
   ((x + body.half_length) / socket_width).to_int_clamped(0, socket_count - 1)
 }
 
+// Whether a move along the body, in either direction, crosses the socket's middle or one of its
+// ends. So a finger that only trembles seldom passes any.
+pub fn passes_socket(from: F32, to: F32, socket: Socket) -> Bool {
+  [-socket_width / 2, 0, socket_width / 2].any(
+    offset => min(from, to) < socket_x(socket) + offset <= max(from, to)
+  )
+}
+
 pub type Percent = Int where 0 <= it <= 100
 
 // `green` and `red` are percentages of the blue.
