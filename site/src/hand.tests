@@ -74,3 +74,11 @@ test "a stroke changes just the lamps that the hand passes, however the fish mov
     }
   }
 }
+
+// Two clouds are side by side, and the press is on the right end of the larger one.
+test "a press on a cloud takes hold of that one, though another's middle is nearer" {
+  var hand = Hand {}, sky = Sky.new(0), belly = Lamps {}
+  sky.pull_cloud(2, vec2(38, -7.5), 1.0 / 7.0)
+  hand.press(vec2(27, -7.5), Fish {}, sky, edit belly)
+  expect hand.grip == :cloud(0, vec2(-13, 0))
+}
