@@ -82,3 +82,22 @@ test "a press on a cloud takes hold of that one, though another's middle is near
   hand.press(vec2(27, -7.5), Fish {}, sky, edit belly)
   expect hand.grip == :cloud(0, vec2(-13, 0))
 }
+
+test "wherever the clouds are, a press that's on any of them holds one that it's on" (
+  across: (i8, i8, i8),
+) {
+  var sky = Sky.new(0), belly = Lamps {}
+  for index, x in [across.0, across.1, across.2] {
+    sky.pull_cloud(index, vec2(88 + F32(x) / 4, -7), 1.0 / 7.0)
+  }
+
+  for x in 40..136 {
+    var hand = Hand {}
+    at = vec2(F32(x), -7)
+    hand.press(at, Fish {}, sky, edit belly)
+    :cloud(index, offset) = hand.grip else panic("a press in the sky holds a cloud")
+    if sky.clouds.any(cloud => cloud.cover(at) > 0.3) {
+      expect sky.clouds[index].cover(at) > 0.3 and offset == sky.clouds[index].at - at
+    }
+  }
+}
