@@ -47,11 +47,13 @@ pub fn Hand.press(edit self, at: Vec2, fish: Fish, sky: Sky, edit lamps: Lamps) 
   }
 }
 
-// A press on empty sky calls the nearest cloud over.
+// Later clouds are drawn in front. A press on empty sky calls the nearest one over.
 fn grip_cloud(at: Vec2, sky: Sky) -> Grip {
-  index = sky.cloud_nearest(at)
-  cloud = sky.clouds[index]
-  :cloud(index, if cloud.cover(at) > 0.3 { cloud.at - at } else { Vec2.zero() })
+  if sky.clouds.find_last_where(cloud => cloud.cover(at) > 0.3) is some(index) {
+    return :cloud(index, sky.clouds[index].at - at)
+  }
+
+  :cloud(sky.cloud_nearest(at), Vec2.zero())
 }
 
 pub fn Hand.move(edit self, at: Vec2, fish: Fish, edit belly: Lamps) {
