@@ -223,3 +223,12 @@ test "a tap on one lamp leaves the others alone, though the fish bolts before th
   world.obey(:point(vec2(101.1, 28)))
   expect world.lamps.is_placed.count(is_placed => is_placed) == 11
 }
+
+test "a hunter that's fooled near the side of the sea doesn't swim out of it" {
+  var world = World.new()
+  world.obey(:press(vec2(150, 45)))
+  for _ in 0..30 * steps_per_second {
+    world.step()
+    expect world.hunters[1].at.x < 176
+  }
+}
