@@ -78,3 +78,29 @@ test "it slows down to stare at a patch" {
   wary.step(1)
   expect calm.at.x == 75 and 71.5 < wary.at.x < 71.6
 }
+
+// Even light, with one shadow that's up to 31 columns wide.
+fn shadow_at(from: Int, width: Int) -> View {
+  View {
+    light: List.filled_by(lattice.columns, x => Spectrum {
+      blue: if from <= x < from + width { 0 } else { 50_000 },
+    }),
+  }
+}
+
+test "whatever it sees, it stays in the sea, and is soon back on patrol" (
+  start: u8,
+  is_leftward: Bool,
+  scenes: [(u8, u8, u8); 3],
+) {
+  var hunter = Hunter.new(24 + F32(start) / 2, if is_leftward { -3.4 } else { 3.4 }), ticks_away = 0
+  for (from, width, fish) in scenes {
+    view = shadow_at(Int(from) % lattice.columns, Int(width) % 32)
+    for _ in 0..600 {
+      hunter.step(1.0 / 30.0)
+      _ = hunter.look(view, vec2(44 + F32(fish) / 3, 12))
+      ticks_away = if hunter.act == :patrolling { 0 } else { ticks_away + 1 }
+      expect 0 <= hunter.at.x < 176 and 0 < hunter.at.y <= 56 and ticks_away < 15 * 30
+    }
+  }
+}
