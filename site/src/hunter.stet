@@ -92,10 +92,14 @@ pub fn Hunter.step(edit self, seconds: F32) {
   @stroke = modulo(@stroke + seconds * (if is_lunging { 20 } else { 3.2 }), tau)
 }
 
-// It slows down to stare at anything suspicious.
-fn Hunter.patrol(edit self, seconds: F32) {
+fn Hunter.turn_back_near_sides(edit self) {
   if @at.x < 24 { @heading = 1 }
   if @at.x > 152 { @heading = -1 }
+}
+
+// It slows down to stare at anything suspicious.
+fn Hunter.patrol(edit self, seconds: F32) {
+  @turn_back_near_sides()
   @at.x += @facing * mix(@speed, 1.5, @alertness()) * seconds
   @pitch = mix(@pitch, @alertness() * 0.12, seconds * 3)
 }
@@ -113,6 +117,7 @@ fn Hunter.lunge(edit self, target: Vec2, seconds: F32) {
 fn Hunter.sink(edit self, seconds: F32) {
   proved require @act is :sinking
 
+  @turn_back_near_sides()
   height = patrol_depth - @at.y
   @pitch = mix(@pitch, -min(height * 0.06, 0.7), seconds * 2)
   @at += vec2(@facing * 5, clamp(0.3 - @pitch * 14, 0, 9)) * seconds
