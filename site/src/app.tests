@@ -117,6 +117,17 @@ test "a press in the water pours silt, which is sandy and shades the strip" {
   expect seen_at(tab, 140.0, 11.0).r > water.r + 50 and seen_at(tab, 140.0, 67.0).b < strip.b - 30
 }
 
+test "a tap that's over between two frames still pours silt" {
+  set_time_limit(3m)
+  tab = open_sea()
+  water = seen_at(tab, 140.0, 11.0)
+  point_to(tab, 140.0, 10.0)
+  tab.pointer_down()
+  tab.pointer_up()
+  run_for(tab, 330ms)
+  expect seen_at(tab, 140.0, 11.0).r > water.r + 30
+}
+
 test "a cloud that's dragged over the sun hides it, and darkens the sea" {
   set_time_limit(3m)
   tab = open_sea()
