@@ -5,6 +5,7 @@ import graphics
 import shading { Vec2, vec2 }
 import ./camera
 import ./hand { Target }
+import ./inbox { Inbox }
 import ./lamps { Tuning }
 import ./ledger
 import ./paint/picture
@@ -21,14 +22,13 @@ pub var counted: List<ledger.Line> = []
 pub var shows_packets = false
 pub var pointed_at: Target? = none
 
-// What the player has done since the last frame. It's a list, so that a quick tap isn't missed.
-var orders: List<Order> = []
+var orders = Inbox.new()
 
 pub fn draw_on(canvas: HTMLCanvasElement) { @screen = canvas }
 
 pub fn show_packets(is_shown: Bool) { @shows_packets = is_shown }
 
-pub fn order(next: Order) { @orders.push(next) }
+pub fn order(next: Order) { @orders.post(next) }
 
 // The sliders show the new tuning at once, so that none jumps back while it waits for a frame.
 pub fn tune(tuning: Tuning) {
@@ -87,13 +87,14 @@ task play {
     // Steps are all the same length. A hidden tab gets no frames, so the gap is limited.
     unspent_ms = min(unspent_ms + now - last_frame, 4.25 * step_ms)
     last_frame = now
-    for order in replace(edit @orders, []) { world.obey(order) }
-    if @has_gpu != true { continue }
-
+    while @orders.next_due() is some(order) { world.obey(order) }
     while unspent_ms >= step_ms {
-      world.step()
+      if @has_gpu == true { world.step() }
+      @orders.step()
       unspent_ms -= step_ms
     }
+
+    if @has_gpu != true { continue }
 
     graphics.resize_to_display(canvas, most_pixels: 2_500_000)
     aspect = F32(canvas.width) / F32(max(canvas.height, 1))

@@ -1,0 +1,38 @@
+// The orders that the player has given, and that the world has yet to obey.
+import ./world { Order }
+
+// The hand pours and pulls only as the world steps. So even a tap that's over between two frames
+// has to last for this many steps, which is about as long as an ordinary click.
+const shortest_press = 6
+
+pub type Inbox { waiting: List<Order> = [], steps_since_press: Int = shortest_press }
+
+pub fn Inbox.new() -> Inbox { Inbox {} }
+
+pub fn Inbox.post(edit self, order: Order) {
+  claim identical(self, Inbox { ..old self, waiting: @waiting })
+  claim identical(@waiting, old @waiting + [order])
+
+  @waiting.push(order)
+}
+
+pub fn Inbox.step(edit self) { @steps_since_press += 1 }
+
+pub fn Inbox.next_due(edit self) -> Order? {
+  // No order is lost, repeated or moved ahead of another.
+  claim if result is some(order) {
+    identical([order] + @waiting, old @waiting)
+  } else {
+    identical(self, old self)
+  }
+
+  // No press ends before it has had six steps, and no order waits for longer than that.
+  claim @steps_since_press == if result is some(:press(_)) { 0 } else { old @steps_since_press }
+  claim if result is some(:let_go | :leave) { old @steps_since_press >= 6 }
+  claim if result is none { @waiting.is_empty() or @steps_since_press < 6 }
+
+  if @waiting.is_empty() { return none }
+  order = @waiting.remove(0)
+  if order is :press(_) { @steps_since_press = 0 }
+  order
+}
