@@ -1,4 +1,5 @@
 // The orders that the player has given, and that the world has yet to obey.
+import shading
 import ./world { Order }
 
 // The hand pours and pulls only as the world steps. So even a tap that's over between two frames
@@ -32,7 +33,22 @@ pub fn Inbox.next_due(edit self) -> Order? {
   claim if result is none { @waiting.is_empty() or @steps_since_press < 6 }
 
   if @waiting.is_empty() { return none }
+  if @waiting[0] is :let_go | :leave and @steps_since_press < shortest_press { return none }
   order = @waiting.remove(0)
   if order is :press(_) { @steps_since_press = 0 }
   order
+}
+
+test "a tap is let go after six steps, and what came after it waits its turn" {
+  var inbox = Inbox.new()
+  press = Order.press(shading.vec2(40, 20))
+  for order in [press, :let_go, :trust_instinct(true)] { inbox.post(order) }
+  expect inbox.next_due() == press
+  for _ in 0..6 {
+    expect inbox.next_due() is none
+    inbox.step()
+  }
+
+  expect inbox.next_due() == :let_go and inbox.next_due() == :trust_instinct(true)
+  expect inbox.next_due() is none
 }
