@@ -273,6 +273,26 @@ test "on a phone, the panels lie below the sea, and a second finger doesn't spoi
   expect tab.count(css(".sockets [aria-pressed=true]")) == 3 + 4
 }
 
+// The picture in this window is 89 cells wide, with four pixels to a cell, and follows the fish.
+fn open_narrow_sea() -> BrowserTab {
+  tab = open_blank_tab()
+  tab.add_gpu()
+  tab.resize(356, 594)
+  tab.set_frame_rate(15)
+  tab.set_gpu_drawing(false)
+  tab.visit("/")
+  wait(200ms)
+  tab
+}
+
+test "a pointer that rests in the water ahead of the fish doesn't stop it" {
+  set_time_limit(3m)
+  tab = open_narrow_sea()
+  tab.point_at(css("canvas"), 258.0, 152.0)
+  wait(5s)
+  expect tab.count(css("canvas.over-movable")) == 0
+}
+
 test "in a large window, the panels float clear of the sky, the strip and the fish" {
   set_time_limit(3m)
   tab = open_sea()
