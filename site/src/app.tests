@@ -293,6 +293,25 @@ test "a pointer that rests in the water ahead of the fish doesn't stop it" {
   expect tab.count(css("canvas.over-movable")) == 0
 }
 
+test "however the picture slides, a pointer at rest is over what it would be if it had just come" {
+  set_time_limit(3m)
+  tab = open_narrow_sea()
+  var cursors = Set<Text?>()
+  for (x, y) in [(242.0, 184.0), (250.0, 152.0), (104.0, 152.0), (190.0, 150.0), (190.0, 188.0)] {
+    tab.point_at(css("canvas"), x, y)
+    wait(2s)
+    at_rest = tab.attribute(css("canvas"), "class")
+    tab.point_at(css("canvas"), x, y + 1.0)
+    tab.point_at(css("canvas"), x, y)
+    wait(70ms)
+    expect tab.attribute(css("canvas"), "class") == at_rest
+    _ = cursors.add(at_rest)
+  }
+
+  // Those places were over the water, the fish and a socket.
+  expect cursors.size == 3
+}
+
 test "in a large window, the panels float clear of the sky, the strip and the fish" {
   set_time_limit(3m)
   tab = open_sea()
