@@ -2,7 +2,7 @@
 import browser
 import gpu
 import graphics
-import shading { Vec2, vec2 }
+import shading { Camera2d, Vec2, vec2 }
 import ./camera
 import ./hand { Target }
 import ./inbox { Inbox }
@@ -41,25 +41,40 @@ var pressing_id: Int? = none
 
 fn is_other_finger(event: PointerEvent) -> Bool { @pressing_id is some(id) and id != event.id }
 
+// Where the pointer is, from (0, 0) at the top left of the picture to (1, 1). It's none while the
+// pointer is away.
+var pointer: Vec2? = none
+
 pub fn press(event: PointerEvent) {
   if event.button != 0 or is_other_finger(event) { return }
-  @pressing_id = event.id
-  order(:press(place_of(event)))
+  (@pressing_id, @pointer) = (event.id, place_of(event))
+  order(:press(in_world(place_of(event))))
 }
 
 pub fn point(event: PointerEvent) {
-  if not is_other_finger(event) { order(:point(place_of(event))) }
+  if is_other_finger(event) { return }
+  @pointer = place_of(event)
+  order(:point(in_world(place_of(event))))
 }
 
 pub fn release(event: PointerEvent, ending: Order) {
   if is_other_finger(event) { return }
   @pressing_id = none
+  if ending == :leave { @pointer = none }
   order(ending)
 }
 
 fn place_of(event: PointerEvent) -> Vec2 {
-  in_window = vec2(F32(event.x / max(event.width, 1.0)), F32(event.y / max(event.height, 1.0)))
-  @shown.top_left + in_window * @shown.size
+  vec2(F32(event.x / max(event.width, 1.0)), F32(event.y / max(event.height, 1.0)))
+}
+
+fn in_world(place: Vec2) -> Vec2 { @shown.top_left + place * @shown.size }
+
+// When the picture slides, a pointer that's at rest comes to be over something else.
+fn show(part: Camera2d) {
+  if part == @shown { return }
+  @shown = part
+  if @pointer is some(place) { order(:point(in_world(place))) }
 }
 
 // A browser may take its GPU away, as after a long sleep, and then have none for a while.
@@ -98,7 +113,7 @@ task play {
 
     graphics.resize_to_display(canvas, most_pixels: 2_500_000)
     aspect = F32(canvas.width) / F32(max(canvas.height, 1))
-    @shown = camera.frame(aspect, world.focus_x)
+    show(camera.frame(aspect, world.focus_x))
     picture.draw(world, @shown, @shows_packets, canvas)
     @latest = Report.of(world)
     @pointed_at = world.hand.target(world.fish)
