@@ -338,6 +338,16 @@ test "the world carries on where it was, after the GPU has been lost" {
   expect seen_at(tab, 150.0, 5.0).g > 130
 }
 
+test "a lamp that's placed while the GPU is away shows on the panel" {
+  set_time_limit(3m)
+  tab = open_narrow_sea()
+  tab.lose_gpu(missing_for: 1m)
+  wait(200ms)
+  tab.click("Lamp 1")
+  wait(200ms)
+  expect tab.attribute("Lamp 1", "aria-pressed") == "true"
+}
+
 test "a browser with no GPU is told so" {
   tab = test_tabs.open_tab("/")
   expect tab.is_visible("This page needs WebGPU.")
