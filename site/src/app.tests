@@ -348,6 +348,30 @@ test "a lamp that's placed while the GPU is away shows on the panel" {
   expect tab.attribute("Lamp 1", "aria-pressed") == "true"
 }
 
+// What the controls show, after each of a series of changes.
+fn panel_after_each_change(tab: BrowserTab) -> List<Text> {
+  var shown = List<Text>()
+  for control in ["Lamp 7", "Lamp 7", "Lamp 2", "Green", "Leave it to instinct", "Lamp 12"] {
+    if control == "Green" { tab.type(control, "9") } else { tab.click(control) }
+    wait(140ms)
+    (lit, is_trusted) =
+      (tab.count(css(".sockets [aria-pressed=true]")), tab.is_checked("Leave it to instinct"))
+    shown.push("{lit} {is_trusted} {tab.value("Green")}")
+  }
+
+  shown
+}
+
+test "while the GPU is away, the world waits, and every control shows what it has been told" {
+  set_time_limit(3m)
+  tab = open_narrow_sea()
+  tab.lose_gpu(missing_for: 1m)
+  wait(2s)
+  expect panel_after_each_change(tab)
+    == ["2 false 72", "3 false 72", "4 false 72", "4 false 9", "4 true 9", "5 false 9"]
+  expect texts_of(tab, ".score dd") == ["0:00", "0:00", "0"]
+}
+
 test "a browser with no GPU is told so" {
   tab = test_tabs.open_tab("/")
   expect tab.is_visible("This page needs WebGPU.")
