@@ -109,13 +109,14 @@ task play {
       unspent_ms -= step_ms
     }
 
+    // Once the panel is there, it goes on working without a GPU.
+    if @has_gpu == true or @latest is not none { @latest = Report.of(world) }
     if @has_gpu != true { continue }
 
     graphics.resize_to_display(canvas, most_pixels: 2_500_000)
     aspect = F32(canvas.width) / F32(max(canvas.height, 1))
     show(camera.frame(aspect, world.focus_x))
     picture.draw(world, @shown, @shows_packets, canvas)
-    @latest = Report.of(world)
     @pointed_at = world.hand.target(world.fish)
 
     // Counting is slow, and figures that changed at every frame couldn't be read.
