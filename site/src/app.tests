@@ -140,6 +140,22 @@ test "a cloud that's dragged over the sun hides it, and darkens the sea" {
   expect seen_at(tab, 160.0, 12.0).g < before.g - 25
 }
 
+fn press_keys(tab: BrowserTab, key: Str, times: Int) {
+  for _ in 0..times { tab.press(key) }
+}
+
+// The keys start from (88, 8.25), and each arrow goes two cells.
+test "the keyboard can pour silt" {
+  set_time_limit(3m)
+  tab = open_sea()
+  water = seen_at(tab, 140.0, 9.0)
+  tab.press("tab")
+  press_keys(tab, "right", 26)
+  tab.key_down("space")
+  run_for(tab, 1s)
+  expect seen_at(tab, 140.0, 9.0).r > water.r + 50
+}
+
 fn texts_of(tab: BrowserTab, selector: Str) -> List<Text> { tab.texts(css(selector)) }
 
 test "the panel leads a newcomer from a dark patch to a hidden fish" {
