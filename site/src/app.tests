@@ -156,6 +156,50 @@ test "the keyboard can pour silt" {
   expect seen_at(tab, 140.0, 9.0).r > water.r + 50
 }
 
+// Presses at a place that's so many arrows from (88, 8.25), and drags on by so many more.
+fn drag_by_keys(tab: BrowserTab, from: (Int, Int), along: (Int, Int)) {
+  tab.press("tab")
+  for k, (across, down) in [from, along] {
+    press_keys(tab, if across < 0 { "left" } else { "right" }, across.abs())
+    press_keys(tab, if down < 0 { "up" } else { "down" }, down.abs())
+    if k == 0 { tab.key_down("space") }
+  }
+}
+
+fn drag_by_pointer(tab: BrowserTab, from: (Int, Int), along: (Int, Int)) {
+  point_to(tab, 88.0 + F64(from.0 * 2), 8.25 + F64(from.1 * 2))
+  tab.pointer_down()
+  point_to(tab, 88.0 + F64((from.0 + along.0) * 2), 8.25 + F64((from.1 + along.1) * 2))
+}
+
+fn difference(a: TestColor, b: TestColor) -> Int {
+  max((a.r - b.r).abs(), max((a.g - b.g).abs(), (a.b - b.b).abs()))
+}
+
+// Each drag changes the color at its place: those of a cloud, the fish, some lamps and the water.
+test "the keys can do whatever a pointer can do in the picture" {
+  set_time_limit(10m)
+  (from, along, (x, y)) = each(
+    ((12, -7), (-21, -1), (112.0, -7.0)),
+    ((2, 8), (0, 5), (97.3, 19.8)),
+    ((-7, 8), (14, 0), (94.4, 32.6)),
+    ((20, 1), (6, 0), (140.0, 11.0)),
+  )
+
+  var colors = List<TestColor>()
+  for is_by_keys in [true, false] {
+    tab = open_sea()
+    before = seen_at(tab, x, y)
+    if is_by_keys { drag_by_keys(tab, from, along) } else { drag_by_pointer(tab, from, along) }
+    run_for(tab, 700ms)
+    expect difference(seen_at(tab, x, y), before) > 30
+    colors.push(seen_at(tab, x, y))
+    tab.close()
+  }
+
+  expect difference(colors[0], colors[1]) < 8
+}
+
 fn texts_of(tab: BrowserTab, selector: Str) -> List<Text> { tab.texts(css(selector)) }
 
 test "the panel leads a newcomer from a dark patch to a hidden fish" {
