@@ -11,6 +11,16 @@ canvas { display: block; width: 100%; height: 100%; touch-action: none; cursor: 
 canvas.over-socket { cursor: pointer; }
 canvas.over-movable { cursor: grab; }
 canvas.over-movable:active { cursor: grabbing; }
+canvas:focus-visible { outline-offset: -3px; }
+.ring {
+  display: none; position: absolute; width: 20px; height: 20px; translate: -50% -50%; pointer-events: none;
+  border: 2px solid #fff; border-radius: 50%; box-shadow: 0 0 0 2px #020812;
+}
+.ring span {
+  position: absolute; top: 26px; left: 50%; translate: -50%; padding: 0 0.7em; border-radius: 1em;
+  font-size: 11px; white-space: nowrap; background: #020812d0;
+}
+canvas:focus-visible + .ring { display: block; }
 main > .alert { position: fixed; z-index: 2; inset: 1rem auto auto 1rem; }
 
 .strip { position: absolute; inset: calc(100% * 78 / 89) 0 calc(100% * 5.4 / 89); pointer-events: none; }

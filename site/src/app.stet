@@ -1,5 +1,6 @@
 // The page: the picture of the sea, with the panels over it.
 import browser
+import shading { Vec2, vec2 }
 import ./game
 import ./guide { GuidePanel }
 import ./panels { LampPanel, StripLabels }
@@ -18,17 +19,48 @@ view Page() {
   </main>
 }
 
+// The ring stands in for the pointer, while the keyboard has the picture.
 view Picture() {
   <canvas
-    role="img"
+    role="application"
+    tabindex="0"
     aria-label="A cutaway of the sea. A hatchetfish swims in the fading daylight, above two hunters that look up for its shadow."
+    aria-describedby="keys"
     class.over-socket={game.pointed_at is some(:socket(_))}
     class.over-movable={game.pointed_at is some(:fish | :sky)}
     on.mount={game.draw_on(element)}
-    on.pointerdown={game.press(event)}
-    on.pointermove={game.point(event)}
-    on.pointerup={game.release(event, :let_go)}
-    on.pointercancel={game.release(event, :leave)}
-    on.pointerleave={game.release(event, :leave)}
+    on.pointerdown={if event.button == 0 { game.press(:pointer(event.id), place_of(event)) }}
+    on.pointermove={game.point(:pointer(event.id), place_of(event))}
+    on.pointerup={game.release(:pointer(event.id), :let_go)}
+    on.pointercancel={game.release(:pointer(event.id), :leave)}
+    on.pointerleave={game.release(:pointer(event.id), :leave)}
+    on.keydown={take_key(event)}
+    on.keyup={if event.key == " " { game.release(:keys, :let_go) }}
+    on.blur={game.release(:keys, :leave)}
   ></canvas>
+  <div class="ring" style.left="{game.aim.x * 100}%" style.top="{game.aim.y * 100}%">
+    <span id="keys">"Arrows move. Hold Space to press."</span>
+  </div>
+}
+
+fn place_of(event: PointerEvent) -> Vec2 {
+  vec2(F32(event.x / max(event.width, 1.0)), F32(event.y / max(event.height, 1.0)))
+}
+
+fn take_key(event: KeyEvent) {
+  if event.ctrl or event.alt or event.meta { return }
+  match event.key {
+    "ArrowLeft" => move_by(vec2(-2, 0))
+    "ArrowRight" => move_by(vec2(2, 0))
+    "ArrowUp" => move_by(vec2(0, -2))
+    "ArrowDown" => move_by(vec2(0, 2))
+    " " => if not event.repeat { game.press(:keys, game.aim) }
+    else => return
+  }
+
+  event.prevent_default()
+}
+
+fn move_by(cells: Vec2) {
+  game.point(:keys, (game.aim + cells / game.shown.size).max(vec2(0, 0)).min(vec2(1, 1)))
 }

@@ -149,6 +149,7 @@ test "the keyboard can pour silt" {
   set_time_limit(3m)
   tab = open_sea()
   water = seen_at(tab, 140.0, 9.0)
+  tab.set_gpu_drawing(false)
   tab.press("tab")
   press_keys(tab, "right", 26)
   tab.key_down("space")
@@ -190,6 +191,7 @@ test "the keys can do whatever a pointer can do in the picture" {
   for is_by_keys in [true, false] {
     tab = open_sea()
     before = seen_at(tab, x, y)
+    tab.set_gpu_drawing(false)
     if is_by_keys { drag_by_keys(tab, from, along) } else { drag_by_pointer(tab, from, along) }
     run_for(tab, 700ms)
     expect difference(seen_at(tab, x, y), before) > 30
@@ -370,6 +372,32 @@ test "however the picture slides, a pointer at rest is over what it would be if 
 
   // Those places were over the water, the fish and a socket.
   expect cursors.size == 3
+}
+
+test "a ring shows where the keys will press, and Space lets go when it's released or left" {
+  set_time_limit(3m)
+  tab = open_narrow_sea()
+  expect not tab.is_visible(css(".ring"))
+
+  // This is the socket at the tail, and the next is one arrow to its right.
+  drag_by_keys(tab, (-7, 8), (0, 0))
+  ring = tab.bounding_box(css(".ring"))
+  expect (ring.x + ring.width / 2.0 - 122.0).abs() < 1.0
+  expect (ring.y + ring.height / 2.0 - 153.0).abs() < 1.0
+
+  tab.key_repeat("space")
+  tab.key_up("space")
+  press_keys(tab, "right", 1)
+  wait(200ms)
+  expect tab.count(css(".sockets [aria-pressed=true]")) == 4
+
+  tab.key_down("space")
+  tab.press("tab")
+  wait(200ms)
+  tab.point_at(css("canvas"), 300.0, 153.0)
+  wait(200ms)
+  expect tab.count(css(".sockets [aria-pressed=true]")) == 5 and not tab.is_visible(css(".ring"))
+  expect tab.attribute(css("canvas"), "class") == ""
 }
 
 test "in a large window, the panels float clear of the sky, the strip and the fish" {

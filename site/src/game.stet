@@ -36,46 +36,48 @@ pub fn tune(tuning: Tuning) {
   if edit @latest is some(report) { report.lamps.tuning = tuning }
 }
 
-// The finger that's down. Any others are ignored, or the hand would jump between them.
-var pressing_id: Int? = none
+// ## The hand
 
-fn is_other_finger(event: PointerEvent) -> Bool { @pressing_id is some(id) and id != event.id }
+pub type Source = pointer(id: Int) | keys
 
-// Where the pointer is, from (0, 0) at the top left of the picture to (1, 1). It's none while the
-// pointer is away.
-var pointer: Vec2? = none
+// What's holding the hand down. Any others are ignored, or the hand would jump between them.
+var pressing: Source? = none
 
-pub fn press(event: PointerEvent) {
-  if event.button != 0 or is_other_finger(event) { return }
-  (@pressing_id, @pointer) = (event.id, place_of(event))
-  order(:press(in_world(place_of(event))))
+// Where the hand is or last was, from (0, 0) at the top left of the picture to (1, 1).
+pub var aim = vec2(0.5, 0.25)
+var is_aiming = false
+
+fn is_shut_out(source: Source) -> Bool { @pressing is some(holder) and holder != source }
+
+fn aim_in_world() -> Vec2 { @shown.top_left + @aim * @shown.size }
+
+pub fn press(source: Source, place: Vec2) {
+  if is_shut_out(source) { return }
+  (@pressing, @aim, @is_aiming) = (source, place, true)
+  order(:press(aim_in_world()))
 }
 
-pub fn point(event: PointerEvent) {
-  if is_other_finger(event) { return }
-  @pointer = place_of(event)
-  order(:point(in_world(place_of(event))))
+pub fn point(source: Source, place: Vec2) {
+  if is_shut_out(source) { return }
+  (@aim, @is_aiming) = (place, true)
+  order(:point(aim_in_world()))
 }
 
-pub fn release(event: PointerEvent, ending: Order) {
-  if is_other_finger(event) { return }
-  @pressing_id = none
-  if ending == :leave { @pointer = none }
+pub fn release(source: Source, ending: Order) {
+  if is_shut_out(source) { return }
+  @pressing = none
+  if ending == :leave { @is_aiming = false }
   order(ending)
 }
-
-fn place_of(event: PointerEvent) -> Vec2 {
-  vec2(F32(event.x / max(event.width, 1.0)), F32(event.y / max(event.height, 1.0)))
-}
-
-fn in_world(place: Vec2) -> Vec2 { @shown.top_left + place * @shown.size }
 
 // When the picture slides, a pointer that's at rest comes to be over something else.
 fn show(part: Camera2d) {
   if part == @shown { return }
   @shown = part
-  if @pointer is some(place) { order(:point(in_world(place))) }
+  if @is_aiming { order(:point(aim_in_world())) }
 }
+
+// ## The loop
 
 // A browser may take its GPU away, as after a long sleep, and then have none for a while.
 task find_gpu {
