@@ -400,6 +400,15 @@ test "a ring shows where the keys will press, and Space lets go when it's releas
   expect tab.attribute(css("canvas"), "class") == ""
 }
 
+test "in a small window, a slider that Shift+Tab goes back to isn't hidden behind the sea" {
+  set_time_limit(3m)
+  tab = open_narrow_sea()
+  tab.focus("Count the packets")
+  press_keys(tab, "shift+tab", 5)
+  expect tab.is_focused("Brightness")
+  expect not tab.bounding_box("Brightness").overlaps(tab.bounding_box(css("canvas")))
+}
+
 test "in a large window, the panels float clear of the sky, the strip and the fish" {
   set_time_limit(3m)
   tab = open_sea()
