@@ -409,6 +409,26 @@ test "in a small window, a slider that Shift+Tab goes back to isn't hidden behin
   expect not tab.bounding_box("Brightness").overlaps(tab.bounding_box(css("canvas")))
 }
 
+test "in any window, each control is in view while it has the focus, going forward or back" {
+  set_time_limit(3m)
+  tab = open_narrow_sea()
+  for (width, height) in [(356, 594), (740, 360), (1100, 560)] {
+    tab.resize(width, height)
+    tab.focus("Lamp 1")
+    sea = tab.bounding_box(css("canvas"))
+    top = if sea.height < F64(height) { sea.height } else { 0.0 }
+    for key in ["tab", "shift+tab"] {
+      for _ in 0..17 {
+        tab.press(key)
+        control = tab.bounding_box(css(":focus"))
+        expect top <= control.y + control.height / 2.0 <= F64(height)
+      }
+
+      expect tab.is_focused(if key == "tab" { "Count the packets" } else { "Lamp 1" })
+    }
+  }
+}
+
 test "in a large window, the panels float clear of the sky, the strip and the fish" {
   set_time_limit(3m)
   tab = open_sea()
