@@ -7,6 +7,7 @@ main { min-height: 100dvh; background: #020812; color: #dcecf7; }
 
 /* The picture. Of its 89 cells of height, the sky has 14 and the strip 11. */
 .sea { position: sticky; top: 0; z-index: 1; height: 60dvh; overflow: hidden; user-select: none; }
+html { scroll-padding-top: 60dvh; } /* A control that takes the focus comes out from under it. */
 canvas { display: block; width: 100%; height: 100%; touch-action: none; cursor: crosshair; }
 canvas.over-socket { cursor: pointer; }
 canvas.over-movable { cursor: grab; }
@@ -41,6 +42,7 @@ h1 { margin: 0; font-size: 1.2rem; font-style: italic; font-weight: 400; white-s
 
 @media (min-width: 1000px) and (min-height: 540px) {
   .sea { height: 100dvh; }
+  html { scroll-padding-top: 0; }
   .strip .telltale { top: 55%; }
   .panel {
     position: fixed; z-index: 2; top: 18.5dvh; width: 270px; max-height: 67dvh; overflow: auto;
