@@ -58,6 +58,15 @@ pub fn Hunter.look(edit self, view: View, fish_at: Vec2) -> Finding {
   // Whatever else a hunter is doing, it only spots the fish by a patch in its own column.
   claim if result == :spotted { view.patch_at(lattice.column_at((old @at).x)) is not none }
 
+  // Going by where they're drawn, that patch is at its eye, and the fish is at most 21 cells aside.
+  spec eye_x = F64((old @at).x)
+  spec fish_x = F64(fish_at.x)
+  claim if result == :spotted and 0.0 <= eye_x < 176.0 and 0.0 <= fish_x < 176.0 {
+    (eye_x - fish_x).abs() <= 21.0 and any x: lattice.Column {
+      F64(x) <= eye_x < F64(x + 1) and view.patch_at(x) is not none
+    }
+  }
+
   // Once it's sure of a patch, it spots the fish if that's in range, and is fooled if not.
   claim (result == :spotted) == (is_sure and is_in_range(old @at, fish_at))
   claim (result == :nothing) == not is_sure
