@@ -40,6 +40,9 @@ pub fn Report.of(world: World) -> Report {
   claim result.seconds_unseen == world.score.unseen / 60
     and result.best_seconds == world.score.best / 60
 
+  // Its sockets, sliders and switch show the lamps that the fish really has.
+  claim result.lamps == world.lamps
+
   // It says "Spotted!" for two seconds after a sighting, and at no other time.
   spec is_just_spotted = world.score.times_spotted > 0 and world.score.unseen < 120
   claim (result.status == :spotted) == is_just_spotted

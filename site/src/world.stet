@@ -71,6 +71,20 @@ pub fn World.obey(edit self, order: Order) {
   claim @lamps.keeper == :player
     or (@lamps.is_placed == old @lamps.is_placed and @lamps.tuning == old @lamps.tuning)
 
+  // Each order changes just the part of the lamps that it names.
+  claim match order {
+    :place_lamp(socket, is_placed) => {
+      @lamps.tuning == old @lamps.tuning and every k, has_lamp in @lamps.is_placed {
+        has_lamp == if k == socket { is_placed } else { old @lamps.is_placed[k] }
+      }
+    }
+    :tune(tuning) => @lamps == Lamps { ..old @lamps, tuning, keeper: :player }
+    :trust_instinct(true) => @lamps == Lamps { ..old @lamps, keeper: :instinct }
+    :trust_instinct(false) => @lamps == Lamps { ..old @lamps, keeper: :player }
+    :press(_) | :point(_) if @hand.grip is :lamps(_) => @lamps.tuning == old @lamps.tuning
+    else => @lamps == old @lamps
+  }
+
   match order {
     :press(at) => @hand.press(at, @fish, @sky, edit @lamps)
     :point(at) => @hand.move(at, @fish, edit @lamps)
@@ -114,6 +128,7 @@ pub fn World.step(edit self) {
 
   // Instinct never touches a player's lamps, and only takes over by itself after two sightings.
   claim if old @lamps.keeper == :player { @lamps == old @lamps }
+  claim if @lamps.keeper != :instinct { @lamps == old @lamps }
   claim if old @lamps.keeper == :nobody {
     @lamps.keeper == if is_tick and @score.times_spotted >= 2 { :instinct } else { :nobody }
   }
