@@ -25,6 +25,8 @@ pub fn swarm(time: F32) -> List<Jelly> {
 
 // The cells of the bell send packets out in every direction.
 pub fn Jelly.shine(self, edit sea: Sea) {
+  claim sea.adds_to(old sea)
+
   if @flash == 0 or not (2 < @at.x < F32(columns) - 2) { return }
   for y in row_at(@at.y - 2)..=row_at(@at.y + 2) {
     for x in column_at(@at.x - 2)..=column_at(@at.x + 2) {

@@ -101,6 +101,8 @@ pub fn Lamps.follow_instinct(edit self, wanted: Tuning, tick: Int) {
 fn nudge(from: Percent, toward: Percent) -> Percent { from + (toward - from).clamp(-1, 1) }
 
 pub fn Lamps.shine(self, fish: Fish, edit sea: Sea, lean: F32) {
+  claim sea.adds_to(old sea)
+
   for socket, is_placed in @is_placed {
     if is_placed { shine_from(socket, @tuning.light(), fish, edit sea, lean) }
   }
@@ -109,6 +111,8 @@ pub fn Lamps.shine(self, fish: Fish, edit sea: Sea, lean: F32) {
 // A lamp shines in the same fan as the daylight. One that's lower on the body is dimmer, just as
 // the water beside it is.
 fn shine_from(socket: Int, light: Rgb, fish: Fish, edit sea: Sea, lean: F32) {
+  claim sea.adds_to(old sea)
+
   from = fish.from_body(vec2(socket_x(socket) - socket_width / 2, 0)).x
   to = fish.from_body(vec2(socket_x(socket) + socket_width / 2, 0)).x
   for x in lattice.column_at(min(from, to))..=lattice.column_at(max(from, to)) {

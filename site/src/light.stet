@@ -200,6 +200,14 @@ pub spec fn Light.follows(self, before: Light, water: [Cell]) -> Bool {
     and every slot: Slot { @packets[slot.index()] == before.arriving(water, slot) }
 }
 
+// It's `before`, with any number of new packets. None has been moved or taken away.
+pub spec fn Light.adds_to(self, before: Light) -> Bool {
+  @color == before.color
+    and @absorbed == before.absorbed
+    and @gone == before.gone
+    and before.is_fainter(self)
+}
+
 // A slot gets what the cell behind it sends that way, and nothing else.
 spec fn Light.arriving(self, water: [Cell], slot: Slot) -> Int {
   require water.size == lattice.cell_count

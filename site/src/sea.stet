@@ -46,6 +46,11 @@ pub fn Sea.tick(edit self) {
 
 // ## Adding light
 
+// It's `before`, with any number of new packets.
+pub spec fn Sea.adds_to(self, before: Sea) -> Bool {
+  @water == before.water and every k, light in @lights { light.adds_to(before.lights[k]) }
+}
+
 fn channel(light: Rgb, color: Color) -> F32 {
   match color {
     :red => light.r
@@ -55,6 +60,8 @@ fn channel(light: Rgb, color: Color) -> F32 {
 }
 
 pub fn Sea.emit(edit self, x: Column, y: Row, direction: Direction, amount: Rgb) {
+  claim @adds_to(old self)
+
   for edit light in @lights {
     count = (channel(amount, light.color) * packets_at_noon).to_int_clamped(0, 10_000_000)
     light.emit(x, y, direction, u32(count))
@@ -77,12 +84,16 @@ fn share_of_fan(direction: Direction, lean: F32) -> F32 {
 }
 
 pub fn Sea.shine_down(edit self, x: Column, y: Row, amount: Rgb, lean: F32) {
+  claim @adds_to(old self)
+
   for direction in fan {
     @emit(x, y, direction, amount * share_of_fan(direction, lean))
   }
 }
 
 pub fn Sea.let_in_daylight(edit self, sky: Sky, time: F32) {
+  claim @adds_to(old self)
+
   for x in 0..columns {
     // The waves gather a little more light into some columns than into others.
     focus = 0.8 + 0.4 * noise(vec2(F32(x) * 0.5, time * 0.4))
@@ -97,6 +108,8 @@ pub fn Sea.let_in_daylight(edit self, sky: Sky, time: F32) {
 // The sea goes on beyond the cutaway, so slanting daylight comes in at its sides. Without that, the
 // sides would be dark enough to make the water next to them look like a bright patch.
 fn let_in_from_side(edit light: Light, direction: Direction) {
+  claim light.adds_to(old light)
+
   edge = if direction.dx == 1 { 0 } else { columns - 1 }
   for y in 0..rows - 1 {
     (next_x, next_y) = lattice.neighbor(edge, y, direction) else continue

@@ -6,6 +6,7 @@ import ./hunter { Hunter, is_in_range }
 import ./jellies
 import ./lamps { Lamps, Socket, Tuning }
 import ./lattice
+import ./light { Light }
 import ./score { Score }
 import ./sea { Sea }
 import ./sight { View }
@@ -102,6 +103,9 @@ pub fn World.step(edit self) {
   spec unseen_before = old @score.unseen
   spec is_tick = (old @steps + 1) % 2 == 0
   claim @steps == old @steps + 1 and @hunters.size == old @hunters.size
+
+  // The light ticks once in every two steps, and nothing else moves a packet or takes one away.
+  claim if is_tick { has_ticked(old @sea, @sea) } else { identical(@sea, old @sea) }
 
   // The fish is never spotted unless a hunter near it has a patch in its eye.
   claim if @score.times_spotted != spotted_before {
@@ -202,6 +206,8 @@ fn World.let_hunters_look(edit self) {
 }
 
 fn World.tick_light(edit self) {
+  claim has_ticked(old @sea, @sea)
+
   time = @time()
   @fish.cover(edit @sea.water)
   @silt.cloud(edit @sea.water)
@@ -212,7 +218,16 @@ fn World.tick_light(edit self) {
   @view = @sea.view()
 }
 
-// ## What a tick does to the hunters and the score
+// ## What a tick does to the light, the hunters and the score
+
+// Each color has had one tick, in the water as it is now, and then has only gained new packets.
+spec fn has_ticked(before: Sea, after: Sea) -> Bool {
+  every k, light in after.lights {
+    any ticked: Light {
+      ticked.follows(before.lights[k], after.water) and light.adds_to(ticked)
+    }
+  }
+}
 
 // On patrol, its suspicion has risen if it's under a patch, and has faded if it isn't.
 spec fn has_looked(before: Hunter, after: Hunter, view: View) -> Bool {
