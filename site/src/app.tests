@@ -295,6 +295,22 @@ test "a jelly glows in its own color, and a far-off fish is a dark shape" {
   expect seen_at(tab, 39.0, 30.0).b < seen_at(tab, 36.0, 30.0).b - 8
 }
 
+test "the picture has sunbeams, ripples, marine snow and halos" {
+  set_time_limit(3m)
+  tab = open_sea()
+  (beam, ripple, flake) =
+    (seen_at(tab, 50.75, 7.25), seen_at(tab, 155.5, 1.5), seen_at(tab, 28.25, 23.75))
+  expect beam.g > seen_at(tab, 56.75, 7.25).g + 25
+  expect ripple.r > seen_at(tab, 165.5, 1.5).r + 35
+  expect flake.r > seen_at(tab, 29.25, 23.75).r + 35
+
+  (by_sun, by_lamp, by_jelly) =
+    (seen_at(tab, 72.0, -8.5), seen_at(tab, 91.25, 34.5), seen_at(tab, 118.75, 21.25))
+  expect by_sun.r > seen_at(tab, 78.0, -8.5).r + 35
+  expect by_lamp.b > 95
+  expect by_jelly.r > seen_at(tab, 124.75, 21.25).r + 12
+}
+
 test "left alone, the fish is spotted, learns to hide, and glows under the moon" {
   set_time_limit(15m)
   tab = open_sea()
