@@ -20,7 +20,8 @@ pub data View { light: List<Spectrum> } where light.size == columns
 pub type Patch = dark | bright
 
 // A patch is darker than the background on both sides, or brighter than both. So the edge of a
-// cloud's shadow isn't one, and nor is the open water beside a patch.
+// cloud's shadow isn't one, and nor is the open water beside a patch, unless there's a like patch
+// on its other side.
 pub fn View.patch_in(self, x: Column, color: Color) -> Patch? {
   spec seen = Int(@light[x].of(color))
   spec sides = [Int(@light[max(x - 34, 0)].of(color)), Int(@light[min(x + 34, 175)].of(color))]

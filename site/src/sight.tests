@@ -28,6 +28,18 @@ test "only the shadow is a patch, and not the water beside it" {
   for x in 0..columns { expect (view.patch_at(x) is not none) == (65 <= x < 95) }
 }
 
+test "open water that has a shadow for its background on both sides is a bright patch" {
+  view = View {
+    light: List.filled_by(columns, x => if x is 40..=49 | 108..=117 {
+      Spectrum {}
+    } else {
+      open_water
+    }),
+  }
+
+  for x in 0..columns { expect (view.patch_at(x) == :bright) == (74 <= x <= 83) }
+}
+
 test "the edge of a wide shadow isn't a patch, and nor is total darkness" (x: Column) {
   edge = View { light: List.filled_by(columns, k => if k < 80 { Spectrum {} } else { open_water }) }
   expect edge.patch_at(x) is none

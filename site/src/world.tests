@@ -61,6 +61,10 @@ test "left alone, the fish learns to hide, and stays hidden as the sun goes down
   run_for(edit world, 65)
   expect world.sky.sun.is_moon and world.lamps.tuning.brightness < by_day.brightness * 2 / 3
   expect world.score.times_spotted <= times_spotted + 1
+
+  // A sunset is red, but the sea has still absorbed a larger share of red than of the others.
+  lost = world.sea.lights.map(light => F64(light.absorbed) / F64(light.emitted))
+  expect lost[0] > lost[1] > lost[2]
 }
 
 test "once the player has touched the lamps, instinct leaves them alone" {
