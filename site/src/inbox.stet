@@ -17,7 +17,11 @@ pub fn Inbox.post(edit self, order: Order) {
   @waiting.push(order)
 }
 
-pub fn Inbox.step(edit self) { @steps_since_press += 1 }
+pub fn Inbox.step(edit self) {
+  claim identical(@waiting, old @waiting) and @steps_since_press == old @steps_since_press + 1
+
+  @steps_since_press += 1
+}
 
 pub fn Inbox.next_due(edit self) -> Order? {
   // No order is lost, repeated or moved ahead of another.
@@ -27,7 +31,7 @@ pub fn Inbox.next_due(edit self) -> Order? {
     identical(self, old self)
   }
 
-  // No press ends before it has had six steps, and no order waits for longer than that.
+  // No press ends before it has had six steps, and once it has, nothing is held back.
   claim @steps_since_press == if result is some(:press(_)) { 0 } else { old @steps_since_press }
   claim if result is some(:let_go | :leave) { old @steps_since_press >= 6 }
   claim if result is none { @waiting.is_empty() or @steps_since_press < 6 }
