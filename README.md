@@ -6,11 +6,20 @@ A hatchetfish hides from the hunters below it by glowing as brightly as the wate
     stet test    # runs the tests, some of which need Chromium
     stet prove   # proves the claims
 
+## Questions for the owner
+The spec leaves these open, so each says what the page does today.
+- **Should a patch that isn't the fish's give it away?** Any patch within 20 columns does. With instinct at the lamps, a plume of silt got the fish spotted twice in twelve minutes. The alternative is to count only what the fish and its lamps change.
+- **Should a fish with matched lamps show as it swims?** Light takes about a second to reach the eyes, so a turn or a sloping belly on the move leaves brief patches. With instinct at the lamps, and no silt or flashes, there's one under the fish for a tenth of the time, and for 4% if it keeps still. In 80 minutes of that it was never spotted, though a hunter's suspicion reached 54 of 60. The alternatives are a slower fish, or a verdict that waits for a patch to last.
+- **Is open water between two shadows a bright patch?** It is when they're about 68 columns apart, since they're then its background. The alternative is to compare it with the usual light of the whole row.
+- **Should the lamps and the best time survive a reload?** Nothing is saved.
+- **Should a phone always show the sun?** A narrow window follows the fish, so the sun can be out of reach until the fish is dragged toward it.
+
 ## What you can do
 - **Place lamps.** Tap a socket on the belly, or stroke along several. The panel has the same twelve sockets.
 - **Tune them.** Sliders set their brightness and color, and a mark on each shows the water above the fish. The marks move with the hour, the depth and the weather.
 - **Pour silt** by pressing the water. It scatters light and casts a shadow of its own, which can fool a hunter.
 - **Drag a cloud** over the sun, and watch the dimming sweep down to the deep. You can also **drag the fish** to another depth.
+- **Use the keyboard** for any of that. Tab to the sea, move the ring with the arrows, and hold Space to press.
 - **Show the packets,** to see the cells and a sample of the light in them, or **count** them.
 - **Leave it to instinct,** and the fish tends its own lamps. It starts to by itself if it's spotted twice before you've touched them.
 
@@ -18,27 +27,30 @@ A hunter that sees a patch for about two seconds lunges. The fish always gets aw
 
 ## Its rules
 These are proved:
-- **No packet goes missing.** In each color, those that were emitted equal those that are traveling, absorbed and gone. A tick of the light makes none, and brings none back. Each figure for the page's table is the count of its own fate and its own color. (light.stet, ledger.stet)
+- **No packet goes missing.** In each color, those that were emitted equal those that are traveling, absorbed and gone. A tick of the light makes none, and brings none back. The world ticks its light once in every two steps, and otherwise only adds packets to it. Each figure for the page's table is the count of its own fate and its own color. (light.stet, world.stet, ledger.stet)
 - **A tick moves each packet to a cell that touches its own.** A cell sends its straight share of each beam on in the same direction, and a twelfth of its scattered share in every direction. Just what it sends over an edge is gone, and the rest is absorbed. Nothing comes out of a cell that's full of a body. All three colors go through the same water. (light.stet, lattice.stet, sea.stet)
 - **Red is lost before blue.** Whatever silt it holds, a cell passes on no greater a share of red than of green, or of green than of blue. So if no cell has more red than blue going any one way, the same is true after a tick. Equal flashes stay in that order for good, with at least as much red absorbed. Where no body is in the cell, a beam of 4,096 packets or more comes out with strictly less red. The same holds for red against green, and green against blue. (optics.stet, light.stet, sea.stet)
 - **An eye receives only what's falling on it.** That's the packets in row 56 that are going straight down or steeply down, averaged over nine columns with the weights 1, 2, 3, 4, 5, 4, 3, 2, 1. The view that the hunters use is always that of the packets that are in the sea now, and a hunter only keeps watch while it's in that row. (sea.stet, world.stet, hunter.stet)
 - **A patch differs enough from its background.** In some color, it's darker than the light 34 columns away on both sides, or brighter than both, by over a fifth of that light plus 600 packets. Near a side of the sea, the last column stands in for that background. If no column has over a tenth more of any color falling on it than another, there's no patch. (sight.stet, sea.stet)
-- **A hunter spots the fish only when its own eye sees a patch.** On patrol, its suspicion rises by one at each tick that it sees one, and falls by one otherwise. At 60 it lunges, and its suspicion starts again. It has then spotted the fish if that's within 20 columns, and is fooled if not. (sight.stet, hunter.stet)
+- **A hunter spots the fish only when its own eye sees a patch.** On patrol, its suspicion rises by one at each tick that it sees one, and falls by one otherwise. At 60 it lunges, and its suspicion starts again. It has then spotted the fish if that's within 20 columns, and is fooled if not. Going by the places that they have in the sea, the patch is in the eye's own column, and a fish that's spotted is at most 21 cells to one side. (sight.stet, hunter.stet)
 - **The score counts just those sightings,** one for each hunter. The clock starts again at a sighting and at no other time, and the best time is the longest that it has reached. An order from the player only moves the hand or changes the lamps, so none counts a sighting or undoes one. (world.stet, score.stet)
-- **The panel is given that score, and a true verdict.** It's "Spotted!" for two seconds after a sighting. Otherwise it's "Hidden" just when there's no patch within 20 columns of the fish. (report.stet)
-- **Instinct leaves a player's lamps alone.** They're the player's once an order has changed one, until the switch hands them over. If nobody has touched them or the switch, instinct takes over at the second sighting. (world.stet)
+- **The panel is given that score, the fish's real lamps, and a true verdict.** The verdict is "Spotted!" for two seconds after a sighting. Otherwise it's "Hidden" just when there's no patch within 20 columns of the fish. (report.stet)
+- **Instinct leaves a player's lamps alone.** They're the player's once an order has changed one, until the switch hands them over. If nobody has touched them or the switch, instinct takes over at the second sighting, and they don't change until then. (world.stet)
+- **An order changes only what it names.** A socket on the panel changes its own lamp, a slider leaves the sockets alone, and the switch only changes who tends them. The hand changes no lamp unless it's stroking the belly, and never changes their tuning. (world.stet)
+- **The inbox loses no order, and keeps them in turn.** It holds a release back until it has counted six steps since the press, so that a quick tap does something. (inbox.stet)
 
 The proofs stop at the values that the page is given, and say nothing about a step that panics. Indexes, the water's size and overflow are checked at run time wherever they aren't proved, so a count can't wrap around.
 
 These are only tested:
 - The sizes of a cell's shares, and the slope of each direction. The proofs would still hold if water absorbed too much of every color.
-- Which column a hunter or the fish is in, given its place, and which cells the fish and the silt fill.
-- How much light the sky, the lamps and the jellyfish emit, which way it leans, and that the world ticks its light once in every two steps.
-- That a full row of matched lamps erases the shadow, at five times of day and two depths, and that dim, bright, red or missing lamps don't.
-- All motion and input, how instinct tunes the lamps, which fault the advice names, and where the strip's labels go.
+- Which cells the fish and the silt fill, and that a hunter stays in the sea and goes back on patrol.
+- How much light the sky, the lamps and the jellyfish emit, and which way it leans.
+- That the whole live sea absorbs a larger share of its red than of its blue. A sunset and the violet jellyfish emit more red than some other color, so the proof doesn't cover it.
+- That a full row of matched lamps erases the shadow of a fish that keeps still, at five times of day and two depths, and that dim, bright, red or missing lamps don't.
+- All motion, which order a pointer, a key or a control gives, which lamps a stroke passes, how instinct tunes the lamps, which fault the advice names, and where the strip's labels go.
 - The picture and the words, including the score and the table as they're shown. site/src/app.tests opens the page with a GPU, and looks at the sky, the water, the animals, the lamps, the silt, the packets and the strip. That GPU is drawn in software, so the frame rate on a real one hasn't been measured.
 
-The sunbeams, the ripples, the halos, the marine snow and the distant school are only painted, and aren't packets. No test looks for the first four. Hunters, jellyfish and fins cast no shadows.
+The sunbeams, the ripples, the halos, the marine snow and the distant school are only painted, and aren't packets. Hunters, jellyfish and fins cast no shadows.
 
 ## The code
 It's all in site/src. The world runs on the CPU, in whole numbers where it counts packets, and the GPU draws it.
@@ -48,6 +60,6 @@ It's all in site/src. The world runs on the CPU, in whole numbers where it count
 | The rules | lattice, optics, light and sight. light_proofs has only lemmas |
 | The world | world, and then sea, sky, fish, lamps, hunter, silt, jellies and hand |
 | The shaders | paint/picture, which lists the layers |
-| The page | app, game, panels and guide. report and ledger work out what they say |
+| The page | app, game, panels and guide. inbox holds the player's orders. report and ledger work out what they say |
 
-Of Stet's parts for pages, it uses the look, icons and extra/data_table. It leaves extra/zoomable and extra/gestures, since a drag here moves things and never pans. It leaves toasts, dialogs, tooltips and shortcuts too, since everything that it has to say or offer stays in view on two panels.
+Of Stet's parts for pages, it uses the look, icons and extra/data_table. It leaves extra/zoomable and extra/gestures, since a drag here moves things and never pans. It leaves toasts, dialogs and tooltips too, since everything that it has to say or offer stays in view on two panels. It leaves shortcuts, which runs a command when a key goes down, since Space here has to be held and let go.
