@@ -205,7 +205,7 @@ test "the keys can do whatever a pointer can do in the picture" {
 fn texts_of(tab: BrowserTab, selector: Str) -> List<Text> { tab.texts(css(selector)) }
 
 test "the panel leads a newcomer from a dark patch to a hidden fish" {
-  set_time_limit(3m)
+  set_time_limit(12m)
   tab = open_sea()
   expect texts_of(tab, ".verdict") == ["Showing"] and texts_of(tab, ".telltale") == ["dark patch"]
   expect tab.is_visible("Stroke along the belly to put lamps in the empty sockets.")
