@@ -68,3 +68,19 @@ test "a fish at the very end of its column isn't showing by a patch that's 21 co
   // In an F32, 59.999996 + 20 rounds up to 80.
   expect not has_patch_under(view, 59.999996) and has_patch_under(view, 60)
 }
+
+test "in eight minutes of instinct, the verdict changes under 100 times, with two sightings" {
+  set_time_limit(6m)
+  var world = World.new(), status = Status.showing, changes = 0, sightings = List<Int>()
+  world.obey(:trust_instinct(true))
+  for step in 1..=480 * steps_per_second {
+    world.step()
+    report = Report.of(world)
+    if report.status != status { (status, changes) = (report.status, changes + 1) }
+    if report.times_spotted > sightings.size { sightings.push(step) }
+  }
+
+  // Those are at 41 and 316 seconds.
+  expect sightings == [2464, 19_000]
+  expect changes < 100
+}
