@@ -1,3 +1,4 @@
+import shading { random, vec2 }
 import ./optics { Spectrum }
 
 expect clock(7) == "0:07" and clock(754) == "12:34"
@@ -83,4 +84,51 @@ test "in eight minutes of instinct, the verdict changes under 100 times, with tw
   // Those are at 41 and 316 seconds.
   expect sightings == [2464, 19_000]
   expect changes < 100
+}
+
+// Instinct keeps the fish on the edge of showing, while the hand disturbs it every three seconds.
+fn step_in_play(edit world: World, step: Int, seed: Int) {
+  at = vec2(random(seed + step) * 100 + 38, random(seed + step + 1) * 54 - 14)
+  match step % 180 {
+    0 => world.obey(:trust_instinct(true))
+    150 => world.obey(:press(at))
+    156 => world.obey(:point(at))
+    162 => world.obey(:leave)
+    else => {}
+  }
+
+  world.step()
+}
+
+test "in any play, a verdict lasts ten ticks, and ten ticks under a patch are never called hidden" {
+  set_time_limit(3m)
+  seed = each(0..4) * 10_000
+  var world = World.new(), was_hidden = false, changes = 0, steps_unchanged = 0, ticks_exposed = 0
+  for step in 0..25 * steps_per_second {
+    step_in_play(edit world, step, seed)
+    report = Report.of(world)
+
+    // The advice goes on beneath a sighting.
+    is_hidden = report.advice == :experiment
+    expect report.status == :spotted or is_hidden == (report.status == :hidden)
+
+    // There are two steps to a tick.
+    steps_unchanged += 1
+    if is_hidden != was_hidden {
+      expect steps_unchanged >= 20
+      (was_hidden, changes, steps_unchanged) = (is_hidden, changes + 1, 0)
+    }
+
+    if step % 2 == 1 {
+      ticks_exposed = if has_patch_under(world.view, world.fish.at.x) {
+        ticks_exposed + 1
+      } else {
+        0
+      }
+    }
+
+    if ticks_exposed >= 10 { expect not is_hidden }
+  }
+
+  expect changes >= 2
 }
