@@ -8,9 +8,6 @@ A hatchetfish hides from the hunters below it by glowing as brightly as the wate
 
 ## Questions for the owner
 The spec leaves these open, so each says what the page does today.
-- **Should a patch that isn't the fish's give it away?** Any patch within 20 columns does. With instinct at the lamps, a plume of silt got the fish spotted twice in twelve minutes. The alternative is to count only what the fish and its lamps change.
-- **Should a fish with matched lamps show as it swims?** Light takes about a second to reach the eyes, so a turn or a sloping belly on the move leaves brief patches. With instinct at the lamps, and no silt or flashes, there's one under the fish for a tenth of the time, and for 4% if it keeps still. In 80 minutes of that it was never spotted, though a hunter's suspicion reached 54 of 60. The alternatives are a slower fish, or a verdict that waits for a patch to last.
-- **Is open water between two shadows a bright patch?** It is when they're about 68 columns apart, since they're then its background. The alternative is to compare it with the usual light of the whole row.
 - **Should the lamps and the best time survive a reload?** Nothing is saved.
 - **Should a phone always show the sun?** A narrow window follows the fish, so the sun can be out of reach until the fish is dragged toward it.
 
@@ -23,9 +20,11 @@ The spec leaves these open, so each says what the page does today.
 - **Show the packets,** to see the cells and a sample of the light in them, or **count** them.
 - **Leave it to instinct,** and the fish tends its own lamps. It starts to by itself if it's spotted twice before you've touched them.
 
-A hunter that sees a patch for about two seconds lunges. The fish always gets away, but its clock starts again. The patch needn't be its fault: a plume of silt overhead can give away a fish whose lamps are perfect.
+A hunter that sees a patch for about two seconds lunges. The fish always gets away, but its clock starts again.
 
 ## Its rules
+A hunter knows only what reaches its eye. So any patch within 20 columns can give the fish away, even one that silt made over a fish whose lamps are perfect. Open water between two shadows can be a bright patch too, since they're its background when they're about 68 columns apart.
+
 These are proved:
 - **No packet goes missing.** In each color, those that were emitted equal those that are traveling, absorbed and gone. A tick of the light makes none, and brings none back. The world ticks its light once in every two steps, and otherwise only adds packets to it. Each figure for the page's table is the count of its own fate and its own color. (light.stet, world.stet, ledger.stet)
 - **A tick moves each packet to a cell that touches its own.** A cell sends its straight share of each beam on in the same direction, and a twelfth of its scattered share in every direction. Just what it sends over an edge is gone, and the rest is absorbed. Nothing comes out of a cell that's full of a body. All three colors go through the same water. (light.stet, lattice.stet, sea.stet)
@@ -34,7 +33,8 @@ These are proved:
 - **A patch differs enough from its background.** In some color, it's darker than the light 34 columns away on both sides, or brighter than both, by over a fifth of that light plus 600 packets. Near a side of the sea, the last column stands in for that background. If no column has over a tenth more of any color falling on it than another, there's no patch. (sight.stet, sea.stet)
 - **A hunter spots the fish only when its own eye sees a patch.** On patrol, its suspicion rises by one at each tick that it sees one, and falls by one otherwise. At 60 it lunges, and its suspicion starts again. It has then spotted the fish if that's within 20 columns, and is fooled if not. Going by the places that they have in the sea, the patch is in the eye's own column, and a fish that's spotted is at most 21 cells to one side. (sight.stet, hunter.stet)
 - **The score counts just those sightings,** one for each hunter. The clock starts again at a sighting and at no other time, and the best time is the longest that it has reached. An order from the player only moves the hand or changes the lamps, so none counts a sighting or undoes one. (world.stet, score.stet)
-- **The panel is given that score, the fish's real lamps, and a true verdict.** The verdict is "Spotted!" for two seconds after a sighting. Otherwise it's "Hidden" just when there's no patch within 20 columns of the fish. (report.stet)
+- **The verdict waits for a patch to last.** A tally runs from 0 to 30. At each tick it rises by one if there's a patch within 20 columns of the fish, and falls by one if not. The fish starts showing when it reaches 10, and is hidden again when it's back at 0. It opens at 30, and showing. So ten ticks in a row with a patch always leave the fish showing, and each state lasts at least ten ticks. (tally.stet, world.stet)
+- **The panel is given that score, the fish's real lamps, and that verdict.** It says "Spotted!" for two seconds after a sighting, while the tally goes on beneath. Otherwise it says "Hidden" just while the tally has the fish hidden. The advice says that no patch gives it away just while the tally has it hidden, too. (report.stet)
 - **Instinct leaves a player's lamps alone.** They're the player's once an order has changed one, until the switch hands them over. If nobody has touched them or the switch, instinct takes over at the second sighting, and they don't change until then. (world.stet)
 - **An order changes only what it names.** A socket on the panel changes its own lamp, a slider leaves the sockets alone, and the switch only changes who tends them. The hand changes no lamp unless it's stroking the belly, and never changes their tuning. (world.stet)
 - **The inbox loses no order, and keeps them in turn.** It holds a release back until it has counted six steps since the press, so that a quick tap does something. (inbox.stet)
@@ -57,7 +57,7 @@ It's all in site/src. The world runs on the CPU, in whole numbers where it count
 
 | For | Read |
 |-|-|
-| The rules | lattice, optics, light and sight. light_proofs has only lemmas |
+| The rules | lattice, optics, light, sight and tally. light_proofs has only lemmas |
 | The world | world, and then sea, sky, fish, lamps, hunter, silt, jellies and hand |
 | The shaders | paint/picture, which lists the layers |
 | The page | app, game, panels and guide. inbox holds the player's orders. report and ledger work out what they say |

@@ -221,8 +221,13 @@ test "the panel leads a newcomer from a dark patch to a hidden fish" {
 
   tab.type("Brightness", "72")
   run_for(tab, 1500ms)
-  expect texts_of(tab, ".verdict") == ["Hidden"] and texts_of(tab, ".telltale") == []
+  expect texts_of(tab, ".verdict") == ["Showing"] and texts_of(tab, ".telltale") == []
   expect texts_of(tab, ".score dd") == ["0:03", "0:03", "0"]
+
+  // The strip clears at once, but the verdict waits for the tally to run down.
+  run_for(tab, 1s)
+  expect texts_of(tab, ".verdict") == ["Hidden"] and texts_of(tab, ".telltale") == []
+  expect tab.is_visible("No patch gives it away. Try a cloud over the sun, or some silt.")
 
   tab.type("Red", "100")
   run_for(tab, 1500ms)

@@ -47,15 +47,14 @@ pub fn Report.of(world: World) -> Report {
   spec is_just_spotted = world.score.times_spotted > 0 and world.score.unseen < 120
   claim (result.status == :spotted) == is_just_spotted
 
-  // Otherwise it says "Hidden" just when there's no column from which the fish could be spotted.
-  claim (result.status == :hidden)
-    == (not is_just_spotted and not is_exposed(world.view, world.fish.at.x))
+  // Otherwise it says "Hidden" just while the tally has the fish hidden.
+  claim (result.status == :hidden) == (not is_just_spotted and not world.tally.is_showing)
 
-  // The advice only says that no patch gives it away when that's so.
-  claim (result.advice == :experiment) == not is_exposed(world.view, world.fish.at.x)
+  // The advice goes by the tally too, even beneath a sighting.
+  claim (result.advice == :experiment) == not world.tally.is_showing
 
   wanted = Tuning.to_hide(world.fish, world.sea)
-  is_showing = has_patch_under(world.view, world.fish.at.x)
+  is_showing = world.tally.is_showing
   was_just_spotted = world.score.times_spotted > 0 and world.score.unseen < 2 * steps_per_second
   Report {
     status: if was_just_spotted { :spotted } else if is_showing { :showing } else { :hidden },
@@ -66,24 +65,6 @@ pub fn Report.of(world: World) -> Report {
     best_seconds: world.score.best / steps_per_second,
     times_spotted: world.score.times_spotted,
     telltales: telltales(world.view),
-  }
-}
-
-// This looks in every column from which a hunter could spot the fish.
-fn has_patch_under(view: View, fish_x: F32) -> Bool {
-  claim result == is_exposed(view, fish_x)
-
-  (fish, reach) = (lattice.column_at(fish_x), sight.striking_range)
-  for x in max(fish - reach, 0)..min(fish + reach + 1, lattice.columns) {
-    if view.patch_at(x) is not none { return true }
-  }
-
-  false
-}
-
-spec fn is_exposed(view: View, fish_x: F32) -> Bool {
-  any eye in 0..lattice.columns {
-    (eye - lattice.column_at(fish_x)).abs() <= 20 and view.patch_at(eye) is not none
   }
 }
 

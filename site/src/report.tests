@@ -1,5 +1,6 @@
 import shading { random, vec2 }
 import ./optics { Spectrum }
+import ./tally { has_patch_under }
 
 expect clock(7) == "0:07" and clock(754) == "12:34"
 
@@ -52,22 +53,6 @@ test "a patch needs ten columns for a label" {
   }
 
   expect telltales(view) == [Telltale { patch: :dark, x: 125 }]
-}
-
-test "the fish is showing just when a patch is within a hunter's range of it" {
-  view = View { light: List.filled_by(lattice.columns, x => dark_bright_and_narrow(x)) }
-  expect has_patch_under(view, 59.5) and not has_patch_under(view, 60.5)
-}
-
-test "a fish at the very end of its column isn't showing by a patch that's 21 columns away" {
-  view = View {
-    light: List.filled_by(lattice.columns, x => Spectrum {
-      blue: if x == 80 { 0 } else { 50_000 },
-    }),
-  }
-
-  // In an F32, 59.999996 + 20 rounds up to 80.
-  expect not has_patch_under(view, 59.999996) and has_patch_under(view, 60)
 }
 
 test "in eight minutes of instinct, the verdict changes under 100 times, with two sightings" {

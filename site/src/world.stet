@@ -12,6 +12,7 @@ import ./sea { Sea }
 import ./sight { View }
 import ./silt { Silt }
 import ./sky { Sky }
+import ./tally { Tally, has_patch_under, is_exposed }
 
 pub const steps_per_second = 60
 pub const step_seconds: F32 = 1.0 / 60.0
@@ -29,6 +30,7 @@ pub type World {
   pub readonly lamps: Lamps = Lamps {},
   pub readonly hunters: List<Hunter> = [Hunter.new(30, 3.4), Hunter.new(140, 2.6)],
   pub readonly score: Score = Score.new(),
+  pub readonly tally: Tally = Tally.new(),
   pub readonly silt: Silt = Silt.new(),
   pub readonly hand: Hand = Hand {},
   pub readonly focus_x: F32 = 88,
@@ -40,6 +42,7 @@ pub type World {
 pub fn World.new() -> World {
   claim result.score.times_spotted == 0 and result.score.best == 0
   claim every hunter in result.hunters { hunter.watch.suspicion == 0 }
+  claim result.tally.count == 30 and result.tally.is_showing
 
   sea = Sea.new()
   var world = World { sky: Sky.new(opening_time), view: sea.view(), sea }
@@ -126,6 +129,9 @@ pub fn World.step(edit self) {
   claim @score.times_spotted
     == spotted_before + if is_tick { spotters(old @hunters, @hunters, @view, @fish.at) } else { 0 }
 
+  // The tally counts each tick once, whether or not the fish has just been spotted.
+  claim @tally == if is_tick { (old @tally).after_tick(is_exposed(@view, @fish.at.x)) } else { old @tally }
+
   // The clock starts again at a sighting, and at no other time.
   claim @score.unseen == if @score.times_spotted == spotted_before { unseen_before + 1 } else { 0 }
   claim @score.best == max(old @score.best, unseen_before + 1)
@@ -149,6 +155,7 @@ pub fn World.step(edit self) {
   if @steps % 2 == 0 {
     @tick_light()
     @let_hunters_look()
+    @tally = @tally.after_tick(has_patch_under(@view, @fish.at.x))
     @lamps.follow_instinct(Tuning.to_hide(@fish, @sea), @steps / 2)
   }
 }
