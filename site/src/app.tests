@@ -356,6 +356,49 @@ test "on a phone, the panels lie below the sea, and a second finger doesn't spoi
   expect tab.count(css(".sockets [aria-pressed=true]")) == 3 + 4
 }
 
+fn open_phone() -> BrowserTab {
+  tab = open_blank_tab()
+  tab.add_gpu()
+  tab.add_touch_screen()
+  tab.resize(390, 844)
+  tab.set_frame_rate(15)
+  tab.set_gpu_drawing(false)
+  tab.visit("/")
+  wait(200ms)
+  tab
+}
+
+test "on a phone, one tap or key covers a sun that has left the picture" {
+  set_time_limit(15m)
+  is_by_keys = each(false, true)
+  tab = open_phone()
+  expect tab.is_visible("Showing") and not tab.is_visible("Cover the sun")
+
+  run_for(tab, 80s)
+  expect tab.is_visible("Cover the sun")
+  expect tab.bounding_box("Cover the sun").x > 300.0
+
+  water = tab.color_at(css("canvas"), 360.0, 110.0)
+  tab.set_gpu_drawing(false)
+  if is_by_keys {
+    press_keys(tab, "tab", 2)
+    tab.press("enter")
+  } else {
+    tab.tap("Cover the sun")
+  }
+
+  run_for(tab, 1930ms)
+  expect tab.color_at(css("canvas"), 360.0, 110.0).g < water.g - 20
+
+  // A lamp that the tap had touched would have been taken from instinct.
+  expect tab.is_checked("Leave it to instinct")
+
+  // This window shows the whole sea, with a cloud where the sun would be a white disk.
+  tab.resize(704, 594)
+  run_for(tab, 70ms)
+  expect seen_at(tab, 128.8, -4.8).b < 200
+}
+
 // The picture in this window is 89 cells wide, with four pixels to a cell, and follows the fish.
 fn open_narrow_sea() -> BrowserTab {
   tab = open_blank_tab()
