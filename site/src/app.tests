@@ -1,4 +1,6 @@
 import test_tabs { BrowserTab, TestColor, css, open_blank_tab, wait }
+import ./camera
+import ./world { World }
 
 with test_tabs
 
@@ -397,6 +399,51 @@ test "on a phone, one tap or key covers a sun that has left the picture" {
   tab.resize(704, 594)
   run_for(tab, 70ms)
   expect seen_at(tab, 128.8, -4.8).b < 200
+}
+
+// Checks the button against a world that has run for as long as the page's, and says what it found.
+fn check_way_to_sun(tab: BrowserTab, twin: World) -> Text {
+  (sun, sea) = (twin.sky.sun, tab.bounding_box(css("canvas")))
+  part = camera.frame(F32(sea.width / sea.height), twin.focus_x)
+  from_middle = sun.at.x - (part.top_left.x + part.size.x / 2)
+  beyond = from_middle.abs() - part.size.x / 2
+
+  // The page may be a frame or two behind its twin.
+  if beyond.abs() < 1 { return "at the edge" }
+  expect tab.count(css(".sea button")) == if beyond > 0 { 1 } else { 0 }
+  if beyond < 0 { return "in view" }
+
+  (name, side) =
+    (if sun.is_moon { "moon" } else { "sun" }, if from_middle < 0 { "left" } else { "right" })
+  button = tab.bounding_box("Cover the {name}")
+  gap = if side == "left" { button.x } else { sea.width - button.x - button.width }
+  expect 0.0 <= gap < 16.0
+    and 0.0 <= button.y
+    and button.y + button.height < sea.height * 14.0 / 89.0
+  expect button.width >= 44.0 and button.height >= 44.0
+  expect not tab.bounding_boxes(css(".panel")).any(panel => panel.overlaps(button))
+  "{name} to the {side}"
+}
+
+test "in any window and at any hour, the sun or moon is in view or has a button at its side" {
+  set_time_limit(20m)
+  tab = open_phone()
+  var twin = World.new(), found = Set<Text>()
+  for _ in 0..12 { twin.step() }
+  for _ in 0..42 {
+    for (width, height) in [(390, 844), (240, 1000), (1024, 1300), (1280, 720)] {
+      tab.resize(width, height)
+      wait(1s)
+      for _ in 0..60 { twin.step() }
+      way = check_way_to_sun(tab, twin)
+      if width == 1280 { expect way == "in view" }
+      _ = found.add(way)
+    }
+  }
+
+  for way in ["sun to the left", "sun to the right", "moon to the left", "moon to the right"] {
+    expect found.has(way)
+  }
 }
 
 // The picture in this window is 89 cells wide, with four pixels to a cell, and follows the fish.
