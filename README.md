@@ -9,13 +9,13 @@ A hatchetfish hides from the hunters below it by glowing as brightly as the wate
 ## Questions for the owner
 The spec leaves these open, so each says what the page does today.
 - **Should the lamps and the best time survive a reload?** Nothing is saved.
-- **Should a phone always show the sun?** A narrow window follows the fish, so the sun can be out of reach until the fish is dragged toward it.
 
 ## What you can do
 - **Place lamps.** Tap a socket on the belly, or stroke along several. The panel has the same twelve sockets.
 - **Tune them.** Sliders set their brightness and color, and a mark on each shows the water above the fish. The marks move with the hour, the depth and the weather.
 - **Pour silt** by pressing the water. It scatters light and casts a shadow of its own, which can fool a hunter.
 - **Drag a cloud** over the sun, and watch the dimming sweep down to the deep. You can also **drag the fish** to another depth.
+- **Cover a sun that's out of the picture.** A narrow window follows the fish. While the middle of the sun or moon is beyond a side, a button in the sky points to it, and sends the nearest cloud. That arrives within two seconds, and then drifts on. It goes no lower than a dragged one, so it can't cover a sun that's on the horizon. If the sun sets or the moon does while it's on its way, it goes to the one that rises. If you take hold of it, or are already holding it, it stays with you.
 - **Use the keyboard** for any of that. Tab to the sea, move the ring with the arrows, and hold Space to press.
 - **Show the packets,** to see the cells and a sample of the light in them, or **count** them.
 - **Leave it to instinct,** and the fish tends its own lamps. It starts to by itself if it's spotted twice before you've touched them.
@@ -32,11 +32,11 @@ These are proved:
 - **An eye receives only what's falling on it.** That's the packets in row 56 that are going straight down or steeply down, averaged over nine columns with the weights 1, 2, 3, 4, 5, 4, 3, 2, 1. The view that the hunters use is always that of the packets that are in the sea now, and a hunter only keeps watch while it's in that row. (sea.stet, world.stet, hunter.stet)
 - **A patch differs enough from its background.** In some color, it's darker than the light 34 columns away on both sides, or brighter than both, by over a fifth of that light plus 600 packets. Near a side of the sea, the last column stands in for that background. If no column has over a tenth more of any color falling on it than another, there's no patch. (sight.stet, sea.stet)
 - **A hunter spots the fish only when its own eye sees a patch.** On patrol, its suspicion rises by one at each tick that it sees one, and falls by one otherwise. At 60 it lunges, and its suspicion starts again. It has then spotted the fish if that's within 20 columns, and is fooled if not. Going by the places that they have in the sea, the patch is in the eye's own column, and a fish that's spotted is at most 21 cells to one side. (sight.stet, hunter.stet)
-- **The score counts just those sightings,** one for each hunter. The clock starts again at a sighting and at no other time, and the best time is the longest that it has reached. An order from the player only moves the hand or changes the lamps, so none counts a sighting or undoes one. (world.stet, score.stet)
+- **The score counts just those sightings,** one for each hunter. The clock starts again at a sighting and at no other time, and the best time is the longest that it has reached. An order from the player only moves the hand, changes the lamps or sends a cloud, so none counts a sighting or undoes one. (world.stet, score.stet)
 - **The verdict waits for a patch to last.** A tally runs from 0 to 30. At each tick it rises by one if there's a patch within 20 columns of the fish, and falls by one if not. The fish starts showing when it reaches 10, and is hidden again when it's back at 0. It opens at 30, and showing. So ten ticks in a row with a patch always leave the fish showing, and each state lasts at least ten ticks. (tally.stet, world.stet)
 - **The panel is given that score, the fish's real lamps, and that verdict.** It says "Spotted!" for two seconds after a sighting, while the tally goes on beneath. Otherwise it says "Hidden" just while the tally has the fish hidden. The advice says that no patch gives it away just while the tally has it hidden, too. (report.stet)
 - **Instinct leaves a player's lamps alone.** They're the player's once an order has changed one, until the switch hands them over. If nobody has touched them or the switch, instinct takes over at the second sighting, and they don't change until then. (world.stet)
-- **An order changes only what it names.** A socket on the panel changes its own lamp, a slider leaves the sockets alone, and the switch only changes who tends them. The hand changes no lamp unless it's stroking the belly, and never changes their tuning. (world.stet)
+- **An order changes only what it names.** A socket on the panel changes its own lamp, a slider leaves the sockets alone, and the switch only changes who tends them. The hand changes no lamp unless it's stroking the belly, and never changes their tuning. The order to cover the sun marks one cloud as sent, and changes nothing else. No other cloud's middle is nearer to the sun or moon. (world.stet, sky.stet)
 - **The inbox loses no order, and keeps them in turn.** It holds a release back until it has counted six steps since the press, so that a quick tap does something. (inbox.stet)
 
 The proofs stop at the values that the page is given, and say nothing about a step that panics. Indexes, the water's size and overflow are checked at run time wherever they aren't proved, so a count can't wrap around.
@@ -47,6 +47,7 @@ These are only tested:
 - How much light the sky, the lamps and the jellyfish emit, and which way it leans.
 - That the whole live sea absorbs a larger share of its red than of its blue. A sunset and the violet jellyfish emit more red than some other color, so the proof doesn't cover it.
 - That a full row of matched lamps erases the shadow of a fish that keeps still, at five times of day and two depths, and that dim, bright, red or missing lamps don't.
+- When and where the sun's button shows, that the cloud arrives in time, and that the hand wins.
 - All motion, which order a pointer, a key or a control gives, which lamps a stroke passes, how instinct tunes the lamps, which fault the advice names, and where the strip's labels go.
 - The picture and the words, including the score and the table as they're shown. site/src/app.tests opens the page with a GPU, and looks at the sky, the water, the animals, the lamps, the silt, the packets and the strip. That GPU is drawn in software, so the frame rate on a real one hasn't been measured.
 

@@ -24,6 +24,18 @@ canvas:focus-visible { outline-offset: -3px; }
 canvas:focus-visible + .ring { display: block; }
 main > .alert { position: fixed; z-index: 2; inset: 1rem auto auto 1rem; }
 
+/* It sits in the middle of the sky's height, at the side that the sun or moon is beyond. */
+.sun-button {
+  position: absolute; top: max(0px, 100% * 7 / 89 - 22px); display: flex; align-items: center; justify-content: center;
+  gap: 0; width: 56px; height: 44px; padding: 0; border: 1px solid #ffffff50; border-radius: 22px;
+  color: #ffd75e; background: #03121fb8; cursor: pointer; touch-action: manipulation;
+}
+.sun-button.to-left { left: 6px; flex-direction: row-reverse; }
+.sun-button.to-right { right: 6px; }
+.sun-button.moon { color: #dfe9ff; }
+.sun-button svg { flex: none; width: 16px; height: 16px; }
+.sun-button .face { width: 26px; height: 26px; fill: currentColor; filter: drop-shadow(0 0 5px); }
+
 .strip { position: absolute; inset: calc(100% * 78 / 89) 0 calc(100% * 5.4 / 89); pointer-events: none; }
 .strip span {
   position: absolute; top: 55%; translate: 0 -50%; white-space: nowrap;

@@ -3,13 +3,16 @@ import browser
 import shading { Vec2, vec2 }
 import ./game
 import ./guide { GuidePanel }
-import ./panels { LampPanel, StripLabels }
+import ./panels { LampPanel, StripLabels, SunButton }
 
 view Page() {
   <main class="dark">
     <div class="sea">
       <Picture/>
-      if game.latest is some(report) { <StripLabels telltales={report.telltales}/> }
+      if game.latest is some(report) {
+        <SunButton sun={report.sun}/>
+        <StripLabels telltales={report.telltales}/>
+      }
     </div>
     if game.latest is some(report) {
       <LampPanel report={report}/>

@@ -381,7 +381,15 @@ test "on a phone, one tap or key covers a sun that has left the picture" {
   expect tab.bounding_box("Cover the sun").x > 300.0
 
   water = tab.color_at(css("canvas"), 360.0, 110.0)
+
+  // This window shows the whole sea, and the sun's disk is brighter than any cloud.
+  tab.resize(704, 594)
+  run_for(tab, 70ms)
+  expect seen_at(tab, 128.0, -4.8).r > 250
+
   tab.set_gpu_drawing(false)
+  tab.resize(390, 844)
+  wait(140ms)
   if is_by_keys {
     press_keys(tab, "tab", 2)
     tab.press("enter")
@@ -395,10 +403,24 @@ test "on a phone, one tap or key covers a sun that has left the picture" {
   // A lamp that the tap had touched would have been taken from instinct.
   expect tab.is_checked("Leave it to instinct")
 
-  // This window shows the whole sea, with a cloud where the sun would be a white disk.
   tab.resize(704, 594)
   run_for(tab, 70ms)
-  expect seen_at(tab, 128.8, -4.8).b < 200
+  expect seen_at(tab, 128.0, -4.8).r < 240
+}
+
+test "a click or Space on the button covers the sun too, with the nearest cloud" {
+  set_time_limit(5m)
+  is_by_keys = each(false, true)
+  tab = open_narrow_sea()
+
+  // This window is so narrow that the sun opens beyond its left side.
+  tab.resize(130, 594)
+  wait(140ms)
+  if is_by_keys { tab.press_in("Cover the sun", "space") } else { tab.click("Cover the sun") }
+  tab.resize(704, 594)
+  run_for(tab, 1930ms)
+  expect seen_at(tab, 71.0, -8.0).r < 240 and seen_at(tab, 114.0, -7.0).r < 170
+  expect tab.count(css(".sockets [aria-pressed=true]")) == 3
 }
 
 // Checks the button against a world that has run for as long as the page's, and says what it found.
@@ -428,6 +450,9 @@ fn check_way_to_sun(tab: BrowserTab, twin: World) -> Text {
 test "in any window and at any hour, the sun or moon is in view or has a button at its side" {
   set_time_limit(20m)
   tab = open_phone()
+
+  // With any fewer, the page's world falls behind the clock, and so behind its twin.
+  tab.set_frame_rate(20)
   var twin = World.new(), found = Set<Text>()
   for _ in 0..12 { twin.step() }
   for _ in 0..42 {

@@ -16,5 +16,16 @@ pub fn frame(aspect: F32, focus_x: F32) -> Camera2d {
   Camera2d { top_left: vec2(left, -sky.height), size: vec2(width, height) }
 }
 
+pub type Side = left | right
+
+// The side of the picture that a place is beyond, if it's beyond either.
+pub fn side_beyond(part: Camera2d, x: F32) -> Side? {
+  if x < part.top_left.x { return :left }
+  if x > part.top_left.x + part.size.x { :right } else { none }
+}
+
 expect frame(1, 100).top_left == vec2(55.5, -14) and frame(1, 100).size == vec2(89, 89)
 expect frame(1, 170).top_left.x == 87 and frame(4, 170).top_left.x == -90
+
+expect [F32(55.4), 55.6, 144.4, 144.6].map(x => side_beyond(frame(1, 100), x))
+  == [:left, none, none, :right]

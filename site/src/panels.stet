@@ -1,8 +1,11 @@
 // The words and controls that go with the picture.
+import icons { Icon }
+import ./camera
 import ./game
 import ./lamps { Lamps, Percent, Tuning, socket_count }
 import ./optics { Color }
 import ./report { Report, Telltale, clock }
+import ./sky { Sun }
 
 pub view LampPanel(report: Report) {
   <section class="panel lamps" aria-label="Lamps">
@@ -86,6 +89,21 @@ view Slider(label: Str, color: Color, amount: Percent, wanted: Percent, on.slide
       <span class="rail"><span class="mark" style.left="{wanted}%"></span></span>
     </span>
   </label>
+}
+
+// A narrow window follows the fish, so the sun can be out of the hand's reach.
+pub view SunButton(sun: Sun) {
+  if camera.side_beyond(game.shown, sun.at.x) is some(side) {
+    <button
+      class="plain sun-button to-{side.name}"
+      class.moon={sun.is_moon}
+      aria-label={if sun.is_moon { "Cover the moon" } else { "Cover the sun" }}
+      on.click={game.order(:cover_sun)}
+    >
+      <Icon name={if sun.is_moon { icons.moon } else { icons.sun }} class="face"/>
+      <Icon name={if side == :left { icons.chevron_left } else { icons.chevron_right }}/>
+    </button>
+  }
 }
 
 pub view StripLabels(telltales: List<Telltale>) {

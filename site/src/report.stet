@@ -2,6 +2,7 @@
 import ./lamps { Lamps, Tuning }
 import ./lattice
 import ./sight { Patch, View }
+import ./sky { Sun }
 import ./world { World, steps_per_second }
 
 pub table Status | label: Str {
@@ -32,6 +33,7 @@ pub data Report {
   best_seconds: Int,
   times_spotted: Int,
   telltales: List<Telltale>,
+  sun: Sun,
 }
 
 pub fn Report.of(world: World) -> Report {
@@ -65,6 +67,7 @@ pub fn Report.of(world: World) -> Report {
     best_seconds: world.score.best / steps_per_second,
     times_spotted: world.score.times_spotted,
     telltales: telltales(world.view),
+    sun: world.sky.sun,
   }
 }
 

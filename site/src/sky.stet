@@ -35,12 +35,21 @@ pub fn Sun.at_time(time: F32) -> Sun {
   }
 }
 
-// `size` is half of a cloud's width and height.
-pub data Cloud { at: Vec2, size: Vec2, speed: F32 }
+// `size` is half of a cloud's width and height. One that `is_sent` is on its way to cover the sun.
+pub data Cloud { at: Vec2, size: Vec2, speed: F32, is_sent: Bool = false }
 
 // How much of a thing at this place the cloud hides, from 0 to 1.
 pub fn Cloud.cover(self, place: Vec2) -> F32 {
   smoothstep(1.15, 0.45, ((place - @at) / (@size + vec2(1, 2))).length())
+}
+
+// The nearest place that a cloud can be taken to.
+fn within_reach(place: Vec2) -> Vec2 {
+  place.max(vec2(-20, 3 - height)).min(vec2(F32(columns) + 20, -3))
+}
+
+fn Cloud.glide(edit self, toward: Vec2, seconds: F32) {
+  @at = @at.mix(within_reach(toward), seconds * 7)
 }
 
 pub type Sky { pub readonly sun: Sun, pub readonly clouds: List<Cloud> }
@@ -64,6 +73,10 @@ pub fn Sky.step(edit self, time: F32, seconds: F32) {
 }
 
 pub fn Sky.cloud_nearest(self, place: Vec2) -> Int {
+  claim not any cloud in @clouds {
+    (cloud.at - place).length() < (@clouds[result].at - place).length()
+  }
+
   var nearest = 0
   for index, cloud in @clouds {
     if (cloud.at - place).length() < (@clouds[nearest].at - place).length() { nearest = index }
@@ -72,9 +85,21 @@ pub fn Sky.cloud_nearest(self, place: Vec2) -> Int {
   nearest
 }
 
+// The hand wins, so a cloud that it pulls is no longer on its way to the sun.
 pub fn Sky.pull_cloud(edit self, index: Int, toward: Vec2, seconds: F32) {
-  in_sky = toward.max(vec2(-20, 3 - height)).min(vec2(F32(columns) + 20, -3))
-  @clouds[index].at = @clouds[index].at.mix(in_sky, seconds * 7)
+  @clouds[index].is_sent = false
+  @clouds[index].glide(toward, seconds)
+}
+
+pub fn Sky.send_cloud(edit self) { @clouds[@cloud_nearest(@sun.at)].is_sent = true }
+
+// The sun keeps moving, so a cloud counts as there once it's within half a cell.
+pub fn Sky.move_sent_clouds(edit self, seconds: F32) {
+  for edit cloud in @clouds {
+    if not cloud.is_sent { continue }
+    cloud.glide(@sun.at, seconds)
+    cloud.is_sent = (cloud.at - within_reach(@sun.at)).length() > 0.5
+  }
 }
 
 // The share of the sun's light that gets past the clouds in front of it.

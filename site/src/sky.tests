@@ -40,3 +40,50 @@ test "a day and a night take four minutes" {
     == [false, true, true, false]
   expect Sun.at_time(240 + noon) == Sun.at_time(noon)
 }
+
+fn fly(edit sky: Sky, time: F32) {
+  sky.step(time, 1.0 / 60.0)
+  sky.move_sent_clouds(1.0 / 60.0)
+}
+
+// An order can wait six steps in the inbox, which leaves 114 of the two seconds.
+fn expect_cloud_to_arrive(start: F32, xs: [F32]) {
+  var sky = Sky.new(start), steps = 0
+  for k, x in xs { sky.clouds[k].at.x = x }
+  nearest =
+    [0, 1, 2].min_by(k => (sky.clouds[k].at - sky.sun.at).length()) else panic("there are clouds")
+  var unsent = copy sky
+  sky.send_cloud()
+  while sky.clouds[nearest].is_sent {
+    steps += 1
+    expect steps <= 114
+    fly(edit sky, start + F32(steps) / 60)
+    fly(edit unsent, start + F32(steps) / 60)
+  }
+
+  // It's over the sun, or as low as a dragged cloud can go.
+  arrived = sky.clouds[nearest]
+  expect (arrived.at - vec2(sky.sun.at.x, min(sky.sun.at.y, -3))).length() < 0.51
+  for k, cloud in sky.clouds { expect k == nearest or cloud == unsent.clouds[k] }
+
+  // Then it only drifts.
+  for step in 1..=60 { fly(edit sky, start + F32(steps + step) / 60) }
+  expect (sky.clouds[nearest].at - arrived.at - vec2(arrived.speed, 0)).length() < 0.01
+}
+
+test "at any hour, the nearest cloud reaches the sun or moon in two seconds, and drifts on" (
+  second: u8,
+  across: (u8, u8, u8),
+) {
+  expect_cloud_to_arrive(F32(second), [across.0, across.1, across.2].map(x => F32(x) * 0.92 - 30))
+}
+
+test "a cloud is there in two seconds even if the sun and the moon change places on its way" {
+  for change in [F32(170), 240] {
+    for steps_before in 0..60 {
+      for x in [F32(-30), 88, 205.999] {
+        expect_cloud_to_arrive(change - F32(steps_before) / 60, [x, x, x])
+      }
+    }
+  }
+}

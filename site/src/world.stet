@@ -11,7 +11,7 @@ import ./score { Score }
 import ./sea { Sea }
 import ./sight { View }
 import ./silt { Silt }
-import ./sky { Sky }
+import ./sky { Cloud, Sky }
 import ./tally { Tally, has_patch_under, is_exposed }
 
 pub const steps_per_second = 60
@@ -65,10 +65,16 @@ pub type Order =
   | place_lamp(socket: Socket, is_placed: Bool)
   | tune(Tuning)
   | trust_instinct(Bool)
+  | cover_sun
 
 pub fn World.obey(edit self, order: Order) {
-  // An order only moves the hand or changes the lamps. So none counts a sighting, or undoes one.
-  claim identical(self, World { ..old self, hand: @hand, lamps: @lamps })
+  // An order only moves the hand, changes the lamps or sends a cloud. So none counts a sighting, or
+  // undoes one.
+  claim if order is :cover_sun {
+    identical(self, World { ..old self, sky: @sky }) and has_sent_nearest(old @sky, @sky)
+  } else {
+    identical(self, World { ..old self, hand: @hand, lamps: @lamps })
+  }
 
   // Once an order has changed a lamp, they're the player's, until the switch hands them over.
   claim order is :trust_instinct(_) or @lamps.keeper == :player or @lamps == old @lamps
@@ -97,7 +103,21 @@ pub fn World.obey(edit self, order: Order) {
     :place_lamp(socket, is_placed) => @lamps.place(socket, is_placed)
     :tune(tuning) => @lamps.tune(tuning)
     :trust_instinct(is_trusted) => @lamps.keeper = if is_trusted { :instinct } else { :player }
+    :cover_sun => @sky.send_cloud()
   }
+}
+
+// The cloud that's nearest the sun has been sent, and the rest of the sky is as it was.
+spec fn has_sent_nearest(before: Sky, after: Sky) -> Bool {
+  nearest = before.cloud_nearest(before.sun.at)
+  identical(after.sun, before.sun)
+    and after.clouds.size == before.clouds.size
+    and every k, cloud in before.clouds {
+      identical(
+        after.clouds[k],
+        if k == nearest { Cloud { ..cloud, is_sent: true } } else { cloud },
+      )
+    }
 }
 
 // Things move at every step, and the light ticks at every other one.
@@ -130,7 +150,8 @@ pub fn World.step(edit self) {
     == spotted_before + if is_tick { spotters(old @hunters, @hunters, @view, @fish.at) } else { 0 }
 
   // The tally counts each tick once, whether or not the fish has just been spotted.
-  claim @tally == if is_tick { (old @tally).after_tick(is_exposed(@view, @fish.at.x)) } else { old @tally }
+  claim @tally
+    == if is_tick { (old @tally).after_tick(is_exposed(@view, @fish.at.x)) } else { old @tally }
 
   // The clock starts again at a sighting, and at no other time.
   claim @score.unseen == if @score.times_spotted == spotted_before { unseen_before + 1 } else { 0 }
@@ -147,6 +168,9 @@ pub fn World.step(edit self) {
   @score.step()
   @sky.step(@time(), step_seconds)
   @hand.step(step_seconds, edit @fish, edit @sky, edit @silt)
+
+  // This comes after the hand, so that a cloud that it's holding never sets off.
+  @sky.move_sent_clouds(step_seconds)
   @fish.step(step_seconds, is_calmed: @hand.is_calming(@fish))
   if @hand.grip == :open { @focus_x = mix(@focus_x, @fish.at.x, step_seconds * 3) }
   move_hunters(edit @hunters)

@@ -138,13 +138,14 @@ test "two steps give the light one tick, and nothing else takes a packet away" {
 fn random_order(seed: Int) -> Order {
   at = vec2(random(seed + 1) * 240 - 32, random(seed + 2) * 120 - 30)
   percent = (random(seed + 3) * 101).to_int_clamped(0, 100)
-  match (random(seed) * 8).to_int_clamped(0, 7) {
+  match (random(seed) * 9).to_int_clamped(0, 8) {
     0 => :press(at)
     1 => :press(vec2(88, 24).mix(at, 0.2))
     2 | 3 => :point(at)
     4 => if percent < 50 { :let_go } else { :leave }
     5 => :place_lamp(percent % 12, percent < 70)
     6 => :tune(Tuning { brightness: percent, green: 100 - percent, red: percent })
+    7 => :cover_sun
     else => :trust_instinct(percent < 50)
   }
 }
@@ -188,6 +189,52 @@ test "a narrow window follows the fish, but not while it's being dragged" {
   world.obey(:leave)
   run_for(edit world, 2)
   expect (world.focus_x - world.fish.at.x).abs() < 1
+}
+
+test "two seconds after a cloud is sent, it covers the sun, and only the light has changed" {
+  var world = World.new()
+  world.steps = 80 * steps_per_second
+  world.step()
+  var untouched = copy world
+  world.obey(:cover_sun)
+  run_for(edit world, 2)
+  run_for(edit untouched, 2)
+  expect world.sky.clouds.any(cloud => cloud.cover(world.sky.sun.at) == 1)
+  expect world.sea.shining_down_on(88, 0).b < untouched.sea.shining_down_on(88, 0).b * 0.6
+  expect world.silt == untouched.silt and world.lamps == untouched.lamps
+  expect world.hand == untouched.hand and world.fish == untouched.fish
+}
+
+test "a cloud that's caught on its way to the sun stays with the hand, and doesn't go on afterward" {
+  var world = World.new()
+  world.obey(:cover_sun)
+  world.step()
+  caught_at = world.sky.clouds[1].at
+  expect caught_at.x < 110
+
+  world.obey(:press(caught_at))
+  run_for(edit world, 1)
+  world.obey(:let_go)
+  run_for(edit world, 1)
+  expect 1 < world.sky.clouds[1].at.x - caught_at.x < 1.3
+}
+
+test "sending a cloud that the hand already holds does nothing" {
+  var world = World.new()
+  world.obey(:press(vec2(112, -6.5)))
+  var untouched = copy world
+  world.obey(:cover_sun)
+  world.step()
+  untouched.step()
+  expect world.sky == untouched.sky
+}
+
+test "holding another cloud doesn't stop the one that was sent" {
+  var world = World.new()
+  world.obey(:cover_sun)
+  world.obey(:press(vec2(160, -8.5)))
+  run_for(edit world, 2)
+  expect world.sky.clouds[1].cover(world.sky.sun.at) == 1 and world.sky.clouds[2].at.x < 160.1
 }
 
 test "a jelly's flash lights the water above it" {
