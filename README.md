@@ -6,10 +6,6 @@ A hatchetfish hides from the hunters below it by glowing as brightly as the wate
     stet test    # runs the tests, some of which need Chromium
     stet prove   # proves the claims
 
-## Questions for the owner
-The spec leaves these open, so each says what the page does today.
-- **Should the lamps and the best time survive a reload?** Nothing is saved.
-
 ## What you can do
 - **Place lamps.** Tap a socket on the belly, or stroke along several. The panel has the same twelve sockets.
 - **Tune them.** Sliders set their brightness and color, and a mark on each shows the water above the fish. The marks move with the hour, the depth and the weather.
@@ -24,6 +20,8 @@ A hunter that sees a patch for about two seconds lunges. The fish always gets aw
 
 ## Its rules
 A hunter knows only what reaches its eye. So any patch within 20 columns can give the fish away, even one that silt made over a fish whose lamps are perfect. Open water between two shadows can be a bright patch too, since they're its background when they're about 68 columns apart.
+
+The best time is kept in the browser, so a new visit opens with the one that the panel last showed, even if that run was still going. With two tabs open the longer time is kept, and the other tab shows it after a reload. A saved time that can't be read counts as 0:00, and if the browser refuses to save, play goes on without a word. Nothing else is saved: each visit opens on the same morning, with the same three lamps.
 
 These are proved:
 - **No packet goes missing.** In each color, those that were emitted equal those that are traveling, absorbed and gone. A tick of the light makes none, and brings none back. The world ticks its light once in every two steps, and otherwise only adds packets to it. Each figure for the page's table is the count of its own fate and its own color. (light.stet, world.stet, ledger.stet)
