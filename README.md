@@ -30,9 +30,10 @@ These are proved:
 - **An eye receives only what's falling on it.** That's the packets in row 56 that are going straight down or steeply down, averaged over nine columns with the weights 1, 2, 3, 4, 5, 4, 3, 2, 1. The view that the hunters use is always that of the packets that are in the sea now, and a hunter only keeps watch while it's in that row. (sea.stet, world.stet, hunter.stet)
 - **A patch differs enough from its background.** In some color, it's darker than the light 34 columns away on both sides, or brighter than both, by over a fifth of that light plus 600 packets. Near a side of the sea, the last column stands in for that background. If no column has over a tenth more of any color falling on it than another, there's no patch. (sight.stet, sea.stet)
 - **A hunter spots the fish only when its own eye sees a patch.** On patrol, its suspicion rises by one at each tick that it sees one, and falls by one otherwise. At 60 it lunges, and its suspicion starts again. It has then spotted the fish if that's within 20 columns, and is fooled if not. Going by the places that they have in the sea, the patch is in the eye's own column, and a fish that's spotted is at most 21 cells to one side. (sight.stet, hunter.stet)
-- **The score counts just those sightings,** one for each hunter. The clock starts again at a sighting and at no other time, and the best time is the longest that it has reached. An order from the player only moves the hand, changes the lamps or sends a cloud, so none counts a sighting or undoes one. (world.stet, score.stet)
+- **The score counts just those sightings,** one for each hunter. The clock starts again at a sighting and at no other time, and the visit's best time is the longest that it has reached. An order from the player only moves the hand, changes the lamps or sends a cloud, so none counts a sighting or undoes one. (world.stet, score.stet)
 - **The verdict waits for a patch to last.** A tally runs from 0 to 30. At each tick it rises by one if there's a patch within 20 columns of the fish, and falls by one if not. The fish starts showing when it reaches 10, and is hidden again when it's back at 0. It opens at 30, and showing. So ten ticks in a row with a patch always leave the fish showing, and each state lasts at least ten ticks. (tally.stet, world.stet)
-- **The panel is given that score, the fish's real lamps, and that verdict.** It says "Spotted!" for two seconds after a sighting, while the tally goes on beneath. Otherwise it says "Hidden" just while the tally has the fish hidden. The advice says that no patch gives it away just while the tally has it hidden, too. (report.stet)
+- **The panel is given that score, the fish's real lamps, and that verdict.** It says "Spotted!" for two seconds after a sighting, while the tally goes on beneath. Otherwise it says "Hidden" just while the tally has the fish hidden. The advice says that no patch gives it away just while the tally has it hidden, too. Its best time is the longer of this visit's and the one that it's told was saved. (report.stet)
+- **A shorter time is never saved over a longer one.** The page reads the saved time first, and only writes one that's longer than that. What it writes reads back as the same time, and it saves nothing else. (best_time.stet, app.stet)
 - **Instinct leaves a player's lamps alone.** They're the player's once an order has changed one, until the switch hands them over. If nobody has touched them or the switch, instinct takes over at the second sighting, and they don't change until then. (world.stet)
 - **An order changes only what it names.** A socket on the panel changes its own lamp, a slider leaves the sockets alone, and the switch only changes who tends them. The hand changes no lamp unless it's stroking the belly, and never changes their tuning. The order to cover the sun marks one cloud as sent, and changes nothing else. No other cloud's middle is nearer to the sun or moon. (world.stet, sky.stet)
 - **The inbox loses no order, and keeps them in turn.** It holds a release back until it has counted six steps since the press, so that a quick tap does something. (inbox.stet)
@@ -46,6 +47,7 @@ These are only tested:
 - That the whole live sea absorbs a larger share of its red than of its blue. A sunset and the violet jellyfish emit more red than some other color, so the proof doesn't cover it.
 - That a full row of matched lamps erases the shadow of a fish that keeps still, at five times of day and two depths, and that dim, bright, red or missing lamps don't.
 - When and where the sun's button shows, that the cloud arrives in time, and that the hand wins.
+- That the page loads the best time as it opens, and saves each one that it shows. A browser has no lock on its storage, so the proof doesn't cover another tab's write between the read and the save.
 - All motion, which order a pointer, a key or a control gives, which lamps a stroke passes, how instinct tunes the lamps, which fault the advice names, and where the strip's labels go.
 - The picture and the words, including the score and the table as they're shown. site/src/app.tests opens the page with a GPU, and looks at the sky, the water, the animals, the lamps, the silt, the packets and the strip. That GPU is drawn in software, so the frame rate on a real one hasn't been measured.
 
@@ -59,6 +61,6 @@ It's all in site/src. The world runs on the CPU, in whole numbers where it count
 | The rules | lattice, optics, light, sight and tally. light_proofs has only lemmas |
 | The world | world, and then sea, sky, fish, lamps, hunter, silt, jellies and hand |
 | The shaders | paint/picture, which lists the layers |
-| The page | app, game, panels and guide. inbox holds the player's orders. report and ledger work out what they say |
+| The page | app, game, panels and guide. inbox holds the player's orders. report and ledger work out what they say. best_time keeps the best time in the browser |
 
-Of Stet's parts for pages, it uses the look, icons and extra/data_table. It leaves extra/zoomable and extra/gestures, since a drag here moves things and never pans. It leaves toasts, dialogs and tooltips too, since everything that it has to say or offer stays in view on two panels. It leaves shortcuts, which runs a command when a key goes down, since Space here has to be held and let go.
+Of Stet's parts for pages, it uses the look, icons and extra/data_table. It leaves extra/zoomable and extra/gestures, since a drag here moves things and never pans. It leaves toasts, dialogs and tooltips too, since everything that it has to say or offer stays in view on two panels. It leaves shortcuts, which runs a command when a key goes down, since Space here has to be held and let go. It uses Storage directly in place of storage.slot, so that a claim can compare each write with what was there.

@@ -1,9 +1,13 @@
 // The page: the picture of the sea, with the panels over it.
 import browser
 import shading { Vec2, vec2 }
+import ./best_time
 import ./game
 import ./guide { GuidePanel }
 import ./panels { LampPanel, StripLabels, SunButton }
+
+// The page saves nothing but the best time.
+claim never uses Storage.set except [best_time.keep]
 
 view Page() {
   <main class="dark">

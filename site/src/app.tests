@@ -625,6 +625,91 @@ test "while the GPU is away, the world waits, and every control shows what it ha
   expect texts_of(tab, ".score dd") == ["0:00", "0:00", "0"]
 }
 
+fn best_of(tab: BrowserTab) -> Text { texts_of(tab, ".score dd")[1] }
+
+fn visit_again(tab: BrowserTab) {
+  tab.reload()
+  wait(200ms)
+}
+
+test "a reload keeps the best time of a run that's still going, and nothing else" {
+  set_time_limit(5m)
+  tab = open_narrow_sea()
+  tab.click("Lamp 1")
+  tab.type("Green", "70")
+  expect test_tabs.becomes_true(12s, () => best_of(tab) == "0:10")
+
+  visit_again(tab)
+  expect texts_of(tab, ".score dd") == ["0:00", "0:10", "0"]
+  expect tab.count(css(".sockets [aria-pressed=true]")) == 3 and tab.value("Green") == "72"
+  expect tab.stored_keys(:local) == ["best-seconds"]
+
+  // A shorter run leaves it alone.
+  wait(2s)
+  expect texts_of(tab, ".score dd") == ["0:02", "0:10", "0"]
+
+  visit_again(tab)
+  expect best_of(tab) == "0:10"
+}
+
+test "a run that passes the saved time takes its place" {
+  set_time_limit(3m)
+  tab = open_narrow_sea()
+  tab.store(:local, "best-seconds", "2")
+  visit_again(tab)
+  expect best_of(tab) == "0:02"
+
+  wait(3300ms)
+  visit_again(tab)
+  expect texts_of(tab, ".score dd") == ["0:00", "0:03", "0"]
+}
+
+test "of two tabs, the longer time is kept, though the other runs beside it and is closed last" {
+  set_time_limit(6m)
+  short = open_narrow_sea()
+  short.hide()
+  long = open_narrow_sea()
+  wait(15s)
+  short.show()
+  expect test_tabs.becomes_true(4s, () => best_of(long) == "0:17")
+
+  long.close()
+  expect test_tabs.becomes_true(5s, () => best_of(short) == "0:05")
+
+  short.close()
+  expect best_of(open_narrow_sea()) == "0:17"
+}
+
+test "with nonsense in place of the saved time, the page starts from 0:00, and saves over it" {
+  set_time_limit(3m)
+  tab = open_narrow_sea()
+  tab.store(:local, "best-seconds", "\{nonsense")
+  visit_again(tab)
+  expect texts_of(tab, ".score dd") == ["0:00", "0:00", "0"]
+
+  wait(1200ms)
+  expect texts_of(tab, ".score dd") == ["0:01", "0:01", "0"]
+  expect tab.stored(:local, "best-seconds") == "1"
+}
+
+test "the largest time that can be read is shown, and the page still plays" {
+  set_time_limit(3m)
+  tab = open_narrow_sea()
+  tab.store(:local, "best-seconds", "72057594037927936")
+  visit_again(tab)
+  wait(1200ms)
+  expect texts_of(tab, ".score dd") == ["0:01", "1200959900632132:16", "0"]
+}
+
+test "the page plays on when the browser refuses every save" {
+  set_time_limit(3m)
+  tab = open_narrow_sea()
+  tab.set_storage_full(true)
+  wait(2200ms)
+  expect texts_of(tab, ".score dd") == ["0:02", "0:02", "0"]
+  expect tab.stored_keys(:local) == [] and tab.texts(test_tabs.role(:alert)) == []
+}
+
 test "a browser with no GPU is told so" {
   tab = test_tabs.open_tab("/")
   expect tab.is_visible("This page needs WebGPU.")

@@ -3,6 +3,7 @@ import browser
 import gpu
 import graphics
 import shading { Camera2d, Vec2, vec2 }
+import ./best_time
 import ./camera
 import ./hand { Target }
 import ./inbox { Inbox }
@@ -79,6 +80,12 @@ fn show(part: Camera2d) {
 
 // ## The loop
 
+// A best time is saved as it's shown, since a tab can be closed with no warning.
+fn publish(report: Report) {
+  if report.best_seconds != @latest?.best_seconds { best_time.keep(report.best_seconds) }
+  @latest = report
+}
+
 // A browser may take its GPU away, as after a long sleep, and then have none for a while.
 task find_gpu {
   loop {
@@ -96,6 +103,7 @@ task find_gpu {
 task play {
   run while @screen is some(canvas)
 
+  earlier_best = best_time.load()
   var world = World.new()
   var last_frame = await Window.next_frame(), unspent_ms = step_ms / 4.0, next_count = 0.0
   loop {
@@ -112,7 +120,7 @@ task play {
     }
 
     // Once the panel is there, it goes on working without a GPU.
-    if @has_gpu == true or @latest is not none { @latest = Report.of(world) }
+    if @has_gpu == true or @latest is not none { publish(Report.of(world, earlier_best)) }
     if @has_gpu != true { continue }
 
     graphics.resize_to_display(canvas, most_pixels: 2_500_000)

@@ -30,17 +30,18 @@ pub data Report {
   lamps: Lamps,
   wanted: Tuning,
   seconds_unseen: Int,
-  best_seconds: Int,
+  best_seconds: Size,
   times_spotted: Int,
   telltales: List<Telltale>,
   sun: Sun,
 }
 
-pub fn Report.of(world: World) -> Report {
-  // The page is given the world's own score, in whole seconds.
+// `earlier_best` is the best time of earlier visits, in seconds.
+pub fn Report.of(world: World, earlier_best: Size = 0) -> Report {
+  // The page is given the world's own score, in whole seconds, unless an earlier visit did better.
   claim result.times_spotted == world.score.times_spotted
   claim result.seconds_unseen == world.score.unseen / 60
-    and result.best_seconds == world.score.best / 60
+    and result.best_seconds == max(earlier_best, world.score.best / 60)
 
   // Its sockets, sliders and switch show the lamps that the fish really has.
   claim result.lamps == world.lamps
@@ -64,7 +65,7 @@ pub fn Report.of(world: World) -> Report {
     lamps: world.lamps,
     wanted,
     seconds_unseen: world.score.unseen / steps_per_second,
-    best_seconds: world.score.best / steps_per_second,
+    best_seconds: max(earlier_best, world.score.best / steps_per_second),
     times_spotted: world.score.times_spotted,
     telltales: telltales(world.view),
     sun: world.sky.sun,
