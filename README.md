@@ -11,7 +11,7 @@ A hatchetfish hides from the hunters below it by glowing as brightly as the wate
 - **Tune them.** Sliders set their brightness and color, and a mark on each shows the water above the fish. The marks move with the hour, the depth and the weather.
 - **Pour silt** by pressing the water. It scatters light and casts a shadow of its own, which can fool a hunter.
 - **Drag a cloud** over the sun, and watch the dimming sweep down to the deep. You can also **drag the fish** to another depth.
-- **Cover a sun that's out of the picture.** A narrow window follows the fish. While the middle of the sun or moon is beyond a side, a button in the sky points to it, and sends the nearest cloud. That arrives within two seconds, and then drifts on. It goes no lower than a dragged one, so it can't cover a sun that's on the horizon. If the sun sets or the moon does while it's on its way, it goes to the one that rises. If you take hold of it, or are already holding it, it stays with you.
+- **Cover a sun that's out of the picture.** A narrow window follows the fish. While the middle of the sun or moon is beyond a side, a button in the sky points to it, and sends the nearest cloud. That arrives within two seconds, and then drifts on. It goes no lower than a dragged one, so it can't cover a sun that's on the horizon. If the sun and the moon change places while it's on its way, it goes to the one that has just risen. If you take hold of it, or are already holding it, it stays with you.
 - **Use the keyboard** for any of that. Tab to the sea, move the ring with the arrows, and hold Space to press.
 - **Show the packets,** to see the cells and a sample of the light in them, or **count** them.
 - **Leave it to instinct,** and the fish tends its own lamps. It starts to by itself if it's spotted twice before you've touched them.
