@@ -30,6 +30,7 @@ main > .alert { position: fixed; z-index: 2; inset: 1rem auto auto 1rem; }
   gap: 0; width: 56px; height: 44px; padding: 0; border: 1px solid #ffffff50; border-radius: 22px;
   color: #ffd75e; background: #03121fb8; cursor: pointer; touch-action: manipulation;
 }
+.sun-button:focus-visible { outline: 3px solid #fff; outline-offset: -3px; }
 .sun-button.to-left { left: 6px; flex-direction: row-reverse; }
 .sun-button.to-right { right: 6px; }
 .sun-button.moon { color: #dfe9ff; }
