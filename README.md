@@ -18,10 +18,26 @@ A hatchetfish hides from the hunters below it by glowing as brightly as the wate
 
 A hunter that sees a patch for about two seconds lunges. The fish always gets away, but its clock starts again.
 
+## Challenges
+The page opens in free play, and "Challenges" lists five more seas, each with its aim and your record.
+
+| Name | Seconds after dawn | Lamps | Brightness, green, red | You may only |
+|-|-|-|-|-|
+| First light | 62 | none | 50, 50, 50 | place, remove and tune lamps |
+| Moonlight | 185 | twelve | 73, 74, 24 | tune them |
+| Eight lamps | 62 | none | 73, 74, 24 | place, remove and tune them, with eight at most |
+| Too dim | 62 | twelve | 48, 74, 24 | move clouds |
+| Deep blue | 62 | twelve | 65, 62, 12 | drag the fish |
+
+- **An attempt** has a fresh sea, with no silt and no instinct. Its meter rises by one at each tick that leaves the tally hidden, and a sighting empties it. You win at 450, and lose if it isn't full after 90 seconds. The sea then stops, and takes no more orders.
+- **What you may not do has no effect.** A ninth lamp is refused, and a stroke places lamps in the order that it passes the sockets. In Deep blue, a press on the belly takes hold of the fish. The fish only waits under a pointer that could place a lamp or drag it, so it swims on in Moonlight and Too dim.
+- **Free play waits,** and comes back as you left it. Nothing in a challenge counts toward its score or Best. A running sea also waits while the list is open, and takes no orders. Opening the list or changing seas lets go of whatever you were holding.
+- **A record** is a challenge's fastest win, in the sea's own time, rounded down to a tenth of a second. A tie isn't a new one. It's saved at the win, and two tabs keep the faster. A saved record counts as none if it can't be read, or isn't from 15 to 90 seconds, as every win is. If the browser refuses to save one, it lasts for the visit.
+
 ## Its rules
 A hunter knows only what reaches its eye. So any patch within 20 columns can give the fish away, even one that silt made over a fish whose lamps are perfect. Open water between two shadows can be a bright patch too, since they're its background when they're about 68 columns apart.
 
-The best time is kept in the browser, so a new visit opens with the one that the panel last showed, even if that run was still going. With two tabs open the longer time is kept, and the other tab shows it after a reload. A saved time that can't be read counts as 0:00, and if the browser refuses to save, play goes on without a word. Nothing else is saved: each visit opens on the same morning, with the same three lamps.
+The best time is kept in the browser, so a new visit opens with the one that the panel last showed, even if that run was still going. With two tabs open the longer time is kept, and the other tab shows it after a reload. A saved time that can't be read counts as 0:00, and if the browser refuses to save, play goes on without a word. Only that and the records are saved: each visit opens on the same morning, with the same three lamps.
 
 These are proved:
 - **No packet goes missing.** In each color, those that were emitted equal those that are traveling, absorbed and gone. A tick of the light makes none, and brings none back. The world ticks its light once in every two steps, and otherwise only adds packets to it. Each figure for the page's table is the count of its own fate and its own color. (light.stet, world.stet, ledger.stet)
