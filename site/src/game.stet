@@ -127,7 +127,7 @@ task play {
     aspect = F32(canvas.width) / F32(max(canvas.height, 1))
     show(camera.frame(aspect, world.focus_x))
     picture.draw(world, @shown, @shows_packets, canvas)
-    @pointed_at = world.hand.target(world.fish)
+    @pointed_at = world.pointed_at()
 
     // Counting is slow, and figures that changed at every frame couldn't be read.
     if now >= next_count {

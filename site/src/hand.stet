@@ -4,6 +4,7 @@ import ./body
 import ./fish { Fish }
 import ./lamps { Lamps, Socket }
 import ./lattice
+import ./limits { Limits }
 import ./silt { Silt }
 import ./sky { Sky }
 
@@ -19,6 +20,19 @@ pub fn target_at(at: Vec2, fish: Fish) -> Target {
   if body.thickness_at(on_body) > -0.3 { :fish } else { :water }
 }
 
+// What a press here would act on, or none if the limits rule that out. Where lamps can't be placed,
+// the belly is just a part of the fish.
+fn allowed_target(at: Vec2, fish: Fish, limits: Limits) -> Target? {
+  match target_at(at, fish) {
+    :sky if limits.may_move_clouds => :sky
+    :socket(socket) if limits.may_place => :socket(socket)
+    :socket(_) | :fish if limits.may_drag_fish => :fish
+    :water if limits.has_silt() => :water
+    :strip => :strip
+    else => none
+  }
+}
+
 // An offset is from the hand to the thing that it holds. A stroke along the belly either places
 // lamps all the way or removes them all the way.
 pub type Grip =
@@ -31,19 +45,23 @@ pub type Grip =
 // `at` is none while the pointer is away from the picture.
 pub data Hand { at: Vec2? = none, grip: Grip = :open }
 
-pub fn Hand.target(self, fish: Fish) -> Target? { @at.map(at => target_at(at, fish)) }
+pub fn Hand.target(self, fish: Fish, limits: Limits) -> Target? {
+  allowed_target(try @at, fish, limits)
+}
 
-pub fn Hand.press(edit self, at: Vec2, fish: Fish, sky: Sky, edit lamps: Lamps) {
+pub fn Hand.press(edit self, at: Vec2, fish: Fish, sky: Sky, edit lamps: Lamps, limits: Limits) {
   @at = at
-  @grip = match target_at(at, fish) {
-    :sky => grip_cloud(at, sky)
-    :socket(socket) => {
-      lamps.place(socket, not lamps.is_placed[socket])
-      :lamps(lamps.is_placed[socket])
+  @grip = match @target(fish, limits) {
+    some(:sky) => grip_cloud(at, sky)
+    some(:socket(socket)) => {
+      // A stroke that begins on an empty socket removes nothing, even if that lamp is refused.
+      is_placing = not lamps.is_placed[socket]
+      lamps.place(socket, is_placing, limits.most_lamps)
+      :lamps(is_placing)
     }
-    :fish => :fish(fish.at - at)
-    :water => :pouring(at)
-    :strip => :open
+    some(:fish) => :fish(fish.at - at)
+    some(:water) => :pouring(at)
+    some(:strip) | none => :open
   }
 }
 
@@ -56,22 +74,29 @@ fn grip_cloud(at: Vec2, sky: Sky) -> Grip {
   :cloud(sky.cloud_nearest(at), Vec2.zero())
 }
 
-pub fn Hand.move(edit self, at: Vec2, fish: Fish, edit belly: Lamps) {
+pub fn Hand.move(edit self, at: Vec2, fish: Fish, edit belly: Lamps, limits: Limits) {
   // A quick stroke passes several sockets between one event and the next. Both ends are measured on
   // the fish as it is now, so that its own movement is never taken for a stroke.
   if @grip is :lamps(is_placing) and @at is some(from) {
     (start, end) = (fish.to_body(from).x, fish.to_body(at).x)
-    for socket in 0..lamps.socket_count {
-      if lamps.passes_socket(start, end, socket) { belly.place(socket, is_placing) }
+    for k in 0..lamps.socket_count {
+      // The lamps may run out, so the sockets come in the order that the stroke passes them.
+      socket = if start <= end { k } else { lamps.socket_count - 1 - k }
+      if lamps.passes_socket(start, end, socket) {
+        belly.place(socket, is_placing, limits.most_lamps)
+      }
     }
   }
 
   @at = at
 }
 
-// The fish waits while the hand is on it, so that its sockets are easy to hit.
-pub fn Hand.is_calming(self, fish: Fish) -> Bool {
-  @grip is :lamps(_) or (@grip == :open and @target(fish) is some(:socket(_) | :fish))
+// The fish waits while the hand is on it, so that its sockets are easy to hit. A hand that may
+// do nothing to it can't stop it either.
+pub fn Hand.is_calming(self, fish: Fish, limits: Limits) -> Bool {
+  if not (limits.may_place or limits.may_drag_fish) { return false }
+  @grip is :lamps(_)
+    or (@grip == :open and @at is some(at) and target_at(at, fish) is :socket(_) | :fish)
 }
 
 // Does one step's worth of dragging or pouring.

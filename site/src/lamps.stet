@@ -79,7 +79,11 @@ pub data Lamps {
 // Who looks after the lamps. It's the player from the moment that they change one.
 pub type Keeper = nobody | player | instinct
 
-pub fn Lamps.place(edit self, socket: Socket, is_placed: Bool) {
+pub fn Lamps.count(self) -> Int { @is_placed.count(is_placed => is_placed) }
+
+// A lamp that would make more than `most` is refused.
+pub fn Lamps.place(edit self, socket: Socket, is_placed: Bool, most: Int) {
+  if is_placed and not @is_placed[socket] and @count() >= most { return }
   (@is_placed[socket], @keeper) = (is_placed, :player)
 }
 

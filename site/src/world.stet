@@ -1,12 +1,13 @@
 // The whole world, and the order in which things happen in it. Nothing here needs a GPU.
 import shading { Vec2, mix, random, vec2 }
 import ./fish { Fish }
-import ./hand { Hand }
+import ./hand { Hand, Target }
 import ./hunter { Hunter, is_in_range }
 import ./jellies
 import ./lamps { Lamps, Socket, Tuning }
 import ./lattice
 import ./light { Light }
+import ./limits { Limits }
 import ./score { Score }
 import ./sea { Sea }
 import ./sight { View }
@@ -17,7 +18,7 @@ import ./tally { Tally, has_patch_under, is_exposed }
 pub const steps_per_second = 60
 pub const step_seconds: F32 = 1.0 / 60.0
 
-// The world opens in the middle of the morning.
+// Free play opens in the middle of the morning.
 const opening_time: F32 = 62
 
 // `view` is what the eyes in the deep received at the latest tick. A narrow window is centered on
@@ -34,18 +35,25 @@ pub type World {
   pub readonly silt: Silt = Silt.new(),
   pub readonly hand: Hand = Hand {},
   pub readonly focus_x: F32 = 88,
-  steps: Int = 0,
+  pub readonly limits: Limits,
+  opened_at: F32,
+  pub readonly steps: Int = 0,
 }
   // The view is never out of date, so the hunters and the strip go by the packets in the sea.
   claim @sea.is_seen_as(@view)
 
-pub fn World.new() -> World {
+pub fn World.new(
+  time: F32 = opening_time,
+  lamps: Lamps = Lamps {},
+  limits: Limits = :free,
+) -> World {
+  require lamps.count() <= limits.most_lamps and (limits.has_instinct() or lamps.keeper == :player)
   claim result.score.times_spotted == 0 and result.score.best == 0
   claim every hunter in result.hunters { hunter.watch.suspicion == 0 }
   claim result.tally.count == 30 and result.tally.is_showing
 
   sea = Sea.new()
-  var world = World { sky: Sky.new(opening_time), view: sea.view(), sea }
+  var world = World { sky: Sky.new(time), view: sea.view(), sea, lamps, limits, opened_at: time }
 
   // Fill the sea with light, so that the first picture isn't a dark one.
   for _ in 0..lattice.rows + 8 { world.tick_light() }
@@ -54,7 +62,10 @@ pub fn World.new() -> World {
 }
 
 // The seconds since the first dawn.
-pub fn World.time(self) -> F32 { opening_time + F32(@steps) * step_seconds }
+pub fn World.time(self) -> F32 { @opened_at + F32(@steps) * step_seconds }
+
+// What a press would act on, where the hand is now.
+pub fn World.pointed_at(self) -> Target? { @hand.target(@fish, @limits) }
 
 // Everything that the player can do.
 pub type Order =
@@ -67,10 +78,23 @@ pub type Order =
   | trust_instinct(Bool)
   | cover_sun
 
+// What a press does depends on where it is, so the hand keeps to the limits by itself.
+fn is_allowed(order: Order, limits: Limits) -> Bool {
+  match order {
+    :press(_) | :point(_) | :let_go | :leave => true
+    :place_lamp(_, _) => limits.may_place
+    :tune(_) => limits.may_tune
+    :trust_instinct(_) => limits.has_instinct()
+    :cover_sun => limits.may_move_clouds
+  }
+}
+
 pub fn World.obey(edit self, order: Order) {
   // An order only moves the hand, changes the lamps or sends a cloud. So none counts a sighting, or
   // undoes one.
-  claim if order is :cover_sun {
+  claim if not is_allowed(order, @limits) {
+    identical(self, old self)
+  } else if order is :cover_sun {
     identical(self, World { ..old self, sky: @sky }) and has_sent_nearest(old @sky, @sky)
   } else {
     identical(self, World { ..old self, hand: @hand, lamps: @lamps })
@@ -82,10 +106,16 @@ pub fn World.obey(edit self, order: Order) {
     or (@lamps.is_placed == old @lamps.is_placed and @lamps.tuning == old @lamps.tuning)
 
   // Each order changes just the part of the lamps that it names.
-  claim match order {
+  spec has_room = old @limits.most_lamps == 12 or old @lamps.count() < old @limits.most_lamps
+  claim not is_allowed(order, @limits) or match order {
     :place_lamp(socket, is_placed) => {
       @lamps.tuning == old @lamps.tuning and every k, has_lamp in @lamps.is_placed {
-        has_lamp == if k == socket { is_placed } else { old @lamps.is_placed[k] }
+        has_lamp
+          == if k == socket and (has_room or not is_placed) {
+            is_placed
+          } else {
+            old @lamps.is_placed[k]
+          }
       }
     }
     :tune(tuning) => @lamps == Lamps { ..old @lamps, tuning, keeper: :player }
@@ -95,12 +125,13 @@ pub fn World.obey(edit self, order: Order) {
     else => @lamps == old @lamps
   }
 
+  if not is_allowed(order, @limits) { return }
   match order {
-    :press(at) => @hand.press(at, @fish, @sky, edit @lamps)
-    :point(at) => @hand.move(at, @fish, edit @lamps)
+    :press(at) => @hand.press(at, @fish, @sky, edit @lamps, @limits)
+    :point(at) => @hand.move(at, @fish, edit @lamps, @limits)
     :let_go => @hand.grip = :open
     :leave => @hand = Hand {}
-    :place_lamp(socket, is_placed) => @lamps.place(socket, is_placed)
+    :place_lamp(socket, is_placed) => @lamps.place(socket, is_placed, @limits.most_lamps)
     :tune(tuning) => @lamps.tune(tuning)
     :trust_instinct(is_trusted) => @lamps.keeper = if is_trusted { :instinct } else { :player }
     :cover_sun => @sky.send_cloud()
@@ -171,10 +202,10 @@ pub fn World.step(edit self) {
 
   // This comes after the hand, so that a cloud that it's holding never sets off.
   @sky.move_sent_clouds(step_seconds)
-  @fish.step(step_seconds, is_calmed: @hand.is_calming(@fish))
+  @fish.step(step_seconds, is_calmed: @hand.is_calming(@fish, @limits))
   if @hand.grip == :open { @focus_x = mix(@focus_x, @fish.at.x, step_seconds * 3) }
   move_hunters(edit @hunters)
-  @shed_silt()
+  if @limits.has_silt() { @shed_silt() }
   @silt.step(@time(), step_seconds)
   if @steps % 2 == 0 {
     @tick_light()

@@ -38,7 +38,7 @@ pub fn draw(world: World, camera: Camera2d, shows_packets: Bool, canvas: HTMLCan
     medusa.draw(edit pass, stage)
     barreleye.draw(edit pass, world.hunters, stage)
     hatchetfish.draw(edit pass, world.fish, stage)
-    photophores.draw(edit pass, world.fish, world.lamps, world.hand.target(world.fish), stage)
+    photophores.draw(edit pass, world.fish, world.lamps, world.pointed_at(), stage)
   })
 
   readings = strip.readings(world.view)
