@@ -3,7 +3,8 @@ import ./lamps { Lamps, Percent, Tuning }
 import ./limits { Limits }
 
 // `opens_at` is in seconds after dawn. The sockets start out all full or all empty.
-pub table Challenge | title: Str | opens_at: F32 | has_lamps: Bool | brightness: Percent | green: Percent | red: Percent | limits: Limits {
+pub table Challenge | title: Str | opens_at: F32 | has_lamps: Bool | brightness: Percent
+    | green: Percent | red: Percent | limits: Limits {
   first_light | "First light" | 62  | false | 50 | 50 | 50 | :lamps
   moonlight   | "Moonlight"   | 185 | true  | 73 | 74 | 24 | :tuning
   eight_lamps | "Eight lamps" | 62  | false | 73 | 74 | 24 | :eight_lamps

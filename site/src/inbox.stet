@@ -43,6 +43,13 @@ pub fn Inbox.next_due(edit self) -> Order? {
   order
 }
 
+// Gives up every order, even a release that's being held back, and is then as good as new.
+pub fn Inbox.take_all(edit self) -> List<Order> {
+  claim identical(result, old @waiting) and identical(self, Inbox {})
+
+  replace(edit self, Inbox {}).waiting
+}
+
 test "a tap is let go after six steps, and what came after it waits its turn" {
   var inbox = Inbox.new()
   press = Order.press(shading.vec2(40, 20))

@@ -1,8 +1,12 @@
 // What the page has to say about the world.
+import ./challenge { Challenge }
 import ./lamps { Lamps, Tuning }
 import ./lattice
+import ./limits { Limits }
+import ./meter { Meter }
 import ./sight { Patch, View }
 import ./sky { Sun }
+import ./visit { Visit }
 import ./world { World, steps_per_second }
 
 pub table Status | label: Str {
@@ -23,7 +27,10 @@ pub table Advice | text: Str {
 // A run of columns that stand out in the same way. `x` is its middle.
 pub data Telltale { patch: Patch, x: F32 }
 
-// `wanted` is the tuning that would match the water above the fish.
+pub data Progress { challenge: Challenge, meter: Meter }
+
+// `wanted` is the tuning that would match the water above the fish. `progress` is none in free
+// play.
 pub data Report {
   status: Status,
   advice: Advice,
@@ -34,6 +41,8 @@ pub data Report {
   times_spotted: Int,
   telltales: List<Telltale>,
   sun: Sun,
+  limits: Limits,
+  progress: Progress? = none,
 }
 
 // `earlier_best` is the best time of earlier visits, in seconds.
@@ -69,6 +78,20 @@ pub fn Report.of(world: World, earlier_best: Size = 0) -> Report {
     times_spotted: world.score.times_spotted,
     telltales: telltales(world.view),
     sun: world.sky.sun,
+    limits: world.limits,
+  }
+}
+
+// It's about the sea that's on show, except that the score is always free play's.
+pub fn Report.of_visit(visit: Visit, earlier_best: Size) -> Report {
+  attempt = visit.attempt else return Report.of(visit.free, earlier_best)
+  score = visit.free.score
+  Report {
+    ..Report.of(attempt.world),
+    seconds_unseen: score.unseen / steps_per_second,
+    best_seconds: max(earlier_best, score.best / steps_per_second),
+    times_spotted: score.times_spotted,
+    progress: Progress { challenge: attempt.challenge, meter: attempt.meter },
   }
 }
 

@@ -117,3 +117,16 @@ test "in any play, a verdict lasts ten ticks, and ten ticks under a patch are ne
 
   expect changes >= 2
 }
+
+test "in a challenge, the report has the attempt's lamps and meter, and free play's score" {
+  var visit = Visit.new()
+  for _ in 0..60 { visit.step() }
+  expect Report.of_visit(visit, 5) == Report.of(visit.free, 5)
+
+  visit.change_sea(:challenge(:moonlight), [])
+  for _ in 0..180 { visit.step() }
+  report = Report.of_visit(visit, 0)
+  expect (report.seconds_unseen, report.best_seconds) == (1, 1)
+  expect report.lamps.count() == 12 and report.sun.is_moon and report.limits == :tuning
+  expect report.progress?.meter.seconds_left() == 87
+}
