@@ -71,6 +71,9 @@ h1 { margin: 0; font-size: 1.2rem; font-style: italic; font-weight: 400; white-s
 .verdict-spotted { background: #ff6a55; }
 .advice { min-height: 2.8em; line-height: 1.4; }
 
+fieldset.controls, fieldset.sliders { min-width: 0; margin: 0; padding: 0; border: 0; }
+.controls { display: grid; gap: inherit; }
+
 .sockets { display: grid; grid-template-columns: repeat(12, 1fr); gap: 4px; }
 .sockets button {
   width: 100%; min-width: 0; min-height: 0; aspect-ratio: 1; padding: 0;
@@ -92,6 +95,36 @@ h1 { margin: 0; font-size: 1.2rem; font-style: italic; font-weight: 400; white-s
 .score { display: flex; justify-content: space-between; margin: 0; padding-top: 0.7rem; border-top: 1px solid #9fdcff26; }
 .score dt { font-size: 12px; font-weight: 400; color: #93b2c6; }
 .score dd { margin: 0; font-size: 1.25rem; font-variant-numeric: tabular-nums; }
+
+.seas { display: flex; gap: 0.4rem; }
+.seas button { flex: auto; min-height: 32px; padding: 0 0.3em; font-size: 13px; white-space: nowrap; background: #9fdcff26; }
+.seas button:hover { background: #9fdcff40; }
+.attempt { gap: 1rem; white-space: nowrap; }
+.attempt .filling { flex: 1; min-width: 0; }
+.attempt .filling dt { font-weight: 700; color: inherit; }
+.attempt progress { width: 100%; height: 12px; vertical-align: middle; background: #9fdcff26; }
+
+/* It lies over the sky, so that it hides neither the fish nor the panels. */
+.outcome {
+  position: absolute; top: 4%; left: 50%; translate: -50%; width: max-content; max-width: min(22rem, 90%);
+  padding: 0.7rem 1.2rem; text-align: center; outline: none;
+  border: 1px solid #9fdcff50; border-radius: 12px; background: #03121fe8;
+}
+.outcome h2, .challenges h2 { margin: 0; font-size: 1.5rem; font-style: italic; font-weight: 400; }
+.outcome h2 { color: var(--alarm); }
+.outcome .won { color: #6ff0c0; }
+.outcome p { margin: 0.3rem 0 0; }
+
+.challenges { border: 1px solid #9fdcff40; color: #dcecf7; background: #03121f; }
+.challenges p { margin: 0.5rem 0 0.8rem; }
+.challenges ul { display: grid; gap: 0.5rem; margin: 0; padding: 0; list-style: none; }
+.challenges li button {
+  display: grid; grid-template-columns: 1fr auto; gap: 0.1rem 1rem; width: 100%; padding: 0.6rem 0.8rem;
+  border: 1px solid #9fdcff26; border-radius: 8px; text-align: left; white-space: normal; cursor: pointer;
+}
+.challenges li button:hover { background: #9fdcff1a; }
+.challenges .aim { grid-column: 1 / -1; color: #93b2c6; }
+.challenges .close { position: absolute; top: 0.8rem; right: 0.8rem; margin: 0; }
 
 .guide ul { display: grid; gap: 0.4rem; margin: 0; padding: 0; list-style: none; }
 .guide li { display: flex; align-items: center; gap: 0.6rem; }

@@ -2,6 +2,7 @@
 import browser
 import shading { Vec2, vec2 }
 import ./best_time
+import ./challenge_panels { ChallengeList, Outcome }
 import ./game
 import ./guide { GuidePanel }
 import ./panels { LampPanel, StripLabels, SunButton }
@@ -14,14 +15,18 @@ view Page() {
     <div class="sea">
       <Picture/>
       if game.latest is some(report) {
-        <SunButton sun={report.sun}/>
+        if report.limits.may_move_clouds and not report.is_over() { <SunButton sun={report.sun}/> }
         <StripLabels telltales={report.telltales}/>
+        if report.progress is some(progress) and progress.meter.ending() is some(ending) {
+          <Outcome challenge={progress.challenge} ending={ending}/>
+        }
       }
     </div>
     if game.latest is some(report) {
       <LampPanel report={report}/>
-      <GuidePanel/>
+      <GuidePanel limits={report.limits}/>
     }
+    if game.is_list_open { <ChallengeList/> }
     if game.has_gpu == false { <p class="alert" role="alert">"This page needs WebGPU."</p> }
   </main>
 }

@@ -11,7 +11,8 @@ import ./lamps { Tuning }
 import ./ledger
 import ./paint/picture
 import ./report { Report }
-import ./world { Order, World }
+import ./visit { Choice, Visit }
+import ./world { Order }
 
 const step_ms = 1000.0 / F64(world.steps_per_second)
 
@@ -29,7 +30,10 @@ pub fn draw_on(canvas: HTMLCanvasElement) { @screen = canvas }
 
 pub fn show_packets(is_shown: Bool) { @shows_packets = is_shown }
 
-pub fn order(next: Order) { @orders.post(next) }
+// No sea takes orders while the list is open, or while the next sea has yet to appear.
+pub fn order(next: Order) {
+  if not @is_list_open and @chosen is none { @orders.post(next) }
+}
 
 // The sliders show the new tuning at once, so that none jumps back while it waits for a frame.
 pub fn tune(tuning: Tuning) {
@@ -78,6 +82,37 @@ fn show(part: Camera2d) {
   if @is_aiming { order(:point(aim_in_world())) }
 }
 
+// ## Changing seas
+
+pub var is_list_open = false
+pub var seas_entered = 0
+
+// The loop acts on this at its next frame.
+var chosen: Choice? = none
+
+fn drop_hand() { (@pressing, @is_aiming) = (none, false) }
+
+pub fn open_list() {
+  drop_hand()
+  order(:leave)
+  @is_list_open = true
+}
+
+pub fn close_list() { @is_list_open = false }
+
+pub fn choose(choice: Choice) { (@chosen, @is_list_open) = (choice, false) }
+
+// Free play comes back with its packets shown or not, as it was left.
+var free_play_shows_packets = false
+
+fn change_sea(edit visit: Visit, choice: Choice) {
+  if visit.attempt is none { @free_play_shows_packets = @shows_packets }
+  if choice == :free_play { @shows_packets = @free_play_shows_packets }
+  visit.change_sea(choice, @orders.take_all())
+  drop_hand()
+  @seas_entered += 1
+}
+
 // ## The loop
 
 // A best time is saved as it's shown, since a tab can be closed with no warning.
@@ -104,7 +139,7 @@ task play {
   run while @screen is some(canvas)
 
   earlier_best = best_time.load()
-  var world = World.new()
+  var visit = Visit.new()
   var last_frame = await Window.next_frame(), unspent_ms = step_ms / 4.0, next_count = 0.0
   loop {
     now = await Window.next_frame()
@@ -112,22 +147,28 @@ task play {
     // Steps are all the same length. A hidden tab gets no frames, so the gap is limited.
     unspent_ms = min(unspent_ms + now - last_frame, 4.25 * step_ms)
     last_frame = now
-    while @orders.next_due() is some(order) { world.obey(order) }
+    if @chosen.take() is some(choice) {
+      change_sea(edit visit, choice)
+      (unspent_ms, next_count) = (step_ms / 4.0, 0.0)
+    }
+
+    while @orders.next_due() is some(order) { visit.obey(order) }
     while unspent_ms >= step_ms {
-      if @has_gpu == true { world.step() }
+      if @has_gpu == true and not @is_list_open { visit.step() }
       @orders.step()
       unspent_ms -= step_ms
     }
 
     // Once the panel is there, it goes on working without a GPU.
-    if @has_gpu == true or @latest is not none { publish(Report.of(world, earlier_best)) }
+    if @has_gpu == true or @latest is not none { publish(Report.of_visit(visit, earlier_best)) }
     if @has_gpu != true { continue }
 
+    world = visit.world()
     graphics.resize_to_display(canvas, most_pixels: 2_500_000)
     aspect = F32(canvas.width) / F32(max(canvas.height, 1))
     show(camera.frame(aspect, world.focus_x))
     picture.draw(world, @shown, @shows_packets, canvas)
-    @pointed_at = world.pointed_at()
+    @pointed_at = if @latest?.is_over() == true { none } else { world.pointed_at() }
 
     // Counting is slow, and figures that changed at every frame couldn't be read.
     if now >= next_count {

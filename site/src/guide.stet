@@ -3,14 +3,23 @@ import icons { Icon }
 import extra/data_table
 import ./game
 import ./ledger { Line }
+import ./limits { Limits }
 
-pub view GuidePanel() {
+pub view GuidePanel(limits: Limits) {
   <section class="panel guide" aria-label="Guide">
     <ul>
-      <li><Icon name={icons.lightbulb}/>"Tap the belly to place lamps"</li>
-      <li><Icon name={icons.droplets}/>"Press the water to pour silt"</li>
-      <li><Icon name={icons.cloud_sun}/>"Drag a cloud over the sun"</li>
-      <li><Icon name={icons.fish}/>"Drag the fish to another depth"</li>
+      if limits.may_place {
+        <li><Icon name={icons.lightbulb}/>"Tap the belly to place lamps"</li>
+      }
+      if limits.has_silt() {
+        <li><Icon name={icons.droplets}/>"Press the water to pour silt"</li>
+      }
+      if limits.may_move_clouds {
+        <li><Icon name={icons.cloud_sun}/>"Drag a cloud over the sun"</li>
+      }
+      if limits.may_drag_fish {
+        <li><Icon name={icons.fish}/>"Drag the fish to another depth"</li>
+      }
     </ul>
     <label>
       <input

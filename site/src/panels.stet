@@ -1,6 +1,8 @@
 // The words and controls that go with the picture.
 import icons { Icon }
 import ./camera
+import ./challenge { aim }
+import ./challenge_panels { ProgressLine, SeaButtons }
 import ./game
 import ./lamps { Lamps, Percent, Tuning, socket_count }
 import ./optics { Color }
@@ -13,41 +15,64 @@ pub view LampPanel(report: Report) {
       <h1>"Hiding in the Light"</h1>
       <p class="verdict verdict-{report.status.name}" role="status">{report.status.label}</p>
     </header>
-    <p class="advice">{report.advice.text}</p>
-    <Sockets belly={report.lamps}/>
-    <Sliders tuning={report.lamps.tuning} wanted={report.wanted}/>
-    <label>
-      <input
-        type="checkbox"
-        role="switch"
-        checked={report.lamps.keeper == :instinct}
-        on.change={game.order(:trust_instinct(checked))}
+    <SeaButtons current={report.progress?.challenge}/>
+    <p class="advice">
+      if report.progress is some(progress) {
+        {aim(progress.challenge)}
+      } else {
+        {report.advice.text}
+      }
+    </p>
+    // The key gives each sea new controls, so one that's being held can't reach the next.
+    <fieldset class="controls" key={game.seas_entered} disabled={report.is_over()}>
+      if report.limits.may_place {
+        <Sockets belly={report.lamps} has_run_out={report.lamps_left() == 0}/>
+      }
+      <Sliders
+        tuning={report.lamps.tuning}
+        wanted={report.wanted}
+        is_stuck={not report.limits.may_tune}
       />
-      "Leave it to instinct"
-    </label>
-    <dl class="score">
-      <div><dt>"Unseen for"</dt><dd>{clock(report.seconds_unseen)}</dd></div>
-      <div><dt>"Best"</dt><dd>{clock(report.best_seconds)}</dd></div>
-      <div><dt>"Spotted"</dt><dd>"{report.times_spotted}"</dd></div>
-    </dl>
+      if report.limits.has_instinct() {
+        <label>
+          <input
+            type="checkbox"
+            role="switch"
+            checked={report.lamps.keeper == :instinct}
+            on.change={game.order(:trust_instinct(checked))}
+          />
+          "Leave it to instinct"
+        </label>
+      }
+    </fieldset>
+    if report.progress is some(progress) {
+      <ProgressLine progress={progress} lamps_left={report.lamps_left()}/>
+    } else {
+      <dl class="score">
+        <div><dt>"Unseen for"</dt><dd>{clock(report.seconds_unseen)}</dd></div>
+        <div><dt>"Best"</dt><dd>{clock(report.best_seconds)}</dd></div>
+        <div><dt>"Spotted"</dt><dd>"{report.times_spotted}"</dd></div>
+      </dl>
+    }
   </section>
 }
 
-view Sockets(belly: Lamps) {
+view Sockets(belly: Lamps, has_run_out: Bool) {
   <div class="sockets" role="group" aria-label="Lamps, from tail to chin">
     for socket in 0..socket_count {
       <button
         class="plain"
         aria-label="Lamp {socket + 1}"
         aria-pressed={belly.is_placed[socket]}
+        disabled={has_run_out and not belly.is_placed[socket]}
         on.click={game.order(:place_lamp(socket, not belly.is_placed[socket]))}
       ></button>
     }
   </div>
 }
 
-view Sliders(tuning: Tuning, wanted: Tuning) {
-  <div class="sliders">
+view Sliders(tuning: Tuning, wanted: Tuning, is_stuck: Bool) {
+  <fieldset class="sliders" disabled={is_stuck}>
     <Slider
       label="Brightness"
       color={:blue}
@@ -70,7 +95,7 @@ view Sliders(tuning: Tuning, wanted: Tuning) {
       on.slide={game.tune(Tuning { ..tuning, red: value })}
     />
     <small class="muted"><span class="legend"></span>"marks the water above the fish"</small>
-  </div>
+  </fieldset>
 }
 
 view Slider(label: Str, color: Color, amount: Percent, wanted: Percent, on.slide: Percent) {

@@ -95,6 +95,16 @@ pub fn Report.of_visit(visit: Visit, earlier_best: Size) -> Report {
   }
 }
 
+// An attempt has ended, so its sea takes no more orders.
+pub fn Report.is_over(self) -> Bool {
+  @progress is some(progress) and progress.meter.ending() is not none
+}
+
+// This is none unless there are fewer lamps than sockets.
+pub fn Report.lamps_left(self) -> Int? {
+  if @limits.most_lamps < lamps.socket_count { @limits.most_lamps - @lamps.count() } else { none }
+}
+
 // The likeliest cause of a patch.
 fn advise(lamps: Lamps, wanted: Tuning) -> Advice {
   empty_sockets = lamps.is_placed.count(is_placed => not is_placed)
@@ -125,3 +135,5 @@ fn telltales(view: View) -> List<Telltale> {
 }
 
 pub fn clock(seconds: Int) -> Text { "{seconds / 60}:{(seconds % 60).zero_pad(2)}" }
+
+pub fn stopwatch(tenths: Int) -> Text { "{tenths / 10}.{tenths % 10} s" }

@@ -3,6 +3,7 @@ import ./optics { Spectrum }
 import ./tally { has_patch_under }
 
 expect clock(7) == "0:07" and clock(754) == "12:34"
+expect stopwatch(247) == "24.7 s" and stopwatch(310) == "31.0 s"
 
 fn advice_for(brightness: lamps.Percent, red: lamps.Percent, missing: Int) -> Advice {
   var is_placed = [true; 12]

@@ -1,0 +1,268 @@
+import test_tabs { BrowserTab, becomes_true, css, open_blank_tab, wait }
+
+with test_tabs
+
+// The picture in this window shows the whole sea, with seven pixels to a cell.
+fn open_page(width: Int = 1232, height: Int = 623) -> BrowserTab {
+  tab = open_blank_tab()
+  tab.add_gpu()
+  tab.add_touch_screen()
+  tab.resize(width, height)
+  tab.set_frame_rate(20)
+  tab.set_gpu_drawing(false)
+  tab.visit("/")
+  wait(200ms)
+  tab
+}
+
+fn point_to(tab: BrowserTab, x: F64, y: F64) {
+  tab.point_at(css("canvas"), x * 7.0, (y + 14.0) * 7.0)
+}
+
+fn start(tab: BrowserTab, title: Str) {
+  tab.click("Challenges")
+  tab.click(title)
+  wait(100ms)
+}
+
+fn texts_of(tab: BrowserTab, selector: Str) -> List<Text> { tab.texts(css(selector)) }
+
+fn lit(tab: BrowserTab) -> List<Int> {
+  List
+    .filled_by(12, socket => socket + 1)
+    .filter(lamp => tab.attribute("Lamp {lamp}", "aria-pressed") == "true")
+}
+
+fn tuning_of(tab: BrowserTab) -> Text {
+  ["Brightness", "Green", "Red"].map(name => tab.value(name)).join(" ")
+}
+
+fn level_of(tab: BrowserTab) -> Text? { tab.attribute(css("progress"), "value") }
+
+// The sea waits while the list is open, so the ledger has time to catch up.
+fn open_list_and_count(tab: BrowserTab) -> List<Text> {
+  tab.click("Challenges")
+  wait(600ms)
+  counts = texts_of(tab, ".ledger td")
+  expect counts.size == 16
+  counts
+}
+
+test "each challenge shows its name, its aim and its lamps, and offers only what may be done" {
+  set_time_limit(5m)
+  tab = open_page()
+  expect not tab.is_visible("Try again") and not tab.is_visible("Free play")
+
+  tab.click("Challenges")
+  (titles, aims) = (texts_of(tab, "dialog strong"), texts_of(tab, "dialog .aim"))
+  expect titles == ["First light", "Moonlight", "Eight lamps", "Too dim", "Deep blue"]
+
+  tab.click("Close")
+  for k, (tuning, sockets, is_stuck, guide) in [
+    ("50 50 50", 12, false, "Tap the belly to place lamps"),
+    ("73 74 24", 0, false, ""),
+    ("73 74 24", 12, false, "Tap the belly to place lamps"),
+    ("48 74 24", 0, true, "Drag a cloud over the sun"),
+    ("65 62 12", 0, true, "Drag the fish to another depth"),
+  ] {
+    start(tab, titles[k])
+    expect texts_of(tab, ".score dt").first() == titles[k] and texts_of(tab, ".advice") == [aims[k]]
+    expect texts_of(tab, ".score dd").last() == "1:30" and level_of(tab) == "0"
+    expect texts_of(tab, ".verdict") == ["Showing"] and tab.is_visible("Lamps left") == (k == 2)
+    expect tuning_of(tab) == tuning and tab.is_disabled("Green") == is_stuck
+    expect tab.count(css(".sockets button")) == sockets
+      and texts_of(tab, ".guide li").join("") == guide
+    expect not tab.is_visible("Leave it to instinct") and not tab.is_visible("Unseen for")
+
+    // This window is so narrow that the sun or moon is beyond its left side.
+    tab.resize(130, 594)
+    wait(100ms)
+    expect tab.count(css(".sun-button")) == if titles[k] == "Too dim" { 1 } else { 0 }
+
+    tab.resize(1232, 623)
+  }
+}
+
+test "Eight lamps counts down the lamps that are left, and refuses a ninth" {
+  set_time_limit(3m)
+  tab = open_page()
+  start(tab, "Eight lamps")
+  expect texts_of(tab, ".score dd")[1] == "8"
+
+  point_to(tab, 102.0, 29.0)
+  tab.pointer_down()
+  point_to(tab, 74.0, 24.5)
+  tab.pointer_up()
+  wait(200ms)
+  expect lit(tab) == [5, 6, 7, 8, 9, 10, 11, 12] and texts_of(tab, ".score dd")[1] == "0"
+  expect tab.is_disabled("Lamp 1")
+
+  tab.click("Lamp 12")
+  wait(100ms)
+  expect texts_of(tab, ".score dd")[1] == "1"
+
+  tab.click("Lamp 1")
+  wait(100ms)
+  expect lit(tab) == [1, 5, 6, 7, 8, 9, 10, 11]
+}
+
+test "free play waits through 40 seconds of Deep blue, and comes back with its score and packets" {
+  set_time_limit(12m)
+  tab = open_page()
+  tab.click("Count the packets")
+  point_to(tab, 50.0, 10.0)
+  tab.pointer_down()
+  wait(1s)
+  tab.pointer_up()
+  expect becomes_true(10s, () => texts_of(tab, ".score dd")[0] == "0:10")
+
+  counts = open_list_and_count(tab)
+  wait(2s)
+  tab.click("Deep blue")
+  wait(100ms)
+  expect texts_of(tab, ".ledger td") != counts
+
+  tab.click("Show the packets")
+  wait(40s)
+  expect texts_of(tab, ".score dd").last() == "0:50"
+
+  tab.click("Free play")
+  expect open_list_and_count(tab) == counts
+
+  tab.click("Close")
+  expect texts_of(tab, ".score dd") == ["0:10", "0:10", "0"] and lit(tab) == [7, 8, 10]
+  expect tab.stored(:local, "best-seconds") == "10" and not tab.is_checked("Show the packets")
+
+  wait(1s)
+  expect texts_of(tab, ".score dd") == ["0:11", "0:11", "0"]
+}
+
+test "left alone, an attempt is lost at 90 seconds, not counting those when the list was open" {
+  set_time_limit(15m)
+  tab = open_page()
+  start(tab, "Eight lamps")
+  tab.click("Challenges")
+  wait(3s)
+  tab.press("escape")
+  wait(89_500ms)
+  expect texts_of(tab, ".score dd").last() == "0:01" and not tab.is_visible("Out of time")
+
+  wait(600ms)
+  expect tab.is_visible("Out of time") and texts_of(tab, ".score dd").last() == "0:00"
+  expect tab.is_visible("Spread the lamps from tail to chin, and set them brighter than the mark.")
+  expect tab.is_disabled("Lamp 1")
+    and tab.is_disabled("Brightness")
+    and tab.stored_keys(:local) == []
+
+  point_to(tab, 88.0, 30.0)
+  tab.pointer_down()
+  point_to(tab, 120.0, 30.0)
+  wait(200ms)
+  expect lit(tab) == [] and tuning_of(tab) == "73 74 24"
+
+  tab.pointer_up()
+  tab.click("Free play")
+  wait(100ms)
+  expect texts_of(tab, ".score dd") == ["0:00", "0:00", "0"]
+}
+
+fn press_keys(tab: BrowserTab, key: Str, times: Int) {
+  for _ in 0..times { tab.press(key) }
+}
+
+test "the keys alone can choose Deep blue, win it, try again and go back to free play" {
+  set_time_limit(10m)
+  tab = open_page()
+  press_keys(tab, "tab", 2)
+  tab.press("enter")
+  press_keys(tab, "tab", 4)
+  tab.press("enter")
+  wait(100ms)
+  expect tab.is_focused("Challenges") and tab.is_visible("Deep blue")
+
+  // The ring starts at (88, 8.25), and each arrow goes two cells. This presses on the belly.
+  press_keys(tab, "shift+tab", 2)
+  press_keys(tab, "down", 11)
+  tab.key_down("space")
+  press_keys(tab, "down", 7)
+  wait(10s)
+  expect 100 < (level_of(tab)?.to_int() else 0) < 300
+  expect becomes_true(20s, () => tab.is_visible(css(".outcome .won")))
+
+  // Space is still held, and doesn't start another attempt.
+  tab.key_repeat("space")
+  tab.key_up("space")
+  wait(100ms)
+  expect level_of(tab) == "450" and tab.is_focused(css(".outcome"))
+
+  tab.press("tab")
+  tab.press("enter")
+  wait(100ms)
+  expect level_of(tab) == "0" and not tab.is_visible(css(".outcome"))
+
+  press_keys(tab, "tab", 2)
+  tab.press("enter")
+  wait(100ms)
+  expect tab.is_visible("Unseen for") and tab.is_focused("Challenges")
+}
+
+test "a stroke that's under way doesn't carry over to another sea" {
+  set_time_limit(3m)
+  tab = open_page()
+  start(tab, "First light")
+  tab.finger_down(css("canvas"), 74.5 * 7.0, 38.5 * 7.0)
+  wait(100ms)
+  expect lit(tab) == [1]
+
+  tab.press_in("Free play", "enter")
+  wait(100ms)
+  tab.finger_move(css("canvas"), 102.0 * 7.0, 43.0 * 7.0)
+  wait(200ms)
+  expect lit(tab) == [7, 8, 10] and tuning_of(tab) == "58 72 22"
+
+  // That finger is still down, but no longer shuts out another.
+  tab.finger_down(css("canvas"), 74.5 * 7.0, 38.5 * 7.0, finger: 2)
+  wait(100ms)
+  expect lit(tab) == [1, 7, 8, 10]
+
+  // Nor can a stroke go on behind the list, while the clock is stopped.
+  tab.press_in("Challenges", "enter")
+  list = tab.bounding_box(css("dialog"))
+  tab.finger_move(css("dialog"), 102.0 * 7.0 - list.x, 43.0 * 7.0 - list.y, finger: 2)
+  wait(200ms)
+  tab.press("escape")
+  tab.finger_move(css("canvas"), 103.0 * 7.0, 43.0 * 7.0, finger: 2)
+  wait(200ms)
+  expect lit(tab) == [1, 7, 8, 10]
+}
+
+test "a slider that's being dragged as the sea changes is let go" {
+  set_time_limit(3m)
+  tab = open_page()
+  start(tab, "Moonlight")
+  tab.point_at("Brightness", 40.0, 10.0)
+  tab.pointer_down()
+  wait(100ms)
+  expect tab.value("Brightness") != "73"
+
+  tab.press_in("Free play", "enter")
+  wait(100ms)
+  tab.point_at("Brightness", 20.0, 10.0)
+  tab.pointer_up()
+  wait(100ms)
+  expect tuning_of(tab) == "58 72 22"
+}
+
+test "orders that are still waiting behind a quick tap don't carry over to another sea" {
+  set_time_limit(3m)
+  tab = open_page()
+  start(tab, "First light")
+  tab.tap(css("canvas"))
+  tab.click("Lamp 3")
+  tab.type("Green", "9")
+  expect tab.attribute("Lamp 3", "aria-pressed") == "false"
+
+  tab.click("Free play")
+  wait(300ms)
+  expect lit(tab) == [7, 8, 10] and tuning_of(tab) == "58 72 22"
+}
