@@ -135,3 +135,13 @@ fieldset.controls, fieldset.sliders { min-width: 0; margin: 0; padding: 0; borde
 .ledger table, .ledger th, .ledger td { font-size: 11px; background: none; white-space: nowrap; }
 .ledger th, .ledger td { height: auto; padding: 0.25rem 0.3rem; }
 .ledger tbody tr:last-child { font-weight: 700; }
+
+/* An attempt leaves no time to scroll, so in a small window everything draws closer. */
+@media not ((min-width: 1000px) and (min-height: 540px)) {
+  .in-challenge .sea { height: 50dvh; }
+  .in-challenge .panel { gap: 0.4rem; padding: 0.5rem 1rem 0; }
+  .in-challenge .sliders { gap: 0.3rem; margin-top: 0.2rem; }
+  .in-challenge .score { padding: 0; border: 0; }
+  .in-challenge .guide { display: flex; flex-wrap: wrap; align-items: center; justify-content: space-between; }
+  .in-challenge .guide ul, .in-challenge .guide details[open] { flex-basis: 100%; }
+}

@@ -11,7 +11,7 @@ import ./panels { LampPanel, StripLabels, SunButton }
 claim never uses Storage.set except [best_time.keep]
 
 view Page() {
-  <main class="dark">
+  <main class="dark" class.in-challenge={game.latest?.progress is not none}>
     <div class="sea">
       <Picture/>
       if game.latest is some(report) {

@@ -266,3 +266,23 @@ test "orders that are still waiting behind a quick tap don't carry over to anoth
   wait(300ms)
   expect lit(tab) == [7, 8, 10] and tuning_of(tab) == "58 72 22"
 }
+
+test "at 390 by 844, the sea, the meter and every control fit without scrolling" {
+  set_time_limit(5m)
+  tab = open_page(width: 390, height: 844)
+  for challenge in Challenge.all {
+    // Free play is longer than the window, and may have been scrolled.
+    tab.focus("Count the packets")
+    start(tab, challenge.title)
+    expect not tab.overflows_horizontally(css("html"))
+
+    (page, sea) = (tab.bounding_box(css("main")), tab.bounding_box(css("canvas")))
+    expect page.y == 0.0 and page.height <= 844.0 and sea.height > 400.0
+    for part in tab.bounding_boxes(css(".panel :is(progress, button, input, summary, .advice)")) {
+      expect sea.height <= part.y and part.y + part.height <= 844.0
+    }
+
+    tab.click("Free play")
+    wait(100ms)
+  }
+}
