@@ -123,6 +123,8 @@ fieldset.controls, fieldset.sliders { min-width: 0; margin: 0; padding: 0; borde
   border: 1px solid #9fdcff26; border-radius: 8px; text-align: left; white-space: normal; cursor: pointer;
 }
 .challenges li button:hover { background: #9fdcff1a; }
+.challenges .record { color: #93b2c6; font-variant-numeric: tabular-nums; }
+.challenges .record b { color: #6ff0c0; }
 .challenges .aim { grid-column: 1 / -1; color: #93b2c6; }
 .challenges .close { position: absolute; top: 0.8rem; right: 0.8rem; margin: 0; }
 

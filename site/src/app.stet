@@ -6,9 +6,10 @@ import ./challenge_panels { ChallengeList, Outcome }
 import ./game
 import ./guide { GuidePanel }
 import ./panels { LampPanel, StripLabels, SunButton }
+import ./records
 
-// The page saves nothing but the best time.
-claim never uses Storage.set except [best_time.keep]
+// The page saves nothing but the best time and the records.
+claim never uses Storage.set except [best_time.keep, records.keep]
 
 view Page() {
   <main class="dark" class.in-challenge={game.latest?.progress is not none}>
@@ -18,7 +19,7 @@ view Page() {
         if report.limits.may_move_clouds and not report.is_over() { <SunButton sun={report.sun}/> }
         <StripLabels telltales={report.telltales}/>
         if report.progress is some(progress) and progress.meter.ending() is some(ending) {
-          <Outcome challenge={progress.challenge} ending={ending}/>
+          <Outcome challenge={progress.challenge} ending={ending} is_record={game.has_set_record}/>
         }
       }
     </div>

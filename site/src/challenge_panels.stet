@@ -34,10 +34,17 @@ pub view ChallengeList() {
           <button
             class="plain"
             aria-label={challenge.title}
-            aria-describedby="aim-{challenge.name}"
+            aria-describedby="aim-{challenge.name} record-{challenge.name}"
             on.click={game.choose(:challenge(challenge))}
           >
             <strong>{challenge.title}</strong>
+            <span class="record" id="record-{challenge.name}">
+              if game.listed_records.get(challenge) is some(some(tenths)) {
+                "Record " <b>{stopwatch(tenths)}</b>
+              } else {
+                "No record"
+              }
+            </span>
             <span class="aim" id="aim-{challenge.name}">{aim(challenge)}</span>
           </button>
         </li>
@@ -64,7 +71,7 @@ pub view ProgressLine(progress: Progress, lamps_left: Int?) {
 
 // It takes the focus from the controls that have stopped working, and "Try again" is next. That
 // button can't have it yet, since Space may still be held down.
-pub view Outcome(challenge: Challenge, ending: Ending) {
+pub view Outcome(challenge: Challenge, ending: Ending, is_record: Bool) {
   <div
     class="outcome"
     role="status"
@@ -73,7 +80,10 @@ pub view Outcome(challenge: Challenge, ending: Ending) {
     on.keydown.space={event.prevent_default()}
   >
     match ending {
-      :won(tenths) => <h2 class="won">"Won in {stopwatch(tenths)}"</h2>
+      :won(tenths) => {
+        <h2 class="won">"Won in {stopwatch(tenths)}"</h2>
+        if is_record { <p>"A new record!"</p> }
+      }
       :lost => {
         <h2>"Out of time"</h2>
         <p>{hint(challenge)}</p>

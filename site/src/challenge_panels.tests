@@ -286,3 +286,79 @@ test "at 390 by 844, the sea, the meter and every control fit without scrolling"
     wait(100ms)
   }
 }
+
+fn listed_records(tab: BrowserTab) -> List<Text> {
+  tab.click("Challenges")
+  records = texts_of(tab, ".record")
+  tab.click("Close")
+  records
+}
+
+fn wait_for_outcome(tab: BrowserTab) -> List<Text> {
+  expect becomes_true(35s, () => tab.is_visible(css(".outcome")))
+  texts_of(tab, ".outcome > *")
+}
+
+fn play_first_light(tab: BrowserTab, delay: Duration) -> List<Text> {
+  wait(delay)
+  for lamp in 1..=12 { tab.click("Lamp {lamp}") }
+  for (name, amount) in [("Brightness", "73"), ("Green", "74"), ("Red", "24")] {
+    tab.type(name, amount)
+  }
+
+  wait_for_outcome(tab)
+}
+
+test "two tabs keep the faster win for each challenge, and a new visit lists them" {
+  set_time_limit(20m)
+  one = open_page()
+  other = open_page()
+  expect listed_records(other) == List.filled(5, Text("No record"))
+
+  // The other tab's sea waits behind its list.
+  other.click("Challenges")
+  start(one, "First light")
+  expect play_first_light(one, 4900ms) == ["Won in 24.7 s", "A new record!"]
+
+  one.close()
+  other.click("First light")
+  wait(100ms)
+  expect play_first_light(other, 11s) == ["Won in 31.0 s"]
+
+  start(other, "Too dim")
+  wait(4900ms)
+  other.resize(130, 594)
+  wait(50ms)
+  other.click("Cover the sun")
+  expect wait_for_outcome(other) == ["Won in 26.0 s", "A new record!"]
+
+  other.close()
+  tab = open_page()
+  expect tab.is_visible("Unseen for") and texts_of(tab, ".score dd") == ["0:00", "0:00", "0"]
+  expect listed_records(tab)
+    == ["Record 24.7 s", "No record", "No record", "Record 26.0 s", "No record"]
+}
+
+test "with nonsense for records and no room to save, a win is a record, and the same again is a tie" {
+  set_time_limit(15m)
+  tab = open_page()
+  for challenge in Challenge.all { tab.store(:local, "record-{challenge.name}", "\{nonsense") }
+  tab.store(:local, "best-seconds", "754")
+  tab.reload()
+  wait(200ms)
+  expect listed_records(tab) == List.filled(5, Text("No record"))
+    and texts_of(tab, ".score dd")[1] == "12:34"
+
+  tab.set_storage_full(true)
+  start(tab, "First light")
+  expect play_first_light(tab, 4900ms) == ["Won in 24.7 s", "A new record!"]
+  expect listed_records(tab)[0] == "Record 24.7 s"
+    and tab.stored(:local, "record-first_light") == "\{nonsense"
+
+  tab.set_storage_full(false)
+  tab.click("Try again")
+  wait(100ms)
+  expect play_first_light(tab, 4900ms) == ["Won in 24.7 s"]
+  expect tab.stored(:local, "record-first_light") == "247"
+    and tab.stored(:local, "best-seconds") == "754"
+}

@@ -5,11 +5,13 @@ import graphics
 import shading { Camera2d, Vec2, vec2 }
 import ./best_time
 import ./camera
+import ./challenge { Challenge }
 import ./hand { Target }
 import ./inbox { Inbox }
 import ./lamps { Tuning }
 import ./ledger
 import ./paint/picture
+import ./records { Records }
 import ./report { Report }
 import ./visit { Choice, Visit }
 import ./world { Order }
@@ -82,6 +84,16 @@ fn show(part: Camera2d) {
   if @is_aiming { order(:point(aim_in_world())) }
 }
 
+// ## Records
+
+var records = Records.new()
+
+// These are read as the list opens, since another tab may have saved some.
+pub var listed_records = Map<Challenge, Int?>()
+
+// The latest attempt to end was a new record.
+pub var has_set_record = false
+
 // ## Changing seas
 
 pub var is_list_open = false
@@ -95,6 +107,7 @@ fn drop_hand() { (@pressing, @is_aiming) = (none, false) }
 pub fn open_list() {
   drop_hand()
   order(:leave)
+  for challenge in Challenge.all { @listed_records[challenge] = @records.of(challenge) }
   @is_list_open = true
 }
 
@@ -115,9 +128,13 @@ fn change_sea(edit visit: Visit, choice: Choice) {
 
 // ## The loop
 
-// A best time is saved as it's shown, since a tab can be closed with no warning.
+// A best time or a record is saved as it's shown, since a tab can be closed with no warning.
 fn publish(report: Report) {
   if report.best_seconds != @latest?.best_seconds { best_time.keep(report.best_seconds) }
+  if report.progress is some(progress) and report.is_over() and @latest?.is_over() != true {
+    @has_set_record = @records.note(progress.challenge, progress.meter)
+  }
+
   @latest = report
 }
 

@@ -22,6 +22,10 @@ pub fn Meter.ending(self) -> Ending? {
   if @steps == time_limit { :lost } else { none }
 }
 
+pub fn Meter.winning_time(self) -> Int? {
+  if @ending() is some(:won(tenths)) { tenths } else { none }
+}
+
 pub fn Meter.step(edit self, is_hidden: Bool, is_sighted: Bool) {
   require @ending() is none
   claim @steps == old @steps + 1
