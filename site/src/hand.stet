@@ -42,6 +42,16 @@ pub type Grip =
   | fish(offset: Vec2)
   | pouring(from: Vec2)
 
+pub spec fn Grip.is_within(self, limits: Limits) -> Bool {
+  match self {
+    :open => true
+    :cloud(_, _) => limits.may_move_clouds
+    :lamps(_) => limits.may_place
+    :fish(_) => limits.may_drag_fish
+    :pouring(_) => limits.has_silt()
+  }
+}
+
 // `at` is none while the pointer is away from the picture.
 pub data Hand { at: Vec2? = none, grip: Grip = :open }
 
@@ -94,6 +104,8 @@ pub fn Hand.move(edit self, at: Vec2, fish: Fish, edit belly: Lamps, limits: Lim
 // The fish waits while the hand is on it, so that its sockets are easy to hit. A hand that may
 // do nothing to it can't stop it either.
 pub fn Hand.is_calming(self, fish: Fish, limits: Limits) -> Bool {
+  claim if result { limits is not :tuning | :clouds }
+
   if not (limits.may_place or limits.may_drag_fish) { return false }
   @grip is :lamps(_)
     or (@grip == :open and @at is some(at) and target_at(at, fish) is :socket(_) | :fish)
@@ -101,6 +113,11 @@ pub fn Hand.is_calming(self, fish: Fish, limits: Limits) -> Bool {
 
 // Does one step's worth of dragging or pouring.
 pub fn Hand.step(edit self, seconds: F32, edit fish: Fish, edit sky: Sky, edit silt: Silt) {
+  // It only acts on what it's holding.
+  claim old @grip is :fish(_) or identical(fish, old fish)
+  claim old @grip is :cloud(_, _) or identical(sky, old sky)
+  claim old @grip is :pouring(_) or (identical(silt, old silt) and identical(self, old self))
+
   at = @at else return
   match @grip {
     :cloud(index, offset) => sky.pull_cloud(index, at + offset, seconds)

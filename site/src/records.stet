@@ -20,6 +20,25 @@ fn beats(tenths: Int, record: Int?) -> Bool {
 // Another tab may have saved a faster win, so this looks first. If the browser refuses to save,
 // there's nothing that the player could do about it.
 pub fn keep(challenge: Challenge, meter: Meter) {
+  // A record comes only from a full meter, and reads back as its time.
+  claim before Storage.set(area, name, text) {
+    meter.level == 450
+      and area == :local
+      and name == key(challenge)
+      and tenths_in(text) == meter.steps / 6
+  }
+
+  // A slower win never replaces a faster one, and nor does a tie.
+  claim before Storage.set(area, name, _) {
+    last Storage.get(area, name) returned saved
+      and if tenths_in(saved) is some(record) { meter.steps / 6 < record }
+  }
+
+  // A win is saved, unless one that's at least as fast has been found.
+  claim meter.level < 450 or Storage.set called or any load(loaded) returned saved {
+    loaded == challenge and saved is some(record) and record <= meter.steps / 6
+  }
+
   if meter.winning_time() is some(tenths) and beats(tenths, load(challenge)) {
     _ = Storage.set(:local, key(challenge), "{tenths}")
   }
@@ -27,6 +46,7 @@ pub fn keep(challenge: Challenge, meter: Meter) {
 
 // This visit's fastest wins, which count even if they couldn't be saved.
 pub type Records { wins: Map<Challenge, Meter> = Map() }
+  claim every _, meter in @wins { meter.level == 450 }
 
 pub fn Records.new() -> Records { Records {} }
 
@@ -39,9 +59,22 @@ pub fn Records.of(self, challenge: Challenge) -> Int? {
 
 // Takes the meter of an attempt that has ended, and says whether that's a new record.
 pub fn Records.note(edit self, challenge: Challenge, meter: Meter) -> Bool {
+  claim if meter.level < 450 {
+    not result and identical(self, old self) and keep never called
+  }
+
+  // Within a visit too, a slower win never replaces a faster one, or is called a record.
+  claim every other, win in old @wins { @wins.has(other) and @wins[other].steps <= win.steps }
+  claim if result and old @wins.get(challenge) is some(win) { meter.steps / 6 < win.steps / 6 }
+
   tenths = meter.winning_time() else return false
   is_record = beats(tenths, @of(challenge))
   if beats(tenths, @own(challenge)) { @wins[challenge] = meter }
   keep(challenge, @wins[challenge])
   is_record
+}
+
+pub proof fn keys_differ(one: Challenge, other: Challenge) {
+  claim if one != other { key(one) != key(other) }
+  claim key(one) != "best-seconds"
 }

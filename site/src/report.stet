@@ -84,6 +84,17 @@ pub fn Report.of(world: World, earlier_best: Size = 0) -> Report {
 
 // It's about the sea that's on show, except that the score is always free play's.
 pub fn Report.of_visit(visit: Visit, earlier_best: Size) -> Report {
+  // No time or sighting in a challenge counts toward the score, or the best time that's saved.
+  claim result.times_spotted == visit.free.score.times_spotted
+  claim result.seconds_unseen == visit.free.score.unseen / 60
+    and result.best_seconds == max(earlier_best, visit.free.score.best / 60)
+
+  // The meter is the attempt's own, and the lamps and the verdict are those of the sea on show.
+  claim result.progress
+    == visit.attempt.map(attempt => Progress { challenge: attempt.challenge, meter: attempt.meter })
+  claim result.lamps == visit.world().lamps and result.limits == visit.world().limits
+  claim result.status == Report.of(visit.world()).status
+
   attempt = visit.attempt else return Report.of(visit.free, earlier_best)
   score = visit.free.score
   Report {

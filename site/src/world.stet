@@ -41,6 +41,11 @@ pub type World {
 }
   // The view is never out of date, so the hunters and the strip go by the packets in the sea.
   claim @sea.is_seen_as(@view)
+  // Whatever orders it has been given, it's within its limits.
+  claim @hand.grip.is_within(@limits) and @lamps.count() <= @limits.most_lamps
+  claim @limits.may_move_clouds or every cloud in @sky.clouds { not cloud.is_sent }
+  claim @limits.has_instinct() or @lamps.keeper == :player
+  claim @limits.has_silt() or @silt.puffs.is_empty()
 
 pub fn World.new(
   time: F32 = opening_time,
@@ -48,6 +53,8 @@ pub fn World.new(
   limits: Limits = :free,
 ) -> World {
   require lamps.count() <= limits.most_lamps and (limits.has_instinct() or lamps.keeper == :player)
+  claim result.limits == limits and result.lamps == lamps and result.steps == 0
+  claim result.hand.grip == :open
   claim result.score.times_spotted == 0 and result.score.best == 0
   claim every hunter in result.hunters { hunter.watch.suspicion == 0 }
   claim result.tally.count == 30 and result.tally.is_showing
@@ -80,6 +87,8 @@ pub type Order =
 
 // What a press does depends on where it is, so the hand keeps to the limits by itself.
 fn is_allowed(order: Order, limits: Limits) -> Bool {
+  claim if limits == :free { result and limits.most_lamps == 12 }
+
   match order {
     :press(_) | :point(_) | :let_go | :leave => true
     :place_lamp(_, _) => limits.may_place
@@ -99,6 +108,10 @@ pub fn World.obey(edit self, order: Order) {
   } else {
     identical(self, World { ..old self, hand: @hand, lamps: @lamps })
   }
+
+  // No order gets round the limits, whether it comes from a control or the hand.
+  claim @limits.may_place or @lamps.is_placed == old @lamps.is_placed
+  claim @limits.may_tune or @lamps.tuning == old @lamps.tuning
 
   // Once an order has changed a lamp, they're the player's, until the switch hands them over.
   claim order is :trust_instinct(_) or @lamps.keeper == :player or @lamps == old @lamps
@@ -138,6 +151,10 @@ pub fn World.obey(edit self, order: Order) {
   }
 }
 
+pub spec fn World.is_same_but_for_hand(self, before: World) -> Bool {
+  identical(self, World { ..before, hand: @hand })
+}
+
 // The cloud that's nearest the sun has been sent, and the rest of the sky is as it was.
 spec fn has_sent_nearest(before: Sky, after: Sky) -> Bool {
   nearest = before.cloud_nearest(before.sun.at)
@@ -156,7 +173,7 @@ pub fn World.step(edit self) {
   spec spotted_before = old @score.times_spotted
   spec unseen_before = old @score.unseen
   spec is_tick = (old @steps + 1) % 2 == 0
-  claim @steps == old @steps + 1 and @hunters.size == old @hunters.size
+  claim @steps == old @steps + 1 and @hunters.size == old @hunters.size and @limits == old @limits
 
   // The light ticks once in every two steps, and nothing else moves a packet or takes one away.
   claim if is_tick { has_ticked(old @sea, @sea) } else { identical(@sea, old @sea) }
@@ -217,6 +234,8 @@ pub fn World.step(edit self) {
 
 // Now and then a wave lets go of a plume of muddy water, for four seconds.
 fn World.shed_silt(edit self) {
+  proved require @limits.has_silt()
+
   period = 55 * steps_per_second
   (plume, step_in_period) = (@steps / period, @steps % period)
   if 30 * steps_per_second <= step_in_period < 34 * steps_per_second {
