@@ -107,3 +107,14 @@ test "Deep blue is won by holding the fish deep, and lost by holding it shallow"
   expect is_won_in_good_time(play(:deep_blue, world => drag_fish(world, vec2(88, 36))))
   expect play(:deep_blue, world => drag_fish(world, vec2(88, 12))).meter.ending() == :lost
 }
+
+test "in Too dim and Deep blue, a press on the water pours nothing, and a stroke changes no lamp" {
+  challenge = each(Challenge.too_dim, Challenge.deep_blue)
+  var attempt = Attempt.new(challenge)
+  for order in [Order.press(vec2(40, 20)), :let_go, :press(vec2(74, 24.5)), :point(vec2(102, 29))] {
+    attempt.obey(order)
+    for _ in 0..6 { attempt.step() }
+  }
+
+  expect attempt.world.silt.puffs.is_empty() and attempt.world.lamps == challenge.first_lamps()
+}

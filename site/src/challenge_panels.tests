@@ -362,3 +362,14 @@ test "with nonsense for records and no room to save, a win is a record, and the 
   expect tab.stored(:local, "record-first_light") == "247"
     and tab.stored(:local, "best-seconds") == "754"
 }
+
+test "while the GPU is away, an attempt waits, and has its own packet counts" {
+  set_time_limit(3m)
+  tab = open_page()
+  tab.click("Count the packets")
+  tab.lose_gpu(missing_for: 1m)
+  counts = open_list_and_count(tab)
+  tab.click("Moonlight")
+  wait(2s)
+  expect texts_of(tab, ".score dd").last() == "1:30" and texts_of(tab, ".ledger td") != counts
+}

@@ -124,6 +124,7 @@ fn change_sea(edit visit: Visit, choice: Choice) {
   visit.change_sea(choice, @orders.take_all())
   drop_hand()
   @seas_entered += 1
+  @counted = ledger.lines(visit.world().sea)
 }
 
 // ## The loop
@@ -166,7 +167,7 @@ task play {
     last_frame = now
     if @chosen.take() is some(choice) {
       change_sea(edit visit, choice)
-      (unspent_ms, next_count) = (step_ms / 4.0, 0.0)
+      unspent_ms = step_ms / 4.0
     }
 
     while @orders.next_due() is some(order) { visit.obey(order) }
