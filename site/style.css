@@ -102,7 +102,10 @@ fieldset.controls, fieldset.sliders { min-width: 0; margin: 0; padding: 0; borde
 .attempt { gap: 1rem; white-space: nowrap; }
 .attempt .filling { flex: 1; min-width: 0; }
 .attempt .filling dt { font-weight: 700; color: inherit; }
-.attempt progress { width: 100%; height: 12px; vertical-align: middle; background: #9fdcff26; }
+.attempt progress { width: 100%; height: 12px; vertical-align: middle; border-radius: 6px; background: #9fdcff26; }
+.attempt progress::-webkit-progress-bar { height: 100%; background: none; }
+.attempt progress::-webkit-progress-value { height: 100%; border-radius: 6px; background: #6ff0c0; }
+.attempt progress::-moz-progress-bar { height: 100%; border-radius: 6px; background: #6ff0c0; }
 
 /* It lies over the sky, so that it hides neither the fish nor the panels. */
 .outcome {
