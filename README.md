@@ -31,7 +31,7 @@ The page opens in free play, and "Challenges" lists five more seas, each with it
 
 - **An attempt** has a fresh sea, with no silt and no instinct. Its meter rises by one at each tick that leaves the tally hidden, and a sighting empties it. You win at 450, and lose if it isn't full after 90 seconds. The sea then stops, and takes no more orders.
 - **What you may not do has no effect.** A ninth lamp is refused, and a stroke places lamps in the order that it passes the sockets. In Deep blue, a press on the belly takes hold of the fish. The fish only waits under a pointer that could place a lamp or drag it, so it swims on in Moonlight and Too dim.
-- **Free play waits,** and comes back as you left it. Nothing in a challenge counts toward its score or Best. A running sea also waits while the list is open, and takes no orders. Opening the list or changing seas lets go of whatever you were holding.
+- **Free play waits,** and comes back as you left it, with its packets shown or not. Nothing in a challenge counts toward its score or Best. A running sea also waits while the list is open, and takes no orders. Opening the list or changing seas lets go of whatever you were holding.
 - **A record** is a challenge's fastest win, in the sea's own time, rounded down to a tenth of a second. A tie isn't a new one. It's saved at the win, and two tabs keep the faster. A saved record counts as none if it can't be read, or isn't from 15 to 90 seconds, as every win is. If the browser refuses to save one, it lasts for the visit.
 
 ## Its rules
@@ -49,10 +49,14 @@ These are proved:
 - **The score counts just those sightings,** one for each hunter. The clock starts again at a sighting and at no other time, and the visit's best time is the longest that it has reached. An order from the player only moves the hand, changes the lamps or sends a cloud, so none counts a sighting or undoes one. (world.stet, score.stet)
 - **The verdict waits for a patch to last.** A tally runs from 0 to 30. At each tick it rises by one if there's a patch within 20 columns of the fish, and falls by one if not. The fish starts showing when it reaches 10, and is hidden again when it's back at 0. It opens at 30, and showing. So ten ticks in a row with a patch always leave the fish showing, and each state lasts at least ten ticks. (tally.stet, world.stet)
 - **The panel is given that score, the fish's real lamps, and that verdict.** It says "Spotted!" for two seconds after a sighting, while the tally goes on beneath. Otherwise it says "Hidden" just while the tally has the fish hidden. The advice says that no patch gives it away just while the tally has it hidden, too. Its best time is the longer of this visit's and the one that it's told was saved. (report.stet)
-- **A shorter time is never saved over a longer one.** The page reads the saved time first, and only writes one that's longer than that. What it writes reads back as the same time, and it saves nothing else. (best_time.stet, app.stet)
+- **A shorter time is never saved over a longer one.** The page reads the saved time first, and only writes one that's longer than that. What it writes reads back as the same time, and it saves nothing else but the records. (best_time.stet, app.stet)
 - **Instinct leaves a player's lamps alone.** They're the player's once an order has changed one, until the switch hands them over. If nobody has touched them or the switch, instinct takes over at the second sighting, and they don't change until then. (world.stet)
-- **An order changes only what it names.** A socket on the panel changes its own lamp, a slider leaves the sockets alone, and the switch only changes who tends them. The hand changes no lamp unless it's stroking the belly, and never changes their tuning. The order to cover the sun marks one cloud as sent, and changes nothing else. No other cloud's middle is nearer to the sun or moon. (world.stet, sky.stet)
-- **The inbox loses no order, and keeps them in turn.** It holds a release back until it has counted six steps since the press, so that a quick tap does something. (inbox.stet)
+- **An order changes only what it names.** One that a challenge forbids changes nothing, and free play forbids none. A socket on the panel changes its own lamp, a slider leaves the sockets alone, and the switch only changes who tends them. The hand changes no lamp unless it's stroking the belly, and never changes their tuning. The order to cover the sun marks one cloud as sent, and changes nothing else. No other cloud's middle is nearer to the sun or moon. (world.stet, sky.stet)
+- **The inbox loses no order, and keeps them in turn.** It holds a release back until it has counted six steps since the press, so that a quick tap does something. For a change of sea, it gives up all that it has. (inbox.stet)
+- **No order gets round a challenge's limits.** Whatever orders an attempt is given, it has no silt, and its lamps stay the player's. Eight lamps never has a ninth. Moonlight, Too dim and Deep blue keep all twelve, and the last two keep their tuning. A cloud is only ever held or sent in Too dim, the fish is only held in Deep blue, and the hand only moves what it holds. (attempt.stet, world.stet, hand.stet)
+- **The meter goes by its own sea.** It rises by one at each tick that leaves the tally hidden, a sighting empties it even then, and otherwise it keeps its place. An attempt is won just when it's at 450, and lost just when it's short of that at step 5,400. After either, no step or order changes the attempt. (meter.stet, attempt.stet)
+- **Nothing done in a challenge changes free play's sea.** No order, step or change of challenge touches it while it waits. Leaving it with no orders waiting only moves the hand, which lets go. A new attempt starts with its own lamps and nothing held, whatever orders were waiting. The score and the best time that the page is given are always free play's. (visit.stet, report.stet)
+- **A record comes only from a full meter, and a slower win never replaces a faster one.** The page reads a challenge's saved record first, and only writes a time that's faster, or that has no record to beat. What it writes reads back as that meter's time, rounded down to a tenth, and no two challenges or the best time share a key. (records.stet, app.stet)
 
 The proofs stop at the values that the page is given, and say nothing about a step that panics. Indexes, the water's size and overflow are checked at run time wherever they aren't proved, so a count can't wrap around.
 
@@ -64,6 +68,9 @@ These are only tested:
 - That a full row of matched lamps erases the shadow of a fish that keeps still, at five times of day and two depths, and that dim, bright, red or missing lamps don't.
 - When and where the sun's button shows, that the cloud arrives in time, and that the hand wins.
 - That the page loads the best time as it opens, and saves each one that it shows. A browser has no lock on its storage, so the proof doesn't cover another tab's write between the read and the save.
+- That each challenge can be won, and is lost if it's left alone. Its opening hour, the order in which a stroke places lamps, and that a pointer can't stop the fish in Moonlight or Too dim.
+- That the sea waits while the list is open, that a pointer or a slider lets go when the sea changes, and that a challenge fits a phone.
+- That the page hands each win to its own challenge's records, which records it lists, and when it calls one new. As with the best time, the proof doesn't cover another tab's write between the read and the save.
 - All motion, which order a pointer, a key or a control gives, which lamps a stroke passes, how instinct tunes the lamps, which fault the advice names, and where the strip's labels go.
 - The picture and the words, including the score and the table as they're shown. site/src/app.tests opens the page with a GPU, and looks at the sky, the water, the animals, the lamps, the silt, the packets and the strip. That GPU is drawn in software, so the frame rate on a real one hasn't been measured.
 
@@ -76,7 +83,8 @@ It's all in site/src. The world runs on the CPU, in whole numbers where it count
 |-|-|
 | The rules | lattice, optics, light, sight and tally. light_proofs has only lemmas |
 | The world | world, and then sea, sky, fish, lamps, hunter, silt, jellies and hand |
+| The challenges | challenge, limits, meter and attempt. visit holds free play and the attempt |
 | The shaders | paint/picture, which lists the layers |
-| The page | app, game, panels and guide. inbox holds the player's orders. report and ledger work out what they say. best_time keeps the best time in the browser |
+| The page | app, game, panels, challenge_panels and guide. inbox holds the player's orders. report and ledger work out what they say. best_time and records keep times in the browser |
 
-Of Stet's parts for pages, it uses the look, icons and extra/data_table. It leaves extra/zoomable and extra/gestures, since a drag here moves things and never pans. It leaves toasts, dialogs and tooltips too, since everything that it has to say or offer stays in view on two panels. It leaves shortcuts, which runs a command when a key goes down, since Space here has to be held and let go. It uses Storage directly in place of storage.slot, so that a claim can compare each write with what was there.
+Of Stet's parts for pages, it uses the look, icons, extra/data_table and, for the list of challenges, widgets/dialog. It leaves extra/zoomable and extra/gestures, since a drag here moves things and never pans. It leaves toasts and tooltips too, since everything else that it has to say or offer stays in view. An attempt's outcome isn't a toast or a dialog, since it has to last as long as the stopped sea, and leave the panel's buttons in reach. It leaves shortcuts, which runs a command when a key goes down, since Space here has to be held and let go. It uses Storage directly in place of storage.slot, so that a claim can compare each write with what was there.
