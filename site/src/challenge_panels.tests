@@ -75,7 +75,7 @@ test "each challenge shows its name, its aim and its lamps, and offers only what
     expect not tab.is_visible("Leave it to instinct") and not tab.is_visible("Unseen for")
 
     // This window is so narrow that the sun or moon is beyond its left side.
-    tab.resize(130, 594)
+    tab.resize(90, 594)
     wait(100ms)
     expect tab.count(css(".sun-button")) == if titles[k] == "Too dim" { 1 } else { 0 }
 
