@@ -9,6 +9,7 @@ A hatchetfish hides from the hunters below it by glowing as brightly as the wate
 ## What you can do
 - **Place lamps.** Tap a socket on the belly, or stroke along several. The panel has the same twelve sockets.
 - **Tune them.** Sliders set their brightness and color, and a mark on each shows the water above the fish. The marks move with the hour, the depth and the weather.
+- **Remember a setting,** which is the sockets and the three sliders, and **recall** it later, in any sea.
 - **Pour silt** by pressing the water. It scatters light and casts a shadow of its own, which can fool a hunter.
 - **Drag a cloud** over the sun, and watch the dimming sweep down to the deep. You can also **drag the fish** to another depth.
 - **Cover a sun that's out of the picture.** A narrow window follows the fish. While the middle of the sun or moon is beyond a side, a button in the sky points to it, and sends the nearest cloud. That arrives within two seconds, and then drifts on. It goes no lower than a dragged one, so it can't cover a sun that's on the horizon. If the sun and the moon change places while it's on its way, it goes to the one that has just risen. If you take hold of it, or are already holding it, it stays with you.
@@ -33,6 +34,15 @@ The page opens in free play, and "Challenges" lists five more seas, each with it
 - **What you may not do has no effect.** A ninth lamp is refused, and a stroke places lamps in the order that it passes the sockets. In Deep blue, a press on the belly takes hold of the fish. The fish only waits under a pointer that could place a lamp or drag it, so it swims on in Moonlight and Too dim.
 - **Free play waits,** and comes back as you left it, with its packets shown or not. Nothing in a challenge counts toward its score or Best. A running sea also waits while the list is open, and takes no orders. Opening the list or changing seas lets go of whatever you were holding.
 - **A record** is a challenge's fastest win, in the sea's own time, rounded down to a tenth of a second. A tie isn't a new one. It's saved at the win, and two tabs keep the faster. A saved record counts as none if it can't be read, or isn't from 15 to 90 seconds, as every win is. If the browser refuses to save one, it lasts for the visit.
+
+## Remember and Recall
+There's one setting, and a new one replaces it. It follows you from sea to sea, and a reload forgets it.
+
+- **"Remember"** keeps the lamps of the sea that's on show, whoever set them, even once an attempt has ended. It changes nothing in any sea, so it doesn't count as touching the lamps.
+- **"Recall"** puts the sockets and the sliders back all at once, and changes nothing else. It counts as touching the lamps even if they were already that way, so instinct goes off and stays off. A win that used it can be a record.
+- **A challenge's limits outrank a setting.** Moonlight takes just its sliders, and keeps all twelve lamps. If it has more than eight lamps, Eight lamps takes its sliders and the eight that are nearest the tail. The setting itself stays whole.
+- **"Recall" is disabled** until there's a setting, in Too dim and Deep blue, where the lamps are stuck, and once an attempt has ended.
+- **Both take their turn** among your other orders, so "Remember" has a lamp that you placed an instant before it, even if you then change seas at once.
 
 ## Its rules
 A hunter knows only what reaches its eye. So any patch within 20 columns can give the fish away, even one that silt made over a fish whose lamps are perfect. Open water between two shadows can be a bright patch too, since they're its background when they're about 68 columns apart.
