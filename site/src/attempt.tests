@@ -79,6 +79,13 @@ test "Moonlight is won by dimming the lamps, and then the sea stops and takes no
   expect attempt == won
 }
 
+test "in Moonlight, dawn comes with 35 seconds left, as its aim says" {
+  set_time_limit(3m)
+  var attempt = Attempt.new(:moonlight)
+  while attempt.world.sky.sun.is_moon and attempt.meter.ending() is none { attempt.step() }
+  expect attempt.meter.seconds_left() == 35
+}
+
 test "Eight lamps is won by lamps that are spread out and bright, and needs both" {
   set_time_limit(5m)
   expect is_won_in_good_time(play(:eight_lamps, _ => place(spread_out) + tune(86, 74, 24)))

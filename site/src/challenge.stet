@@ -23,7 +23,7 @@ pub fn Challenge.first_lamps(self) -> Lamps {
 
 pub table aim(challenge: Challenge) -> Str {
   :first_light => "Place lamps on a bare belly, and tune them to hide the fish."
-  :moonlight   => "Night has fallen. Tune the lamps to hide the fish under the moon."
+  :moonlight   => "Tune the lamps to hide the fish under the moon. Dawn comes with 0:35 left."
   :eight_lamps => "Hide the fish with only eight lamps for its twelve sockets."
   :too_dim     => "The lamps are stuck, and too dim. Hide the fish by moving clouds."
   :deep_blue   => "The lamps are stuck on blue. Drag the fish to where they hide it."

@@ -56,6 +56,7 @@ test "each challenge shows its name, its aim and its lamps, and offers only what
   tab.click("Challenges")
   (titles, aims) = (texts_of(tab, "dialog strong"), texts_of(tab, "dialog .aim"))
   expect titles == ["First light", "Moonlight", "Eight lamps", "Too dim", "Deep blue"]
+  expect aims[1] == "Tune the lamps to hide the fish under the moon. Dawn comes with 0:35 left."
 
   tab.click("Close")
   for k, (tuning, sockets, is_stuck, guide) in [
