@@ -79,12 +79,21 @@ pub data Lamps {
 // Who looks after the lamps. It's the player from the moment that they change one.
 pub type Keeper = nobody | player | instinct
 
+// What the player can have remembered. It leaves out who was looking after the lamps.
+pub data Setting { is_placed: [Bool; 12], tuning: Tuning }
+
 pub fn Lamps.count(self) -> Int { @is_placed.count(is_placed => is_placed) }
 
 // A lamp that would make more than `most` is refused.
 pub fn Lamps.place(edit self, socket: Socket, is_placed: Bool, most: Int) {
   if is_placed and not @is_placed[socket] and @count() >= most { return }
   (@is_placed[socket], @keeper) = (is_placed, :player)
+}
+
+// The old lamps go first, to make room. If there's still too little, those nearest the tail get it.
+pub fn Lamps.place_only(edit self, wanted: [Bool; 12], most: Int) {
+  @is_placed = [false; 12]
+  for socket, is_placed in wanted { @place(socket, is_placed, most) }
 }
 
 pub fn Lamps.tune(edit self, tuning: Tuning) { (@tuning, @keeper) = (tuning, :player) }

@@ -1,5 +1,5 @@
 import shading { Vec2, vec2 }
-import ./lamps { Lamps, Socket, Tuning }
+import ./lamps { Lamps, Setting, Socket, Tuning }
 import ./world { Order, World }
 
 const tuning = Tuning { brightness: 73, green: 74, red: 24 }
@@ -65,13 +65,40 @@ test "a stroke that begins with a refused lamp removes none" {
   expect lit(world) == [5, 6, 7, 8, 9, 10, 11, 12]
 }
 
-type Deed = place | stroke | tune | trust | pour | drag_cloud | send_cloud | drag_fish
+fn setting_of(numbers: [Int]) -> Setting {
+  var is_placed = [false; 12]
+  for lamp in numbers { is_placed[lamp - 1] = true }
+  Setting { is_placed, tuning: Tuning { brightness: 30, green: 57, red: 14 } }
+}
+
+test "any setting replaces any lamps, and where there are only eight, it gets those nearest the tail" {
+  (limits, most) = each((Limits.free, 12), (Limits.lamps, 12), (Limits.eight_lamps, 8))
+  var world = sea_with(limits, false)
+  for bits in 0..4096 {
+    numbers = List.filled_by(12, socket => socket + 1).filter(lamp => (bits >> (lamp - 1)) & 1 == 1)
+    world.obey(:set_lamps(setting_of([5, 6, 7, 8, 9, 10, 11, 12])))
+    world.obey(:tune(tuning))
+    world.obey(:set_lamps(setting_of(numbers)))
+    expect lit(world) == numbers[..min(numbers.size, most)]
+    expect world.lamps.tuning == Tuning { brightness: 30, green: 57, red: 14 }
+  }
+}
+
+test "where lamps may only be tuned, a setting moves the sliders and leaves all twelve" {
+  var world = sea_with(:tuning, true)
+  world.obey(:set_lamps(setting_of([7, 8, 10])))
+  expect lit(world).size == 12
+  expect world.lamps.tuning == Tuning { brightness: 30, green: 57, red: 14 }
+}
+
+type Deed = place | stroke | tune | set_lamps | trust | pour | drag_cloud | send_cloud | drag_fish
 
 fn orders_for(deed: Deed, world: World) -> List<Order> {
   match deed {
     :place => [:place_lamp(3, not world.lamps.is_placed[3])]
     :stroke => [:press(place_of(world, 4)), :point(place_of(world, 10))]
     :tune => [:tune(Tuning { brightness: 1, green: 2, red: 3 })]
+    :set_lamps => [:set_lamps(setting_of([2, 3]))]
     :trust => [:trust_instinct(true)]
     :pour => [:press(vec2(40, 20))]
     :drag_cloud => [:press(vec2(112, -6.5)), :point(vec2(70, -8))]
@@ -98,9 +125,9 @@ fn is_same_sea(a: World, b: World) -> Bool {
 test "just what the limits allow has any effect" {
   (limits, allowed): (Limits, List<Deed>) = each(
     (Limits.free, Deed.all.map(deed => deed)),
-    (:lamps, [:place, :stroke, :tune]),
-    (:eight_lamps, [:place, :stroke, :tune]),
-    (:tuning, [:tune]),
+    (:lamps, [:place, :stroke, :tune, :set_lamps]),
+    (:eight_lamps, [:place, :stroke, :tune, :set_lamps]),
+    (:tuning, [:tune, :set_lamps]),
     (:clouds, [:drag_cloud, :send_cloud]),
     (:fish, [:stroke, :drag_fish]),
   )

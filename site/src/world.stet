@@ -4,7 +4,7 @@ import ./fish { Fish }
 import ./hand { Hand, Target }
 import ./hunter { Hunter, is_in_range }
 import ./jellies
-import ./lamps { Lamps, Socket, Tuning }
+import ./lamps { Lamps, Setting, Socket, Tuning }
 import ./lattice
 import ./light { Light }
 import ./limits { Limits }
@@ -74,7 +74,7 @@ pub fn World.time(self) -> F32 { @opened_at + F32(@steps) * step_seconds }
 // What a press would act on, where the hand is now.
 pub fn World.pointed_at(self) -> Target? { @hand.target(@fish, @limits) }
 
-// Everything that the player can do.
+// Everything that the player can do to a sea.
 pub type Order =
   | press(at: Vec2)
   | point(at: Vec2)
@@ -82,6 +82,7 @@ pub type Order =
   | leave
   | place_lamp(socket: Socket, is_placed: Bool)
   | tune(Tuning)
+  | set_lamps(Setting)
   | trust_instinct(Bool)
   | cover_sun
 
@@ -92,7 +93,7 @@ fn is_allowed(order: Order, limits: Limits) -> Bool {
   match order {
     :press(_) | :point(_) | :let_go | :leave => true
     :place_lamp(_, _) => limits.may_place
-    :tune(_) => limits.may_tune
+    :tune(_) | :set_lamps(_) => limits.may_tune
     :trust_instinct(_) => limits.has_instinct()
     :cover_sun => limits.may_move_clouds
   }
@@ -132,6 +133,7 @@ pub fn World.obey(edit self, order: Order) {
       }
     }
     :tune(tuning) => @lamps == Lamps { ..old @lamps, tuning, keeper: :player }
+    :set_lamps(setting) => has_taken(setting, old @lamps, @lamps, @limits)
     :trust_instinct(true) => @lamps == Lamps { ..old @lamps, keeper: :instinct }
     :trust_instinct(false) => @lamps == Lamps { ..old @lamps, keeper: :player }
     :press(_) | :point(_) if @hand.grip is :lamps(_) => @lamps.tuning == old @lamps.tuning
@@ -146,6 +148,10 @@ pub fn World.obey(edit self, order: Order) {
     :leave => @hand = Hand {}
     :place_lamp(socket, is_placed) => @lamps.place(socket, is_placed, @limits.most_lamps)
     :tune(tuning) => @lamps.tune(tuning)
+    :set_lamps(setting) => {
+      if @limits.may_place { @lamps.place_only(setting.is_placed, @limits.most_lamps) }
+      @lamps.tune(setting.tuning)
+    }
     :trust_instinct(is_trusted) => @lamps.keeper = if is_trusted { :instinct } else { :player }
     :cover_sun => @sky.send_cloud()
   }
@@ -153,6 +159,22 @@ pub fn World.obey(edit self, order: Order) {
 
 pub spec fn World.is_same_but_for_hand(self, before: World) -> Bool {
   identical(self, World { ..before, hand: @hand })
+}
+
+// The lamps are the player's, and have the setting's tuning. Where lamps may be placed, they're
+// just those of the setting, or as many as are allowed, counting from the tail.
+pub spec fn has_taken(setting: Setting, before: Lamps, after: Lamps, limits: Limits) -> Bool {
+  after.keeper == :player
+    and after.tuning == setting.tuning
+    and if limits.may_place {
+      every k, has_lamp in after.is_placed {
+        has_lamp
+          == (setting.is_placed[k]
+            and setting.is_placed[..k].count(is_placed => is_placed) < limits.most_lamps)
+      }
+    } else {
+      after.is_placed == before.is_placed
+    }
 }
 
 // The cloud that's nearest the sun has been sent, and the rest of the sky is as it was.
