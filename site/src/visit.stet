@@ -1,16 +1,26 @@
 // The seas of one visit to the page: free play, and any attempt that it's waiting for.
 import ./attempt { Attempt }
 import ./challenge { Challenge }
-import ./world { Order, World }
+import ./lamps { Setting }
+import ./world { Order, World, has_taken }
 
 pub type Choice = free_play | challenge(Challenge)
 
-pub type Visit { pub readonly free: World, pub readonly attempt: Attempt? = none }
+// `setting` is the one that was last remembered. It belongs to no sea, so it outlasts them.
+pub type Visit {
+  pub readonly free: World,
+  pub readonly attempt: Attempt? = none,
+  pub readonly setting: Setting? = none,
+}
   claim @free.limits == :free
   // Nothing is being held in a sea that's waiting.
   claim if @attempt is not none { @free.hand.grip == :open and @free.hand.at is none }
 
-pub fn Visit.new() -> Visit { Visit { free: World.new() } }
+pub fn Visit.new() -> Visit {
+  claim result.setting is none
+
+  Visit { free: World.new() }
+}
 
 // The sea that's on show.
 pub fn Visit.world(self) -> read World {
@@ -18,6 +28,7 @@ pub fn Visit.world(self) -> read World {
 }
 
 pub fn Visit.obey(edit self, order: Order) {
+  claim @setting == old @setting
   claim if old @attempt is none {
     @attempt is none
   } else {
@@ -27,7 +38,42 @@ pub fn Visit.obey(edit self, order: Order) {
   if edit @attempt is some(attempt) { attempt.obey(order) } else { @free.obey(order) }
 }
 
+pub fn Visit.remember(edit self) {
+  // It takes the lamps that are on show, and changes nothing in any sea.
+  claim @setting is some(setting)
+    and setting.is_placed == old @world().lamps.is_placed
+    and setting.tuning == old @world().lamps.tuning
+  claim identical(self, Visit { ..old self, setting: @setting })
+
+  @setting = Setting { is_placed: @world().lamps.is_placed, tuning: @world().lamps.tuning }
+}
+
+pub fn Visit.recall(edit self) {
+  // It changes nothing but the lamps of the sea that's on show, and leaves the setting as it was.
+  claim @setting == old @setting and @world().is_same_but_for_lamps(old @world())
+  claim if old @attempt is some(before) {
+    identical(@free, old @free)
+      and @attempt is some(after)
+      and after.challenge == before.challenge
+      and after.meter == before.meter
+  } else {
+    @attempt is none
+  }
+
+  // The lamps take the setting, unless there's none, they're stuck or the attempt has ended.
+  spec is_open = old @attempt is not some(attempt)
+    or (attempt.challenge is not :too_dim | :deep_blue and attempt.meter.ending() is none)
+  claim if @setting is some(setting) and is_open {
+    has_taken(setting, old @world().lamps, @world().lamps, @world().limits)
+  } else {
+    identical(self, old self)
+  }
+
+  if @setting is some(setting) { @obey(:set_lamps(setting)) }
+}
+
 pub fn Visit.step(edit self) {
+  claim @setting == old @setting
   claim if old @attempt is none {
     @attempt is none
   } else {

@@ -1,6 +1,6 @@
 import shading { vec2 }
 import ./hand { Hand }
-import ./lamps { Tuning }
+import ./lamps { Lamps, Percent, Tuning }
 
 fn run_for(edit visit: Visit, seconds: Size) {
   for _ in 0..seconds * 60 { visit.step() }
@@ -46,4 +46,118 @@ test "a change of sea lets go, and the orders that were waiting stay with the se
     expect visit.free == free
     expect visit.attempt == if choice is :challenge(next) { Attempt.new(next) } else { none }
   }
+}
+
+// ## Remember and Recall
+
+// Lamps are numbered from the tail, from 1 to 12.
+fn players_lamps(numbers: [Int], brightness: Percent, green: Percent, red: Percent) -> Lamps {
+  var is_placed = [false; 12]
+  for lamp in numbers { is_placed[lamp - 1] = true }
+  Lamps { is_placed, tuning: Tuning { brightness, green, red }, keeper: :player }
+}
+
+fn set_by_hand(edit visit: Visit, lamps: Lamps) {
+  for socket in 0..12 { visit.obey(:place_lamp(socket, false)) }
+  for socket, is_placed in lamps.is_placed { visit.obey(:place_lamp(socket, is_placed)) }
+  visit.obey(:tune(lamps.tuning))
+}
+
+fn play_to_end(edit visit: Visit) {
+  while visit.attempt is some(attempt) and attempt.meter.ending() is none { visit.step() }
+}
+
+const all_twelve = [1, 2, 3, 4, 5, 6, 7, 8, 9, 10, 11, 12]
+
+test "with no setting, Recall does nothing, and doesn't count as touching the lamps" {
+  var visit = Visit.new()
+  visit.recall()
+  expect visit == Visit.new()
+}
+
+test "after Remember, the sea runs step for step as if left alone, until instinct takes over" {
+  set_time_limit(3m)
+  var visit = Visit.new(), left_alone = World.new()
+  visit.remember()
+  while left_alone.score.times_spotted < 2 {
+    expect visit.free.lamps.keeper == :nobody
+    visit.step()
+    left_alone.step()
+    expect visit.free == left_alone
+  }
+
+  expect visit.free.lamps.keeper == :instinct
+}
+
+test "a Recall that moves no lamp still keeps instinct off, through three sightings" {
+  set_time_limit(3m)
+  var visit = Visit.new()
+  visit.remember()
+  visit.recall()
+  while visit.free.score.times_spotted < 3 { visit.step() }
+  expect visit.free.lamps == players_lamps([7, 8, 10], 58, 72, 22)
+}
+
+test "what instinct had set comes back a minute later, as the player's, and the score stands" {
+  set_time_limit(3m)
+  var visit = Visit.new()
+  visit.obey(:trust_instinct(true))
+  run_for(edit visit, 10)
+  visit.remember()
+  Tuning { brightness, green, red } = copy visit.free.lamps.tuning
+  run_for(edit visit, 60)
+  expect visit.free.lamps.keeper == :instinct and visit.free.lamps.tuning.brightness != brightness
+
+  score = copy visit.free.score
+  visit.recall()
+  expect visit.free.lamps == players_lamps(all_twelve, brightness, green, red)
+  expect visit.free.score == score
+}
+
+test "free play's setting, recalled at step 300 of First light, wins at step 1,482" {
+  set_time_limit(3m)
+  var visit = Visit.new()
+  set_by_hand(edit visit, players_lamps(all_twelve, 73, 74, 24))
+  visit.remember()
+  visit.change_sea(:challenge(:first_light), [])
+  run_for(edit visit, 5)
+  expect visit.world().lamps == players_lamps([], 50, 50, 50)
+
+  visit.recall()
+  play_to_end(edit visit)
+  expect visit.world().steps == 1482 and visit.attempt?.meter.ending() == :won(247)
+
+  // A sea that has stopped takes no setting.
+  visit.setting = Setting {
+    is_placed: [false; 12],
+    tuning: Tuning { brightness: 1, green: 2, red: 3 },
+  }
+
+  won = copy visit
+  visit.recall()
+  expect visit == won
+}
+
+test "each challenge takes what it allows of a setting, which then comes back whole in free play" {
+  ten = players_lamps([1, 2, 4, 5, 6, 8, 9, 10, 11, 12], 30, 57, 14)
+  var visit = Visit.new()
+  set_by_hand(edit visit, ten)
+  visit.remember()
+  set_by_hand(edit visit, players_lamps([3], 1, 2, 3))
+  free = copy visit.free
+  for (challenge, lamps) in [
+    (Challenge.first_light, ten),
+    (Challenge.moonlight, players_lamps(all_twelve, 30, 57, 14)),
+    (Challenge.eight_lamps, players_lamps([1, 2, 4, 5, 6, 8, 9, 10], 30, 57, 14)),
+    (Challenge.too_dim, players_lamps(all_twelve, 48, 74, 24)),
+    (Challenge.deep_blue, players_lamps(all_twelve, 65, 62, 12)),
+  ] {
+    visit.change_sea(:challenge(challenge), [])
+    visit.recall()
+    expect visit.world().lamps == lamps and visit.free == free
+  }
+
+  visit.change_sea(:free_play, [])
+  visit.recall()
+  expect visit.free.lamps == ten
 }

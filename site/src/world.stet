@@ -106,6 +106,8 @@ pub fn World.obey(edit self, order: Order) {
     identical(self, old self)
   } else if order is :cover_sun {
     identical(self, World { ..old self, sky: @sky }) and has_sent_nearest(old @sky, @sky)
+  } else if order is :set_lamps(_) {
+    @is_same_but_for_lamps(old self)
   } else {
     identical(self, World { ..old self, hand: @hand, lamps: @lamps })
   }
@@ -159,6 +161,10 @@ pub fn World.obey(edit self, order: Order) {
 
 pub spec fn World.is_same_but_for_hand(self, before: World) -> Bool {
   identical(self, World { ..before, hand: @hand })
+}
+
+pub spec fn World.is_same_but_for_lamps(self, before: World) -> Bool {
+  identical(self, World { ..before, lamps: @lamps })
 }
 
 // The lamps are the player's, and have the setting's tuning. Where lamps may be placed, they're
