@@ -34,7 +34,7 @@ pub fn show_packets(is_shown: Bool) { @shows_packets = is_shown }
 
 // No sea takes orders while the list is open, or while the next sea has yet to appear.
 pub fn order(next: Order) {
-  if not @is_list_open and @chosen is none { @orders.post(next) }
+  if not @is_list_open and @chosen is none { @orders.post(:order(next)) }
 }
 
 // The sliders show the new tuning at once, so that none jumps back while it waits for a frame.
@@ -170,7 +170,7 @@ task play {
       unspent_ms = step_ms / 4.0
     }
 
-    while @orders.next_due() is some(order) { visit.obey(order) }
+    while @orders.next_due() is some(request) { visit.carry_out(request) }
     while unspent_ms >= step_ms {
       if @has_gpu == true and not @is_list_open { visit.step() }
       @orders.step()

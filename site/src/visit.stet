@@ -6,6 +6,10 @@ import ./world { Order, World, has_taken }
 
 pub type Choice = free_play | challenge(Challenge)
 
+// Remember and Recall wait their turn with the orders, so that each finds the lamps as the ones
+// before it left them.
+pub type Request = order(Order) | remember | recall
+
 // `setting` is the one that was last remembered. It belongs to no sea, so it outlasts them.
 pub type Visit {
   pub readonly free: World,
@@ -72,6 +76,21 @@ pub fn Visit.recall(edit self) {
   if @setting is some(setting) { @obey(:set_lamps(setting)) }
 }
 
+pub fn Visit.carry_out(edit self, request: Request) {
+  // Only Remember changes the setting, and it changes nothing else.
+  claim if request is :remember {
+    identical(self, Visit { ..old self, setting: @setting })
+  } else {
+    @setting == old @setting
+  }
+
+  match request {
+    :order(order) => @obey(order)
+    :remember => @remember()
+    :recall => @recall()
+  }
+}
+
 pub fn Visit.step(edit self) {
   claim @setting == old @setting
   claim if old @attempt is none {
@@ -83,9 +102,12 @@ pub fn Visit.step(edit self) {
   if edit @attempt is some(attempt) { attempt.step() } else { @free.step() }
 }
 
-// The orders that are still waiting were meant for the sea that's being left, and reach no other.
-pub fn Visit.change_sea(edit self, choice: Choice, waiting: [Order]) {
+// Whatever is still waiting was meant for the sea that's being left, and reaches no other.
+pub fn Visit.change_sea(edit self, choice: Choice, waiting: [Request]) {
   claim if old @attempt is not none { identical(@free, old @free) }
+
+  // The setting goes along to the next sea.
+  claim @setting == old @setting or waiting.any(request => request is :remember)
 
   // With none waiting, leaving free play only lets go.
   claim if waiting.is_empty() { @free.is_same_but_for_hand(old @free) }
@@ -100,10 +122,8 @@ pub fn Visit.change_sea(edit self, choice: Choice, waiting: [Order]) {
       and attempt.world.hand.grip == :open
   }
 
-  if @attempt is none {
-    for order in waiting { @free.obey(order) }
-    @free.obey(:leave)
-  }
+  for request in waiting { @carry_out(request) }
+  if @attempt is none { @free.obey(:leave) }
 
   @attempt = match choice {
     :free_play => none

@@ -32,7 +32,9 @@ test "after 40 seconds of Deep blue, free play runs step for step like a sea tha
 
 test "a change of sea lets go, and the orders that were waiting stay with the sea that was left" {
   var visit = Visit.new()
-  visit.change_sea(:challenge(:first_light), [:place_lamp(0, true), :press(vec2(40, 20))])
+  visit.change_sea(:challenge(:first_light), [
+    :order(:place_lamp(0, true)), :order(:press(vec2(40, 20))),
+  ])
   expect visit.free.lamps.count() == 4 and visit.free.hand == Hand {}
   expect visit.attempt == Attempt.new(:first_light)
 
@@ -42,7 +44,10 @@ test "a change of sea lets go, and the orders that were waiting stay with the se
     expect visit.world().hand.grip != :open
 
     visit.step()
-    visit.change_sea(choice, [:tune(Tuning { brightness: 1, green: 2, red: 3 }), :cover_sun])
+    visit.change_sea(choice, [
+      :order(:tune(Tuning { brightness: 1, green: 2, red: 3 })),
+      :order(:cover_sun),
+    ])
     expect visit.free == free
     expect visit.attempt == if choice is :challenge(next) { Attempt.new(next) } else { none }
   }
@@ -160,4 +165,17 @@ test "each challenge takes what it allows of a setting, which then comes back wh
   visit.change_sea(:free_play, [])
   visit.recall()
   expect visit.free.lamps == ten
+}
+
+test "a Remember or a Recall that's waiting as the sea changes acts on the sea that was left" {
+  var visit = Visit.new()
+  visit.change_sea(:challenge(:first_light), [])
+  visit.change_sea(:free_play, [
+    :order(:place_lamp(2, true)), :remember, :order(:place_lamp(4, true)), :recall,
+  ])
+  expect visit.free.lamps == Lamps {}
+
+  visit.change_sea(:challenge(:first_light), [:recall])
+  expect visit.free.lamps == players_lamps([3], 50, 50, 50)
+  expect visit.attempt == Attempt.new(:first_light)
 }
