@@ -61,7 +61,8 @@ h1 { margin: 0; font-size: 1.2rem; font-style: italic; font-weight: 400; white-s
     position: fixed; z-index: 2; top: 18.5dvh; width: 270px; max-height: 67dvh; overflow: auto;
     border: 1px solid #9fdcff26; border-radius: 12px; background: #03121fb8; backdrop-filter: blur(8px);
   }
-  .lamps { left: 1rem; }
+  .lamps { left: 1rem; gap: 0.5rem; padding-block: 0.7rem; }
+  .lamps .sliders { margin-top: 0.2rem; }
   .guide { right: 1rem; width: auto; }
 }
 
@@ -96,9 +97,10 @@ fieldset.controls, fieldset.sliders { min-width: 0; margin: 0; padding: 0; borde
 .score dt { font-size: 12px; font-weight: 400; color: #93b2c6; }
 .score dd { margin: 0; font-size: 1.25rem; font-variant-numeric: tabular-nums; }
 
-.seas { display: flex; gap: 0.4rem; }
-.seas button { flex: auto; min-height: 32px; padding: 0 0.3em; font-size: 13px; white-space: nowrap; background: #9fdcff26; }
-.seas button:hover { background: #9fdcff40; }
+.seas, .memory { display: flex; gap: 0.4rem; }
+.seas button, .memory button { flex: auto; min-height: 32px; padding: 0 0.3em; font-size: 13px; white-space: nowrap; background: #9fdcff26; }
+.seas button:hover, .memory button:enabled:hover { background: #9fdcff40; }
+.memory button { flex: 1; }
 .attempt { gap: 1rem; white-space: nowrap; }
 .attempt .filling { flex: 1; min-width: 0; }
 .attempt .filling dt { font-weight: 700; color: inherit; }
@@ -144,9 +146,10 @@ fieldset.controls, fieldset.sliders { min-width: 0; margin: 0; padding: 0; borde
 /* An attempt leaves no time to scroll, so in a small window everything draws closer. */
 @media not ((min-width: 1000px) and (min-height: 540px)) {
   .in-challenge .sea { height: 50dvh; }
-  .in-challenge .panel { gap: 0.4rem; padding: 0.5rem 1rem 0; }
-  .in-challenge .sliders { gap: 0.3rem; margin-top: 0.2rem; }
+  .in-challenge .panel { gap: 0.3rem; padding: 0.4rem 1rem 0; }
+  .in-challenge .advice { min-height: 2.5em; line-height: 1.25; }
+  .in-challenge .sliders { gap: 0.2rem; margin-top: 0.3rem; }
   .in-challenge .score { padding: 0; border: 0; }
-  .in-challenge .guide { display: flex; flex-wrap: wrap; align-items: center; justify-content: space-between; }
+  .in-challenge .guide { display: flex; flex-wrap: wrap; align-items: center; justify-content: space-between; row-gap: 0; }
   .in-challenge .guide ul, .in-challenge .guide details[open] { flex-basis: 100%; }
 }

@@ -540,7 +540,7 @@ test "in a small window, a slider that Shift+Tab goes back to isn't hidden behin
   set_time_limit(3m)
   tab = open_narrow_sea()
   tab.focus("Count the packets")
-  press_keys(tab, "shift+tab", 5)
+  press_keys(tab, "shift+tab", 6)
   expect tab.is_focused("Brightness")
   expect not tab.bounding_box("Brightness").overlaps(tab.bounding_box(css("canvas")))
 }
@@ -548,13 +548,14 @@ test "in a small window, a slider that Shift+Tab goes back to isn't hidden behin
 test "in any window, each control is in view while it has the focus, going forward or back" {
   set_time_limit(3m)
   tab = open_narrow_sea()
+  tab.press_in("Remember", "enter")  // "Recall" can't take the focus until then.
   for (width, height) in [(356, 594), (740, 360), (1100, 560)] {
     tab.resize(width, height)
     tab.focus("Lamp 1")
     sea = tab.bounding_box(css("canvas"))
     top = if sea.height < F64(height) { sea.height } else { 0.0 }
     for key in ["tab", "shift+tab"] {
-      for _ in 0..17 {
+      for _ in 0..19 {
         tab.press(key)
         control = tab.bounding_box(css(":focus"))
         expect top <= control.y + control.height / 2.0 <= F64(height)

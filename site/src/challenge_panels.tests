@@ -276,6 +276,8 @@ test "at 390 by 844, the sea, the meter and every control fit without scrolling"
     tab.focus("Count the packets")
     start(tab, challenge.title)
     expect not tab.overflows_horizontally(css("html"))
+    expect tab.is_visible("Remember") and tab.is_visible("Recall")
+    expect texts_of(tab, ".advice") == [aim(challenge)]
 
     (page, sea) = (tab.bounding_box(css("main")), tab.bounding_box(css("canvas")))
     expect page.y == 0.0 and page.height <= 844.0 and sea.height > 400.0
@@ -373,4 +375,182 @@ test "while the GPU is away, an attempt waits, and has its own packet counts" {
   tab.click("Moonlight")
   wait(2s)
   expect texts_of(tab, ".score dd").last() == "1:30" and texts_of(tab, ".ledger td") != counts
+}
+
+// ## Remember and Recall
+
+const all_twelve = [1, 2, 3, 4, 5, 6, 7, 8, 9, 10, 11, 12]
+
+fn click_lamps(tab: BrowserTab, numbers: [Int]) {
+  for lamp in numbers { tab.click("Lamp {lamp}") }
+}
+
+fn set_sliders(tab: BrowserTab, brightness: Int, green: Int, red: Int) {
+  for (name, amount) in [("Brightness", brightness), ("Green", green), ("Red", red)] {
+    tab.type(name, "{amount}")
+  }
+}
+
+// The panel shows these once the sea has had a frame or two to obey.
+fn comes_to(tab: BrowserTab, numbers: List<Int>, tuning: Str) -> Bool {
+  wait(100ms)
+  lit(tab) == numbers and tuning_of(tab) == tuning
+}
+
+test "Recall puts back what was remembered, as often as it's pressed, until a reload" {
+  set_time_limit(3m)
+  tab = open_page()
+  expect tab.is_disabled("Recall")
+
+  tab.click("Remember")
+  click_lamps(tab, [1, 2, 3, 4, 5, 6, 9, 11, 12])
+  set_sliders(tab, 90, 40, 10)
+  expect comes_to(tab, all_twelve, "90 40 10")
+
+  tab.click("Recall")
+  expect comes_to(tab, [7, 8, 10], "58 72 22")
+
+  tab.click("Lamp 1")
+  expect comes_to(tab, [1, 7, 8, 10], "58 72 22")
+
+  tab.click("Recall")
+  expect comes_to(tab, [7, 8, 10], "58 72 22")
+
+  tab.reload()
+  wait(200ms)
+  expect tab.is_disabled("Recall") and tab.stored_keys(:local).all(key => key == "best-seconds")
+}
+
+test "by keyboard, Remember leaves instinct on, and Recall takes the lamps back from it" {
+  set_time_limit(3m)
+  tab = open_page()
+  tab.press_in("Leave it to instinct", "space")
+  tab.press("tab")
+  tab.press("enter")
+  wait(2s)
+  expect tab.is_focused("Remember") and tab.is_checked("Leave it to instinct")
+  expect lit(tab).size > 3 and tab.value("Brightness") == "73"
+
+  tab.press("tab")
+  tab.press("space")
+  expect comes_to(tab, [7, 8, 10], "58 72 22") and not tab.is_checked("Leave it to instinct")
+  expect tab.is_focused("Recall") and texts_of(tab, ".score dd") == ["0:02", "0:02", "0"]
+}
+
+test "a setting from free play wins First light, and that's a record" {
+  set_time_limit(10m)
+  tab = open_page()
+  click_lamps(tab, [1, 2, 3, 4, 5, 6, 9, 11, 12])
+  set_sliders(tab, 73, 74, 24)
+  tab.click("Remember")
+  start(tab, "First light")
+  wait(4900ms)
+  expect lit(tab) == [] and tuning_of(tab) == "50 50 50"
+
+  tab.click("Recall")
+  expect wait_for_outcome(tab) == ["Won in 24.7 s", "A new record!"]
+  expect tab.stored(:local, "record-first_light") == "247"
+}
+
+test "the lamps that won Eight lamps can be remembered afterward, for another try and for free play" {
+  set_time_limit(10m)
+  spread_out: List<Int> = [1, 3, 4, 6, 7, 9, 10, 12]
+  tab = open_page()
+  start(tab, "Eight lamps")
+  wait(4900ms)
+  click_lamps(tab, spread_out)
+  set_sliders(tab, 86, 74, 24)
+  expect wait_for_outcome(tab)[0].starts_with("Won in")
+
+  tab.click("Remember")
+  expect comes_to(tab, spread_out, "86 74 24") and tab.is_disabled("Recall")
+
+  tab.click("Try again")
+  expect comes_to(tab, [], "73 74 24")
+
+  click_lamps(tab, [3, 4, 5, 6, 7, 8, 9, 10])
+  expect comes_to(tab, [3, 4, 5, 6, 7, 8, 9, 10], "73 74 24")
+
+  tab.click("Recall")
+  expect comes_to(tab, spread_out, "86 74 24")
+
+  tab.click("Free play")
+  expect comes_to(tab, [7, 8, 10], "58 72 22")
+
+  tab.click("Recall")
+  expect comes_to(tab, spread_out, "86 74 24")
+
+  click_lamps(tab, spread_out)
+  tab.click("Remember")
+  tab.click("Lamp 5")
+  expect comes_to(tab, [5], "86 74 24")
+
+  tab.click("Recall")
+  expect comes_to(tab, [], "86 74 24")
+}
+
+test "Recall keeps to each challenge's limits, and Remember works even where the lamps are stuck" {
+  set_time_limit(3m)
+  tab = open_page()
+  tab.click("Remember")
+  start(tab, "Moonlight")
+  tab.click("Recall")
+  wait(100ms)
+  expect tuning_of(tab) == "58 72 22"
+
+  for title in ["Too dim", "Deep blue"] {
+    start(tab, title)
+    expect tab.is_disabled("Recall")
+  }
+
+  tab.click("Remember")
+  start(tab, "Eight lamps")
+  tab.click("Recall")
+  expect comes_to(tab, [1, 2, 3, 4, 5, 6, 7, 8], "65 62 12")
+
+  tab.click("Free play")
+  wait(100ms)
+  tab.click("Recall")
+  expect comes_to(tab, all_twelve, "65 62 12")
+}
+
+test "Remember and Recall take their turn among presses that all come before the next frame" {
+  set_time_limit(3m)
+  tab = open_page()
+  tab.click("Lamp 1")
+  tab.click("Remember")
+  set_sliders(tab, 1, 2, 3)
+  tab.click("Lamp 2")
+  tab.click("Recall")
+  tab.type("Red", "9")
+  expect comes_to(tab, [1, 7, 8, 10], "58 72 9")
+
+  // These wait behind a quick tap on the water, and the sea changes before they're due.
+  start(tab, "First light")
+  point_to(tab, 130.0, 45.0)
+  tab.pointer_down()
+  tab.pointer_up()
+  tab.click("Lamp 3")
+  tab.click("Remember")
+  expect lit(tab) == []
+
+  tab.click("Free play")
+  expect comes_to(tab, [1, 7, 8, 10], "58 72 9")
+
+  tab.click("Recall")
+  expect comes_to(tab, [3], "50 50 50")
+}
+
+test "a press on Recall that's being held as the sea changes is let go" {
+  set_time_limit(3m)
+  tab = open_page()
+  start(tab, "First light")
+  tab.click("Remember")
+  tab.point_at("Recall", 20.0, 10.0)
+  tab.pointer_down()
+  tab.press_in("Free play", "enter")
+  wait(100ms)
+  tab.point_at("Recall", 20.0, 10.0)
+  tab.pointer_up()
+  expect comes_to(tab, [7, 8, 10], "58 72 22")
 }

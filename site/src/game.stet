@@ -13,7 +13,7 @@ import ./ledger
 import ./paint/picture
 import ./records { Records }
 import ./report { Report }
-import ./visit { Choice, Visit }
+import ./visit { Choice, Request, Visit }
 import ./world { Order }
 
 const step_ms = 1000.0 / F64(world.steps_per_second)
@@ -33,14 +33,30 @@ pub fn draw_on(canvas: HTMLCanvasElement) { @screen = canvas }
 pub fn show_packets(is_shown: Bool) { @shows_packets = is_shown }
 
 // No sea takes orders while the list is open, or while the next sea has yet to appear.
-pub fn order(next: Order) {
-  if not @is_list_open and @chosen is none { @orders.post(:order(next)) }
+fn ask(request: Request) {
+  if not @is_list_open and @chosen is none { @orders.post(request) }
 }
+
+pub fn order(next: Order) { ask(:order(next)) }
 
 // The sliders show the new tuning at once, so that none jumps back while it waits for a frame.
 pub fn tune(tuning: Tuning) {
   order(:tune(tuning))
   if edit @latest is some(report) { report.lamps.tuning = tuning }
+}
+
+// This changes no sea, so it's never turned away. "Recall" can be pressed before the next frame.
+pub fn remember() {
+  @orders.post(:remember)
+  if edit @latest is some(report) { report.setting = report.lamps.setting() }
+}
+
+// The sliders move at once here too, or moving one before the next frame would put the others back.
+pub fn recall() {
+  ask(:recall)
+  if edit @latest is some(report) and report.setting is some(setting) {
+    report.lamps.tuning = setting.tuning
+  }
 }
 
 // ## The hand

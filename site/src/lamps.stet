@@ -82,6 +82,8 @@ pub type Keeper = nobody | player | instinct
 // What the player can have remembered. It leaves out who was looking after the lamps.
 pub data Setting { is_placed: [Bool; 12], tuning: Tuning }
 
+pub fn Lamps.setting(self) -> Setting { Setting { is_placed: @is_placed, tuning: @tuning } }
+
 pub fn Lamps.count(self) -> Int { @is_placed.count(is_placed => is_placed) }
 
 // A lamp that would make more than `most` is refused.

@@ -45,6 +45,11 @@ pub view LampPanel(report: Report) {
         </label>
       }
     </fieldset>
+    // These are outside the fieldset, since the lamps that ended an attempt can be remembered.
+    <div class="memory" key={game.seas_entered}>
+      <button on.click={game.remember()}>"Remember"</button>
+      <button disabled={not report.can_recall()} on.click={game.recall()}>"Recall"</button>
+    </div>
     if report.progress is some(progress) {
       <ProgressLine progress={progress} lamps_left={report.lamps_left()}/>
     } else {

@@ -1,6 +1,6 @@
 // What the page has to say about the world.
 import ./challenge { Challenge }
-import ./lamps { Lamps, Tuning }
+import ./lamps { Lamps, Setting, Tuning }
 import ./lattice
 import ./limits { Limits }
 import ./meter { Meter }
@@ -30,7 +30,7 @@ pub data Telltale { patch: Patch, x: F32 }
 pub data Progress { challenge: Challenge, meter: Meter }
 
 // `wanted` is the tuning that would match the water above the fish. `progress` is none in free
-// play.
+// play, and `setting` until one has been remembered.
 pub data Report {
   status: Status,
   advice: Advice,
@@ -43,6 +43,7 @@ pub data Report {
   sun: Sun,
   limits: Limits,
   progress: Progress? = none,
+  setting: Setting? = none,
 }
 
 // `earlier_best` is the best time of earlier visits, in seconds.
@@ -93,9 +94,10 @@ pub fn Report.of_visit(visit: Visit, earlier_best: Size) -> Report {
   claim result.progress
     == visit.attempt.map(attempt => Progress { challenge: attempt.challenge, meter: attempt.meter })
   claim result.lamps == visit.world().lamps and result.limits == visit.world().limits
-  claim result.status == Report.of(visit.world()).status
+  claim result.status == Report.of(visit.world()).status and result.setting == visit.setting
 
-  attempt = visit.attempt else return Report.of(visit.free, earlier_best)
+  attempt = visit.attempt
+    else return Report { ..Report.of(visit.free, earlier_best), setting: visit.setting }
   score = visit.free.score
   Report {
     ..Report.of(attempt.world),
@@ -103,12 +105,17 @@ pub fn Report.of_visit(visit: Visit, earlier_best: Size) -> Report {
     best_seconds: max(earlier_best, score.best / steps_per_second),
     times_spotted: score.times_spotted,
     progress: Progress { challenge: attempt.challenge, meter: attempt.meter },
+    setting: visit.setting,
   }
 }
 
 // An attempt has ended, so its sea takes no more orders.
 pub fn Report.is_over(self) -> Bool {
   @progress is some(progress) and progress.meter.ending() is not none
+}
+
+pub fn Report.can_recall(self) -> Bool {
+  @setting is not none and @limits.may_tune and not @is_over()
 }
 
 // This is none unless there are fewer lamps than sockets.

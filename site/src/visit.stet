@@ -49,7 +49,7 @@ pub fn Visit.remember(edit self) {
     and setting.tuning == old @world().lamps.tuning
   claim identical(self, Visit { ..old self, setting: @setting })
 
-  @setting = Setting { is_placed: @world().lamps.is_placed, tuning: @world().lamps.tuning }
+  @setting = @world().lamps.setting()
 }
 
 pub fn Visit.recall(edit self) {
