@@ -93,9 +93,24 @@ pub fn Lamps.place(edit self, socket: Socket, is_placed: Bool, most: Int) {
 }
 
 // The old lamps go first, to make room. If there's still too little, those nearest the tail get it.
-pub fn Lamps.place_only(edit self, wanted: [Bool; 12], most: Int) {
+pub fn Lamps.place_only(edit self, wanted: [Bool; 12], most: Size) {
+  claim @count() <= most
+  claim every k, has_lamp in @is_placed {
+    has_lamp == (wanted[k] and wanted[..k].count(is_placed => is_placed) < most)
+  }
+
+  // If there's room for them all, none is lost.
+  claim if wanted.count(is_placed => is_placed) <= most { @is_placed == wanted }
+
   @is_placed = [false; 12]
-  for socket, is_placed in wanted { @place(socket, is_placed, most) }
+  for socket, is_placed in wanted {
+    invariant @count() == min(wanted[..socket].count(is_wanted => is_wanted), most)
+    invariant every k, has_lamp in @is_placed {
+      has_lamp == (k < socket and wanted[k] and wanted[..k].count(is_wanted => is_wanted) < most)
+    }
+
+    @place(socket, is_placed, most)
+  }
 }
 
 pub fn Lamps.tune(edit self, tuning: Tuning) { (@tuning, @keeper) = (tuning, :player) }

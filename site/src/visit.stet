@@ -73,6 +73,13 @@ pub fn Visit.recall(edit self) {
     identical(self, old self)
   }
 
+  // Free play and First light get back exactly what was remembered, whatever lamps they had.
+  claim if @setting is some(setting)
+      and is_open
+      and (old @attempt is not some(attempt) or attempt.challenge == :first_light) {
+    @world().lamps.is_placed == setting.is_placed
+  }
+
   if @setting is some(setting) { @obey(:set_lamps(setting)) }
 }
 
@@ -83,6 +90,10 @@ pub fn Visit.carry_out(edit self, request: Request) {
   } else {
     @setting == old @setting
   }
+
+  // Nothing reaches free play while it waits, and Recall reaches only the lamps.
+  claim if old @attempt is not none { identical(@free, old @free) }
+  claim if request is :recall { @world().is_same_but_for_lamps(old @world()) }
 
   match request {
     :order(order) => @obey(order)
