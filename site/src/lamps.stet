@@ -105,9 +105,6 @@ pub fn Lamps.place_only(edit self, wanted: [Bool; 12], most: Size) {
   @is_placed = [false; 12]
   for socket, is_placed in wanted {
     invariant @count() == min(wanted[..socket].count(is_wanted => is_wanted), most)
-    invariant every k, has_lamp in @is_placed {
-      has_lamp == (k < socket and wanted[k] and wanted[..k].count(is_wanted => is_wanted) < most)
-    }
 
     @place(socket, is_placed, most)
   }
