@@ -66,6 +66,8 @@ These are proved:
 - **No order gets round a challenge's limits.** Whatever orders an attempt is given, it has no silt, and its lamps stay the player's. Eight lamps never has a ninth. Moonlight, Too dim and Deep blue keep all twelve, and the last two keep their tuning. A cloud is only ever held or sent in Too dim, the fish is only held in Deep blue, and the hand only moves what it holds. (attempt.stet, world.stet, hand.stet)
 - **The meter goes by its own sea.** It rises by one at each tick that leaves the tally hidden, a sighting empties it even then, and otherwise it keeps its place. An attempt is won just when it's at 450, and lost just when it's short of that at step 5,400. After either, no step or order changes the attempt. (meter.stet, attempt.stet)
 - **Nothing done in a challenge changes free play's sea.** No order, step or change of challenge touches it while it waits. Leaving it with no orders waiting only moves the hand, which lets go. A new attempt starts with its own lamps and nothing held, whatever orders were waiting. The score and the best time that the page is given are always free play's. (visit.stet, report.stet)
+- **Remembering changes nothing in any sea.** It keeps the sockets and sliders of the sea that's on show. A visit starts with no setting, and no order, step, Recall or change of sea alters the one that it has. (visit.stet)
+- **Recalling changes nothing but the lamps of the sea that's on show.** They become the player's, with the setting's sliders. Where lamps may be placed, they're just the setting's, or as many of them as the sea allows, counting from the tail. Free play and First light always get them all. With no setting, in Too dim or Deep blue, or once an attempt has ended, it changes nothing at all. It's an order like any other, so it can't get round a challenge's limits. (visit.stet, world.stet, lamps.stet)
 - **A record comes only from a full meter, and a slower win never replaces a faster one.** The page reads a challenge's saved record first, and only writes a time that's faster, or that has no record to beat. What it writes reads back as that meter's time, rounded down to a tenth, and no two challenges or the best time share a key. (records.stet, app.stet)
 
 The proofs stop at the values that the page is given, and say nothing about a step that panics. Indexes, the water's size and overflow are checked at run time wherever they aren't proved, so a count can't wrap around.
@@ -80,6 +82,7 @@ These are only tested:
 - That the page loads the best time as it opens, and saves each one that it shows. A browser has no lock on its storage, so the proof doesn't cover another tab's write between the read and the save.
 - That each challenge can be won, and is lost if it's left alone. Its opening hour, the order in which a stroke places lamps, and that a pointer can't stop the fish in Moonlight or Too dim.
 - That the sea waits while the list is open, that a pointer or a slider lets go when the sea changes, and that a challenge fits a phone.
+- That the "Remember" and "Recall" buttons do those two things, by pointer or keyboard, when "Recall" is disabled, and that a reload forgets the setting. That dawn comes to Moonlight with 0:35 left.
 - That the page hands each win to its own challenge's records, which records it lists, and when it calls one new. As with the best time, the proof doesn't cover another tab's write between the read and the save.
 - All motion, which order a pointer, a key or a control gives, which lamps a stroke passes, how instinct tunes the lamps, which fault the advice names, and where the strip's labels go.
 - The picture and the words, including the score and the table as they're shown. site/src/app.tests opens the page with a GPU, and looks at the sky, the water, the animals, the lamps, the silt, the packets and the strip. That GPU is drawn in software, so the frame rate on a real one hasn't been measured.
@@ -93,7 +96,7 @@ It's all in site/src. The world runs on the CPU, in whole numbers where it count
 |-|-|
 | The rules | lattice, optics, light, sight and tally. light_proofs has only lemmas |
 | The world | world, and then sea, sky, fish, lamps, hunter, silt, jellies and hand |
-| The challenges | challenge, limits, meter and attempt. visit holds free play and the attempt |
+| The challenges | challenge, limits, meter and attempt. visit holds free play, the attempt and the remembered setting |
 | The shaders | paint/picture, which lists the layers |
 | The page | app, game, panels, challenge_panels and guide. inbox holds the player's orders. report and ledger work out what they say. best_time and records keep times in the browser |
 
