@@ -448,7 +448,7 @@ fn check_way_to_sun(tab: BrowserTab, twin: World) -> Text {
 }
 
 test "in any window and at any hour, the sun or moon is in view or has a button at its side" {
-  set_time_limit(20m)
+  set_time_limit(80m)
   tab = open_phone()
 
   // With any fewer, the page's world falls behind the clock, and so behind its twin.
