@@ -49,42 +49,55 @@ A hunter knows only what reaches its eye. So any patch within 20 columns can giv
 
 The best time is kept in the browser, so a new visit opens with the one that the panel last showed, even if that run was still going. With two tabs open the longer time is kept, and the other tab shows it after a reload. A saved time that can't be read counts as 0:00, and if the browser refuses to save, play goes on without a word. Only that and the records are saved: each visit opens on the same morning, with the same three lamps.
 
-These are proved:
-- **No packet goes missing.** In each color, those that were emitted equal those that are traveling, absorbed and gone. A tick of the light makes none, and brings none back. The world ticks its light once in every two steps, and otherwise only adds packets to it. Each figure for the page's table is the count of its own fate and its own color. (light.stet, world.stet, ledger.stet)
-- **A tick moves each packet to a cell that touches its own.** A cell sends its straight share of each beam on in the same direction, and a twelfth of its scattered share in every direction. Just what it sends over an edge is gone, and the rest is absorbed. Nothing comes out of a cell that's full of a body. All three colors go through the same water. (light.stet, lattice.stet, sea.stet)
-- **Red is lost before blue.** Whatever silt it holds, a cell passes on no greater a share of red than of green, or of green than of blue. So if no cell has more red than blue going any one way, the same is true after a tick. Equal flashes stay in that order for good, with at least as much red absorbed. Where no body is in the cell, a beam of 4,096 packets or more comes out with strictly less red. The same holds for red against green, and green against blue. (optics.stet, light.stet, sea.stet)
-- **An eye receives only what's falling on it.** That's the packets in row 56 that are going straight down or steeply down, averaged over nine columns with the weights 1, 2, 3, 4, 5, 4, 3, 2, 1. The view that the hunters use is always that of the packets that are in the sea now, and a hunter only keeps watch while it's in that row. (sea.stet, world.stet, hunter.stet)
-- **A patch differs enough from its background.** In some color, it's darker than the light 34 columns away on both sides, or brighter than both, by over a fifth of that light plus 600 packets. Near a side of the sea, the last column stands in for that background. If no column has over a tenth more of any color falling on it than another, there's no patch. (sight.stet, sea.stet)
-- **A hunter spots the fish only when its own eye sees a patch.** On patrol, its suspicion rises by one at each tick that it sees one, and falls by one otherwise. At 60 it lunges, and its suspicion starts again. It has then spotted the fish if that's within 20 columns, and is fooled if not. Going by the places that they have in the sea, the patch is in the eye's own column, and a fish that's spotted is at most 21 cells to one side. (sight.stet, hunter.stet)
-- **The score counts just those sightings,** one for each hunter. The clock starts again at a sighting and at no other time, and the visit's best time is the longest that it has reached. An order from the player only moves the hand, changes the lamps or sends a cloud, so none counts a sighting or undoes one. (world.stet, score.stet)
-- **The verdict waits for a patch to last.** A tally runs from 0 to 30. At each tick it rises by one if there's a patch within 20 columns of the fish, and falls by one if not. The fish starts showing when it reaches 10, and is hidden again when it's back at 0. It opens at 30, and showing. So ten ticks in a row with a patch always leave the fish showing, and each state lasts at least ten ticks. (tally.stet, world.stet)
-- **The panel is given that score, the fish's real lamps, and that verdict.** It says "Spotted!" for two seconds after a sighting, while the tally goes on beneath. Otherwise it says "Hidden" just while the tally has the fish hidden. The advice says that no patch gives it away just while the tally has it hidden, too. Its best time is the longer of this visit's and the one that it's told was saved. (report.stet)
-- **A shorter time is never saved over a longer one.** The page reads the saved time first, and only writes one that's longer than that. What it writes reads back as the same time, and it saves nothing else but the records. (best_time.stet, app.stet)
-- **Instinct leaves a player's lamps alone.** They're the player's once an order has changed one, until the switch hands them over. If nobody has touched them or the switch, instinct takes over at the second sighting, and they don't change until then. (world.stet)
-- **An order changes only what it names.** One that a challenge forbids changes nothing, and free play forbids none. A socket on the panel changes its own lamp, a slider leaves the sockets alone, and the switch only changes who tends them. The hand changes no lamp unless it's stroking the belly, and never changes their tuning. The order to cover the sun marks one cloud as sent, and changes nothing else. No other cloud's middle is nearer to the sun or moon. (world.stet, sky.stet)
-- **The inbox loses no order, and keeps them in turn.** It holds a release back until it has counted six steps since the press, so that a quick tap does something. For a change of sea, it gives up all that it has. (inbox.stet)
-- **No order gets round a challenge's limits.** Whatever orders an attempt is given, it has no silt, and its lamps stay the player's. Eight lamps never has a ninth. Moonlight, Too dim and Deep blue keep all twelve, and the last two keep their tuning. A cloud is only ever held or sent in Too dim, the fish is only held in Deep blue, and the hand only moves what it holds. (attempt.stet, world.stet, hand.stet)
-- **The meter goes by its own sea.** It rises by one at each tick that leaves the tally hidden, a sighting empties it even then, and otherwise it keeps its place. An attempt is won just when it's at 450, and lost just when it's short of that at step 5,400. After either, no step or order changes the attempt. (meter.stet, attempt.stet)
-- **Nothing done in a challenge changes free play's sea.** No order, step or change of challenge touches it while it waits. Leaving it with no orders waiting only moves the hand, which lets go. A new attempt starts with its own lamps and nothing held, whatever orders were waiting. The score and the best time that the page is given are always free play's. (visit.stet, report.stet)
-- **Remembering changes nothing in any sea.** It keeps the sockets and sliders of the sea that's on show. A visit starts with no setting, and no order, step, Recall or change of sea alters the one that it has. (visit.stet)
-- **Recalling changes nothing but the lamps of the sea that's on show.** They become the player's, with the setting's sliders. Where lamps may be placed, they're just the setting's, or as many of them as the sea allows, counting from the tail. Free play and First light always get them all. With no setting, in Too dim or Deep blue, or once an attempt has ended, it changes nothing at all. It's an order like any other, so it can't get round a challenge's limits. (visit.stet, world.stet, lamps.stet)
-- **A record comes only from a full meter, and a slower win never replaces a faster one.** The page reads a challenge's saved record first, and only writes a time that's faster, or that has no record to beat. What it writes reads back as that meter's time, rounded down to a tenth, and no two challenges or the best time share a key. (records.stet, app.stet)
+### What's proved
+A *step* is a sixtieth of a second. The light moves at every second step, which is called a *tick*. An *order* is one thing that you ask of a sea, such as a press or a slider's new value.
 
-The proofs stop at the values that the page is given, and say nothing about a step that panics. Indexes, the water's size and overflow are checked at run time wherever they aren't proved, so a count can't wrap around.
+The light:
+- **No packet goes missing.** In each color, the packets that were emitted equal those that are traveling, absorbed and gone. Only a tick moves a packet or takes one away, and it makes none and brings none back. Each figure in "Count the packets" is the count of its own fate and color. (light.stet, world.stet, ledger.stet)
+- **A tick moves each packet to a cell that touches its own.** A cell passes a share of each beam straight on, and scatters another share equally in all twelve directions. What crosses an edge is gone, and the rest is absorbed. No light gets through a cell that a body fills. All three colors go through the same water. (light.stet, lattice.stet, sea.stet)
+- **Red is lost before green, and green before blue.** However much silt a cell holds, it passes on no greater a share of red than of green, or of green than of blue. So a flash with equal amounts of each never has more red than green anywhere, or more green than blue. Where no body is in the way, a beam of 4,096 of its packets or more comes out of a cell with less red than green, and less green than blue. (optics.stet, light.stet, sea.stet)
 
-These are only tested:
+The hunters:
+- **An eye receives only the light that's falling on it now.** That's the packets in row 56, where the hunters keep watch, that are going straight down or steeply down. It averages nine columns, and the nearer ones count for more. (sea.stet, world.stet, hunter.stet)
+- **A patch differs enough from its background,** which is the light 34 columns away on each side, or at the sea's edge if that's nearer. In some color, a patch is darker than both sides or brighter than both, by over a fifth of their light plus 600 packets. Light that's even to within a tenth has no patch. (sight.stet, sea.stet)
+- **A hunter spots the fish only when its own eye sees a patch.** On patrol, its suspicion rises by one at each tick that it sees one, and falls by one otherwise. At 60 it lunges, and its suspicion starts again. That's a *sighting* if the fish is within 20 columns, and otherwise the hunter was fooled. (sight.stet, hunter.stet)
+- **The score counts just those sightings,** one for each hunter. "Unseen for" starts again at a sighting and at no other time. "Best" is the longest that it has reached, or the saved time if that's longer. No order counts a sighting or undoes one. (world.stet, score.stet, report.stet)
+- **The verdict waits for a patch to last.** A tally runs from 0 to 30. At each tick it rises by one if there's a patch within 20 columns of the fish, and falls by one if not. The fish is "Showing" when it reaches 10, and "Hidden" when it's back at 0. It opens at 30. So ten ticks in a row with a patch always leave the fish showing, and each state lasts at least ten ticks. (tally.stet, world.stet)
+- **The panel is given the real score, lamps and verdict.** The verdict is "Spotted!" for two seconds after a sighting, and otherwise goes by the tally. The advice says that no patch gives the fish away just while the tally has it hidden, though the proof doesn't follow the advice all the way to the panel. (report.stet)
+
+Your orders:
+- **Instinct leaves your lamps alone.** They're yours once you've changed one, until you switch instinct on. If you've touched neither them nor the switch, they don't change until the second sighting, when instinct takes over. (world.stet)
+- **An order changes only what it names.** A socket on the panel changes only its own lamp, a slider leaves the sockets alone, and the switch only changes who tends the lamps. A press or a drag in the picture never tunes them, and changes no socket unless it's taken as a stroke along the belly. The sun's button only sends one cloud, the nearest. Free play forbids no order, and one that a challenge forbids changes nothing. (world.stet, sky.stet)
+- **Orders wait their turn, and the queue loses none.** It holds a release back for six steps after the press, to give a quick tap time to act. When you change seas, it hands over all that are waiting. (inbox.stet)
+- **Remembering changes nothing in any sea.** It keeps the sockets and sliders of the sea that's on show. A visit starts with no setting, and only "Remember" changes it. (visit.stet)
+- **Recalling changes nothing but the lamps of the sea that's on show.** They become yours, with the setting's sliders. Free play and First light get exactly its sockets too. A sea that has room for fewer lamps gets those nearest the tail. With no setting, in Too dim or Deep blue, or once an attempt has ended, it changes nothing at all. (visit.stet, world.stet, lamps.stet)
+
+The challenges, and what's saved:
+- **No order gets round a challenge's limits,** and nor does "Recall". An attempt has no silt and no instinct. Eight lamps never has a ninth. Moonlight, Too dim and Deep blue keep all twelve, and the last two keep their tuning. You can move a cloud only in Too dim, and drag the fish only in Deep blue. This doesn't rule out stopping the fish by resting a pointer on it, which First light and Eight lamps allow. (attempt.stet, world.stet, hand.stet)
+- **Only hiding fills the meter.** It rises by one at each tick that leaves the tally hidden, a sighting empties it even then, and otherwise it keeps its place. You win just when it's at 450, and lose just when it's short of that at 90 seconds. After either, no step or order changes the attempt. (meter.stet, attempt.stet)
+- **Nothing done in a challenge changes free play's sea,** or the score and best time that the panel is given. Leaving free play only lets go of what you were holding, if no orders are waiting. A new attempt always starts with its own lamps, and nothing held. (visit.stet, report.stet)
+- **A shorter best time is never saved over a longer one.** The page reads the saved time first, and only writes a longer one, which reads back as the same time. It saves nothing else but the records. (best_time.stet, app.stet)
+- **A record comes only from a full meter, and a slower win never replaces a faster one.** The page reads the saved record first, and only writes if there's none or the win is faster. That reads back as the win's time, rounded down to a tenth. Each record is saved apart from the others, and from the best time. (records.stet, app.stet)
+
+These rules share some gaps:
+- **They don't cover how the parts are joined up.** It's only tested that a click, a key or a press gives the right order, that the page shows what it's given, and that each step and order reaches the sea that's on show. That includes orders that are still waiting when you change seas.
+- **They say what a challenge forbids, and little of what it allows.** It's only tested that Eight lamps takes as many as eight, by hand or by "Recall", and that you can do all that the table lists.
+- **Two tabs could save at the same instant.** A browser has no lock on its storage, so a best time or a record can be lost if another tab saves it between this one's read and its write.
+- **They say nothing about a step that crashes.** Indexes, the water's size and overflow are checked as it runs wherever they aren't proved, so a count can't wrap around.
+
+### What's only tested
 - The sizes of a cell's shares, and the slope of each direction. The proofs would still hold if water absorbed too much of every color.
 - Which cells the fish and the silt fill, and that a hunter stays in the sea and goes back on patrol.
 - How much light the sky, the lamps and the jellyfish emit, and which way it leans.
 - That the whole live sea absorbs a larger share of its red than of its blue. A sunset and the violet jellyfish emit more red than some other color, so the proof doesn't cover it.
 - That a full row of matched lamps erases the shadow of a fish that keeps still, at five times of day and two depths, and that dim, bright, red or missing lamps don't.
-- When and where the sun's button shows, that the cloud arrives in time, and that the hand wins.
-- That the page loads the best time as it opens, and saves each one that it shows. A browser has no lock on its storage, so the proof doesn't cover another tab's write between the read and the save.
-- That each challenge can be won, and is lost if it's left alone. Its opening hour, the order in which a stroke places lamps, and that a pointer can't stop the fish in Moonlight or Too dim.
+- When and where the sun's button shows, that the cloud arrives in time, and that taking hold of it stops it.
+- That the page loads the best time as it opens, and saves each one that it shows.
+- That each challenge can be won, and is lost if it's left alone. Its opening hour and lamps, the order in which a stroke places lamps, and that a pointer can't stop the fish in Moonlight or Too dim.
 - That the sea waits while the list is open, that a pointer or a slider lets go when the sea changes, and that a challenge fits a phone.
 - That the "Remember" and "Recall" buttons do those two things, by pointer or keyboard, when "Recall" is disabled, and that a reload forgets the setting. That dawn comes to Moonlight with 0:35 left.
-- That the page hands each win to its own challenge's records, which records it lists, and when it calls one new. As with the best time, the proof doesn't cover another tab's write between the read and the save.
-- All motion, which order a pointer, a key or a control gives, which lamps a stroke passes, how instinct tunes the lamps, which fault the advice names, and where the strip's labels go.
+- That the page hands each win to its own challenge's records, which records it lists, and when it calls one new.
+- All motion, what a press takes hold of, which lamps a stroke passes, where the sliders' marks go, how instinct tunes the lamps, which fault the advice names, and where the strip's labels go.
 - The picture and the words, including the score and the table as they're shown. site/src/app.tests opens the page with a GPU, and looks at the sky, the water, the animals, the lamps, the silt, the packets and the strip. That GPU is drawn in software, so the frame rate on a real one hasn't been measured.
 
 The sunbeams, the ripples, the halos, the marine snow and the distant school are only painted, and aren't packets. Hunters, jellyfish and fins cast no shadows.
