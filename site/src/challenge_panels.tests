@@ -554,3 +554,36 @@ test "a press on Recall that's being held as the sea changes is let go" {
   tab.pointer_up()
   expect comes_to(tab, [7, 8, 10], "58 72 22")
 }
+
+// ## Taps that were meant for the list
+
+// The place is in the window, and `part` is the part of the page that's there.
+fn tap_at(tab: BrowserTab, part: Str, x: F64, y: F64) {
+  box = tab.bounding_box(css(part))
+  tab.finger_down(css(part), x - box.x, y - box.y)
+  tab.finger_up()
+}
+
+// Lamp 2 isn't remembered, so it shows whether Recall has done anything.
+fn open_list_with_a_setting() -> BrowserTab {
+  tab = open_page(width: 390, height: 844)
+  for name in ["Lamp 1", "Remember", "Lamp 2", "Challenges"] { tab.click(name) }
+  wait(100ms)
+  tab
+}
+
+fn recall_in_free_play(tab: BrowserTab) {
+  tab.click("Free play")
+  wait(100ms)
+  tab.click("Recall")
+}
+
+test "once Deep blue has been on the screen for a second, a tap where its entry was is Remember" {
+  set_time_limit(3m)
+  tab = open_list_with_a_setting()
+  tap_at(tab, "dialog", 100.0, 669.0)
+  wait(1050ms)
+  tap_at(tab, ".lamps", 100.0, 669.0)
+  recall_in_free_play(tab)
+  expect comes_to(tab, all_twelve, "65 62 12")
+}
