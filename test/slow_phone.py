@@ -14,6 +14,7 @@ import threading
 import time
 
 DEEP_BLUE = (100, 669)
+REMEMBERED = [[1, 7, 8, 10], [58, 72, 22]]
 
 # The GPU is drawn in software, and would be far slower than any phone's.
 DRAW_NOTHING = """
@@ -90,12 +91,16 @@ class Phone:
         time.sleep(0.04)
         self.send("Input.dispatchTouchEvent", type="touchEnd", touchPoints=[])
 
+    def mouse(self, change, place):
+        self.send("Input.dispatchMouseEvent", type=change, x=place[0], y=place[1],
+                  button="left", clickCount=1)
+
     def place_of(self, name):
         return self.ask(f"""{{
-            const button = [...document.querySelectorAll("button")]
-                .find(button => (button.ariaLabel ?? button.textContent) == "{name}");
-            button.scrollIntoView({{ block: "nearest" }});
-            const box = button.getBoundingClientRect();
+            const control = [...document.querySelectorAll("button, input")]
+                .find(control => (control.ariaLabel ?? control.textContent) == "{name}");
+            control.scrollIntoView({{ block: "nearest" }});
+            const box = control.getBoundingClientRect();
             [box.x + box.width / 2, box.y + box.height / 2]
         }}""")
 
@@ -118,7 +123,7 @@ class Phone:
         ]""")
 
 
-def choose_deep_blue(phone, address):
+def open_with_a_setting(phone, address):
     phone.slow_down(1)
     phone.call("Page.navigate", url=address)
     phone.wait_for('!!document.querySelector(".sockets")')
@@ -127,13 +132,15 @@ def choose_deep_blue(phone, address):
     for name in ["Lamp 1", "Remember", "Lamp 2", "Challenges"]:
         phone.press(name)
 
+
+def choose_slowly(phone, place):
     phone.slow_down(4)
     phone.ask(HOLD_UP_NEXT_FRAME)
-    phone.tap(DEEP_BLUE)
+    phone.tap(place)
 
 
-def wait_for_deep_blue(phone):
-    phone.wait_for('document.querySelector(".filling dt")?.textContent == "Deep blue"')
+def wait_for_sea(phone, title):
+    phone.wait_for(f'document.querySelector(".filling dt")?.textContent == "{title}"')
 
 
 def recall_in_free_play(phone):
@@ -144,20 +151,58 @@ def recall_in_free_play(phone):
     return phone.lamps()
 
 
-def check(phone, address):
-    choose_deep_blue(phone, address)
+def a_second_tap_on_the_list_keeps_the_setting(phone):
+    choose_slowly(phone, DEEP_BLUE)
     time.sleep(1)
     phone.tap(DEEP_BLUE)
-    wait_for_deep_blue(phone)
-    lamps = recall_in_free_play(phone)
-    assert lamps == [[1, 7, 8, 10], [58, 72, 22]], f"a second tap on the list left {lamps}"
+    wait_for_sea(phone, "Deep blue")
+    expect(recall_in_free_play(phone), REMEMBERED)
 
-    choose_deep_blue(phone, address)
-    wait_for_deep_blue(phone)
+
+def remember_works_half_a_second_after_the_sea_appears(phone):
+    choose_slowly(phone, DEEP_BLUE)
+    wait_for_sea(phone, "Deep blue")
     time.sleep(0.5)
     phone.tap(DEEP_BLUE)
-    lamps = recall_in_free_play(phone)
-    assert lamps == [list(range(1, 13)), [65, 62, 12]], f"a tap on Remember left {lamps}"
+    expect(recall_in_free_play(phone), [list(range(1, 13)), [65, 62, 12]])
+
+
+def no_press_reaches_a_control_that_has_yet_to_appear(phone):
+    phone.press("First light")
+    places = [phone.place_of(name) for name in ["Lamp 3", "Red", "Remember", "Recall", "Free play"]]
+    belly = (218, 220)
+    for way_in in [["Challenges", "First light"], ["Challenges", "Close"], ["Try again"]]:
+        for name in way_in[:-1]:
+            phone.press(name)
+        choose_slowly(phone, phone.place_of(way_in[-1]))
+        time.sleep(0.6)
+        for place in [belly, *places]:
+            phone.tap(place)
+            time.sleep(0.1)
+
+        # The mouse clicks each too, and its last press is only let go once Remember is on show.
+        for place in [belly, *places]:
+            phone.mouse("mousePressed", place)
+            phone.mouse("mouseReleased", place)
+        phone.mouse("mousePressed", places[2])
+        phone.slow_down(1)
+        phone.settle()
+        phone.mouse("mouseReleased", places[2])
+        phone.settle()
+        expect(phone.lamps(), [[], [50, 50, 50]])
+
+    expect(recall_in_free_play(phone), REMEMBERED)
+
+
+def expect(lamps, wanted):
+    assert lamps == wanted, f"the lamps are {lamps}, and should be {wanted}"
+
+
+CHECKS = [
+    a_second_tap_on_the_list_keeps_the_setting,
+    remember_works_half_a_second_after_the_sea_appears,
+    no_press_reaches_a_control_that_has_yet_to_appear,
+]
 
 
 def main():
@@ -172,10 +217,12 @@ def main():
     threading.Thread(target=server.serve_forever, daemon=True).start()
     with tempfile.TemporaryDirectory(ignore_cleanup_errors=True) as profile:
         phone = Phone(chromium, profile)
-        deadline = threading.Timer(240, phone.process.kill)
+        deadline = threading.Timer(540, phone.process.kill)
         deadline.start()
         try:
-            check(phone, f"http://127.0.0.1:{server.server_port}/")
+            for check in CHECKS:
+                open_with_a_setting(phone, f"http://127.0.0.1:{server.server_port}/")
+                check(phone)
         finally:
             phone.send("Browser.close")
             phone.process.wait()
