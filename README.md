@@ -3,7 +3,7 @@
 A hatchetfish hides from the hunters below it by glowing as brightly as the water above. This is a cutaway of its sea, in which packets of red, green and blue light pass from cell to cell in twelve directions. The strip along the bottom shows what an upward-looking eye receives, and marks each dark or bright patch. A day and a night take four minutes.
 
     stet run     # serves it at http://127.0.0.1:8080, for a browser that has WebGPU
-    stet test    # runs the tests, some of which need Chromium
+    stet test    # runs the tests, some of which need Chromium. --scripts adds the one in test/
     stet prove   # proves the claims
 
 ## What you can do
@@ -33,6 +33,7 @@ The page opens in free play, and "Challenges" lists five more seas, each with it
 - **An attempt** has a fresh sea, with no silt and no instinct. Its meter rises by one at each tick that leaves the tally hidden, and a sighting empties it. You win at 450, and lose if it isn't full after 90 seconds. The sea then stops, and takes no more orders.
 - **What you may not do has no effect.** A ninth lamp is refused, and a stroke places lamps in the order that it passes the sockets. In Deep blue, a press on the belly takes hold of the fish. The fish only waits under a pointer that could place a lamp or drag it, so it swims on in Moonlight and Too dim.
 - **Free play waits,** and comes back as you left it, with its packets shown or not. Nothing in a challenge counts toward its score or Best. A running sea also waits while the list is open, and takes no orders. Opening the list or changing seas lets go of whatever you were holding.
+- **A press only counts if its control was on the screen.** One that begins while the list or the last sea is still showing does nothing, however long the next takes to appear. The controls work within a quarter of a second of that.
 - **A record** is a challenge's fastest win, in the sea's own time, rounded down to a tenth of a second. A tie isn't a new one. It's saved at the win, and two tabs keep the faster. A saved record counts as none if it can't be read, or isn't from 15 to 90 seconds, as every win is. If the browser refuses to save one, it lasts for the visit.
 
 ## Remember and Recall
@@ -95,6 +96,7 @@ These rules share some gaps:
 - That the page loads the best time as it opens, and saves each one that it shows.
 - That each challenge can be won, and is lost if it's left alone. Its opening hour and lamps, the order in which a stroke places lamps, and that a pointer can't stop the fish in Moonlight or Too dim.
 - That the sea waits while the list is open, that a pointer or a slider lets go when the sea changes, and that a challenge fits a phone.
+- That a press does nothing to a control that has yet to appear. test/slow_phone.py tries that on a real clock, in a Chromium that's slowed four times.
 - That the "Remember" and "Recall" buttons do those two things, by pointer or keyboard, when "Recall" is disabled, and that a reload forgets the setting. That dawn comes to Moonlight with 0:35 left.
 - That the page hands each win to its own challenge's records, which records it lists, and when it calls one new.
 - All motion, what a press takes hold of, which lamps a stroke passes, where the sliders' marks go, how instinct tunes the lamps, which fault the advice names, and where the strip's labels go.
@@ -111,6 +113,6 @@ It's all in site/src. The world runs on the CPU, in whole numbers where it count
 | The world | world, and then sea, sky, fish, lamps, hunter, silt, jellies and hand |
 | The challenges | challenge, limits, meter and attempt. visit holds free play, the attempt and the remembered setting |
 | The shaders | paint/picture, which lists the layers |
-| The page | app, game, panels, challenge_panels and guide. inbox holds the player's orders. report and ledger work out what they say. best_time and records keep times in the browser |
+| The page | app, game, panels, challenge_panels and guide. presses turns away those that were made blind, and inbox holds the player's orders. report and ledger work out what they say. best_time and records keep times in the browser |
 
 Of Stet's parts for pages, it uses the look, icons, extra/data_table and, for the list of challenges, widgets/dialog. It leaves extra/zoomable and extra/gestures, since a drag here moves things and never pans. It leaves toasts and tooltips too, since everything else that it has to say or offer stays in view. An attempt's outcome isn't a toast or a dialog, since it has to last as long as the stopped sea, and leave the panel's buttons in reach. It leaves shortcuts, which runs a command when a key goes down, since Space here has to be held and let go. It uses Storage directly in place of storage.slot, so that a claim can compare each write with what was there.

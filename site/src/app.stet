@@ -6,13 +6,18 @@ import ./challenge_panels { ChallengeList, Outcome }
 import ./game
 import ./guide { GuidePanel }
 import ./panels { LampPanel, StripLabels, SunButton }
+import ./presses
 import ./records
 
 // The page saves nothing but the best time and the records.
 claim never uses Storage.set except [best_time.keep, records.keep]
 
 view Page() {
-  <main class="dark" class.in-challenge={game.latest?.progress is not none}>
+  <main
+    class="dark"
+    class.in-challenge={game.latest?.progress is not none}
+    on.mount={presses.watch()}
+  >
     <div class="sea">
       <Picture/>
       if game.latest is some(report) {

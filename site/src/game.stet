@@ -11,6 +11,7 @@ import ./inbox { Inbox }
 import ./lamps { Tuning }
 import ./ledger
 import ./paint/picture
+import ./presses
 import ./records { Records }
 import ./report { Report }
 import ./visit { Choice, Request, Visit }
@@ -115,6 +116,9 @@ pub var has_set_record = false
 pub var is_list_open = false
 pub var seas_entered = 0
 
+// The list was open at the latest frame, so it's on the screen even if it has since been closed.
+var is_list_drawn = false
+
 // The loop acts on this at its next frame.
 var chosen: Choice? = none
 
@@ -127,9 +131,15 @@ pub fn open_list() {
   @is_list_open = true
 }
 
-pub fn close_list() { @is_list_open = false }
+pub fn close_list() {
+  if @is_list_drawn { presses.hold_off() }
+  @is_list_open = false
+}
 
-pub fn choose(choice: Choice) { (@chosen, @is_list_open) = (choice, false) }
+pub fn choose(choice: Choice) {
+  if @is_list_open { presses.hold_off() }
+  (@chosen, @is_list_open) = (choice, false)
+}
 
 // Free play comes back with its packets shown or not, as it was left.
 var free_play_shows_packets = false
@@ -139,6 +149,7 @@ fn change_sea(edit visit: Visit, choice: Choice) {
   if choice == :free_play { @shows_packets = @free_play_shows_packets }
   visit.change_sea(choice, @orders.take_all())
   drop_hand()
+  presses.hold_off()
   @seas_entered += 1
   @counted = ledger.lines(visit.world().sea)
 }
@@ -186,6 +197,10 @@ task play {
       unspent_ms = step_ms / 4.0
     }
 
+    // The first sea's controls appear in this frame.
+    if @has_gpu == true and @latest is none { presses.hold_off() }
+    @is_list_drawn = @is_list_open
+    presses.note_frame(now)
     while @orders.next_due() is some(request) { visit.carry_out(request) }
     while unspent_ms >= step_ms {
       if @has_gpu == true and not @is_list_open { visit.step() }
