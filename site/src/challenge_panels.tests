@@ -290,6 +290,34 @@ test "at 390 by 844, the sea, the meter and every control fit without scrolling"
   }
 }
 
+// Each part that an attempt needs lies wholly in the window, and none covers another.
+fn expect_whole_attempt(tab: BrowserTab, width: Int, height: Int) {
+  parts = tab.bounding_boxes(css("canvas, .lamps :is(.advice, button, input, progress, dt)"))
+    + [tab.bounding_box(css(".score > :last-child dd"))]
+  for k, part in parts {
+    expect 0.0 <= part.x and part.x + part.width <= F64(width)
+    expect 0.0 <= part.y and part.y + part.height <= F64(height)
+    expect not parts[..k].any(other => other.overlaps(part))
+  }
+
+  // The picture is neither cut off nor squeezed to a sliver.
+  expect parts[0] == tab.bounding_box(css(".sea")) and parts[0].height >= 240.0
+}
+
+test "on a phone that shows its browser's bars, each challenge fits, and at 390 by 844 it's as it was" {
+  set_time_limit(8m)
+  tab = open_page(width: 390, height: 664)
+  for challenge in Challenge.all {
+    start(tab, challenge.title)
+    for (width, height) in [(390, 664), (360, 640), (390, 844)] {
+      tab.resize(width, height)
+      expect_whole_attempt(tab, width, height)
+    }
+
+    expect tab.bounding_box(css("canvas")).height == 422.0
+  }
+}
+
 fn listed_records(tab: BrowserTab) -> List<Text> {
   tab.click("Challenges")
   records = texts_of(tab, ".record")
