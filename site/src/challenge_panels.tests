@@ -318,6 +318,33 @@ test "on a phone that shows its browser's bars, each challenge fits, and at 390 
   }
 }
 
+fn scroll_to_the_end(tab: BrowserTab) {
+  tab.scroll_by(css(".guide label"), 0.0, 2000.0)
+  expect tab.bounding_box(css("main")).y < 0.0
+}
+
+test "a challenge fits any upright window from 360 by 640, however the page had been scrolled" {
+  set_time_limit(15m)
+  tab = open_page(width: 360, height: 640)
+  tab.click("Count the packets")
+  for challenge in Challenge.all {
+    tab.resize(360, 640)
+    scroll_to_the_end(tab)
+    start(tab, challenge.title)
+    expect_whole_attempt(tab, 360, 640)
+
+    // The phone is turned upright from its side, where the meter has to be scrolled to.
+    tab.resize(640, 360)
+    scroll_to_the_end(tab)
+    for (width, height) in [
+      (360, 640), (375, 667), (412, 700), (448, 641), (639, 640), (999, 1000),
+    ] {
+      tab.resize(width, height)
+      expect_whole_attempt(tab, width, height)
+    }
+  }
+}
+
 fn listed_records(tab: BrowserTab) -> List<Text> {
   tab.click("Challenges")
   records = texts_of(tab, ".record")
