@@ -33,6 +33,7 @@ The page opens in free play, and "Challenges" lists five more seas, each with it
 - **An attempt** has a fresh sea, with no silt and no instinct. Its meter rises by one at each tick that leaves the tally hidden, and a sighting empties it. You win at 450, and lose if it isn't full after 90 seconds. The sea then stops, and takes no more orders.
 - **What you may not do has no effect.** A ninth lamp is refused, and a stroke places lamps in the order that it passes the sockets. In Deep blue, a press on the belly takes hold of the fish. The fish only waits under a pointer that could place a lamp or drag it, so it swims on in Moonlight and Too dim.
 - **Free play waits,** and comes back as you left it, with its packets shown or not. Nothing in a challenge counts toward its score or Best. A running sea also waits while the list is open, and takes no orders. Opening the list or changing seas lets go of whatever you were holding.
+- **It fits an upright window** of 360 by 640 or more, without scrolling. The picture gets shorter if the lamp panel needs the room, and the guide may be below them. The page goes back to its top as an attempt starts in an upright window, or the window is turned upright.
 - **A press only counts if its control was on the screen.** One that begins while the list or the last sea is still showing does nothing, however long the next takes to appear. The controls work within a quarter of a second of that.
 - **A record** is a challenge's fastest win, in the sea's own time, rounded down to a tenth of a second. A tie isn't a new one. It's saved at the win, and two tabs keep the faster. A saved record counts as none if it can't be read, or isn't from 15 to 90 seconds, as every win is. If the browser refuses to save one, it lasts for the visit.
 
@@ -95,7 +96,7 @@ These rules share some gaps:
 - When and where the sun's button shows, that the cloud arrives in time, and that taking hold of it stops it.
 - That the page loads the best time as it opens, and saves each one that it shows.
 - That each challenge can be won, and is lost if it's left alone. Its opening hour and lamps, the order in which a stroke places lamps, and that a pointer can't stop the fish in Moonlight or Too dim.
-- That the sea waits while the list is open, that a pointer or a slider lets go when the sea changes, and that a challenge fits a phone.
+- That the sea waits while the list is open, that a pointer or a slider lets go when the sea changes, and that a challenge fits an upright window.
 - That a press does nothing to a control that has yet to appear. test/slow_phone.py tries that on a real clock, in a Chromium that's slowed four times.
 - That the "Remember" and "Recall" buttons do those two things, by pointer or keyboard, when "Recall" is disabled, and that a reload forgets the setting. That dawn comes to Moonlight with 0:35 left.
 - That the page hands each win to its own challenge's records, which records it lists, and when it calls one new.

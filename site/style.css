@@ -4,6 +4,7 @@
 :root { --font-size: 14px; --font-heading: Georgia, "Times New Roman", serif; --alarm: #ffb545; }
 body { margin: 0; background: #020812; }
 main { min-height: 100dvh; background: #020812; color: #dcecf7; }
+.play { display: contents; }
 
 /* The picture. Of its 89 cells of height, the sky has 14 and the strip 11. */
 .sea { position: sticky; top: 0; z-index: 1; height: 60dvh; overflow: hidden; user-select: none; }
@@ -152,4 +153,10 @@ fieldset.controls, fieldset.sliders { min-width: 0; margin: 0; padding: 0; borde
   .in-challenge .score { padding: 0; border: 0; }
   .in-challenge .guide { display: flex; flex-wrap: wrap; align-items: center; justify-content: space-between; row-gap: 0; }
   .in-challenge .guide ul, .in-challenge .guide details[open] { flex-basis: 100%; }
+
+  /* In an upright window, the picture gives up whatever height the lamp panel needs, if that leaves enough. */
+  @media (orientation: portrait) and (min-height: 560px) {
+    .in-challenge .play { display: flex; flex-direction: column; max-height: 100dvh; }
+    .in-challenge .lamps { width: 100%; }
+  }
 }

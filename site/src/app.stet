@@ -18,23 +18,35 @@ view Page() {
     class.in-challenge={game.latest?.progress is not none}
     on.mount={presses.watch()}
   >
-    <div class="sea">
-      <Picture/>
-      if game.latest is some(report) {
-        if report.limits.may_move_clouds and not report.is_over() { <SunButton sun={report.sun}/> }
-        <StripLabels telltales={report.telltales}/>
-        if report.progress is some(progress) and progress.meter.ending() is some(ending) {
-          <Outcome challenge={progress.challenge} ending={ending} is_record={game.has_set_record}/>
-        }
-      }
+    <div class="play">
+      <Sea/>
+      if game.latest is some(report) { <LampPanel report={report}/> }
     </div>
-    if game.latest is some(report) {
-      <LampPanel report={report}/>
-      <GuidePanel limits={report.limits}/>
-    }
+    if game.latest is some(report) { <GuidePanel limits={report.limits}/> }
     if game.is_list_open { <ChallengeList/> }
     if game.has_gpu == false { <p class="alert" role="alert">"This page needs WebGPU."</p> }
   </main>
+}
+
+// An attempt fits an upright window, but the guide below it may have been scrolled to.
+task scroll_to_attempt {
+  run while game.is_upright and game.latest?.progress is not none
+  restart on game.seas_entered
+
+  Window.scroll("html", 0, 0)
+}
+
+view Sea() {
+  <div class="sea">
+    <Picture/>
+    if game.latest is some(report) {
+      if report.limits.may_move_clouds and not report.is_over() { <SunButton sun={report.sun}/> }
+      <StripLabels telltales={report.telltales}/>
+      if report.progress is some(progress) and progress.meter.ending() is some(ending) {
+        <Outcome challenge={progress.challenge} ending={ending} is_record={game.has_set_record}/>
+      }
+    }
+  </div>
 }
 
 // The ring stands in for the pointer, while the keyboard has the picture.

@@ -21,6 +21,7 @@ const step_ms = 1000.0 / F64(world.steps_per_second)
 
 var screen: HTMLCanvasElement? = none
 pub var has_gpu: Bool? = none
+pub var is_upright = false
 pub var shown = camera.frame(2, 88)
 pub var latest: Report? = none
 pub var counted: List<ledger.Line> = []
@@ -192,6 +193,7 @@ task play {
     // Steps are all the same length. A hidden tab gets no frames, so the gap is limited.
     unspent_ms = min(unspent_ms + now - last_frame, 4.25 * step_ms)
     last_frame = now
+    @is_upright = Window.matches_media("(orientation: portrait)")
     if @chosen.take() is some(choice) {
       change_sea(edit visit, choice)
       unspent_ms = step_ms / 4.0
