@@ -581,6 +581,42 @@ test "in a large window, the panels float clear of the sky, the strip and the fi
   expect label.x < 623.0 < label.x + label.width and 78.0 * 7.0 < label.y < 84.0 * 7.0
 }
 
+// ## Wide windows
+
+// From the top of the picture to its bottom, this column is the color of the page.
+fn is_plain_dark(tab: BrowserTab, x: F64) -> Bool {
+  height = tab.bounding_box(css("canvas")).height
+  for y in [0.5, 3.0, 5.5, 8.0, 12.0, 16.0, 30.0, 50.0, 70.0, 78.1, 81.0, 85.6, 88.5] {
+    color = tab.color_at(css("canvas"), x, y * height / 89.0)
+    if color != TestColor { r: 2, g: 8, b: 18, a: 255 } { return false }
+  }
+
+  true
+}
+
+fn pours_silt(tab: BrowserTab, x: F64, y: F64) -> Bool {
+  water = tab.color_at(css("canvas"), x, y)
+  tab.point_at(css("canvas"), x, y)
+  tab.pointer_down()
+  run_for(tab, 700ms)
+  tab.pointer_up()
+  tab.color_at(css("canvas"), x, y).r > water.r + 10
+}
+
+test "in a wide window, the picture is plain dark beyond the sea, and its water takes silt" {
+  set_time_limit(8m)
+  tab = open_sea()
+  tab.resize(844, 390)
+  run_for(tab, 0s)
+  expect is_plain_dark(tab, 100.0) and is_plain_dark(tab, 750.0)
+  expect pours_silt(tab, 250.0, 90.0) and pours_silt(tab, 600.0, 90.0)
+
+  tab.set_gpu_drawing(false)
+  tab.resize(1920, 800)
+  run_for(tab, 0s)
+  expect is_plain_dark(tab, 100.0) and pours_silt(tab, 300.0, 640.0)
+}
+
 test "the world carries on where it was, after the GPU has been lost" {
   set_time_limit(3m)
   tab = open_sea()
