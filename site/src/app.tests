@@ -617,6 +617,57 @@ test "in a wide window, the picture is plain dark beyond the sea, and its water 
   expect is_plain_dark(tab, 100.0) and pours_silt(tab, 300.0, 640.0)
 }
 
+// Nothing shows beyond either side, and the sky, the water and the strip reach to near each.
+fn expect_to_end_with_sea(tab: BrowserTab) {
+  picture = tab.bounding_box(css("canvas"))
+  cell = picture.height / 89.0
+  margin = (picture.width - 176.0 * cell) / 2.0
+  for from_side in [0.0, margin * 0.4, margin * 0.8, margin - 2.0] {
+    expect is_plain_dark(tab, from_side) and is_plain_dark(tab, picture.width - 1.0 - from_side)
+  }
+
+  for x in [margin + 4.0 * cell, picture.width - margin - 4.0 * cell] {
+    for y in [8.0, 20.0, 81.0] { expect tab.color_at(css("canvas"), x, y * cell).b > 60 }
+  }
+
+  caption = tab.bounding_box(css(".caption"))
+  expect margin < caption.x < margin + 30.0 and caption.y > 77.0 * cell
+}
+
+// At 87 seconds, a cloud has just left the sea on one side, and come back on the other.
+test "in any wide window, the picture ends where the sea does, whatever drifts past its sides" {
+  set_time_limit(40m)
+  tab = open_sea()
+  for time in [0s, 86s] {
+    run_for(tab, time)
+    for (width, height) in [(844, 390), (480, 390), (999, 300), (1300, 540)] {
+      tab.resize(width, height)
+      wait(70ms)
+      expect_to_end_with_sea(tab)
+    }
+
+    tab.resize(844, 390)
+  }
+}
+
+test "a press on the dark beside the sea takes hold of nothing, and one just inside it does" {
+  set_time_limit(5m)
+  tab = open_sea()
+  tab.resize(844, 390)
+  run_for(tab, 0s)
+
+  // There's a cloud here, which would be called out of sight.
+  cloud = tab.color_at(css("canvas"), 228.0, 18.0)
+  tab.point_at(css("canvas"), 100.0, 18.0)
+  tab.pointer_down()
+  run_for(tab, 700ms)
+  expect cloud.r > 190 and tab.color_at(css("canvas"), 228.0, 18.0).r > 190
+  expect tab.count(css("canvas.over-movable")) == 0
+
+  tab.pointer_up()
+  expect pours_silt(tab, 198.0, 90.0) and pours_silt(tab, 646.0, 90.0)
+}
+
 test "the world carries on where it was, after the GPU has been lost" {
   set_time_limit(3m)
   tab = open_sea()
