@@ -49,6 +49,8 @@ There's one setting, and a new one replaces it. It follows you from sea to sea, 
 ## Its rules
 A hunter knows only what reaches its eye. So any patch within 20 columns can give the fish away, even one that silt made over a fish whose lamps are perfect. Open water between two shadows can be a bright patch too, since they're its background when they're about 68 columns apart.
 
+The sea keeps its width, so in a wide window the picture fades out at its sides, into the page's plain dark. A press there does nothing, though a drag can go on across it. A press on one of the fish's fins counts as one on the water.
+
 The best time is kept in the browser, so a new visit opens with the one that the panel last showed, even if that run was still going. With two tabs open the longer time is kept, and the other tab shows it after a reload. A saved time that can't be read counts as 0:00, and if the browser refuses to save, play goes on without a word. Only that and the records are saved: each visit opens on the same morning, with the same three lamps.
 
 ### What's proved
@@ -101,7 +103,7 @@ These rules share some gaps:
 - That the "Remember" and "Recall" buttons do those two things, by pointer or keyboard, when "Recall" is disabled, and that a reload forgets the setting. That dawn comes to Moonlight with 0:35 left.
 - That the page hands each win to its own challenge's records, which records it lists, and when it calls one new.
 - All motion, what a press takes hold of, which lamps a stroke passes, where the sliders' marks go, how instinct tunes the lamps, which fault the advice names, and where the strip's labels go.
-- The picture and the words, including the score and the table as they're shown. site/src/app.tests opens the page with a GPU, and looks at the sky, the water, the animals, the lamps, the silt, the packets and the strip. That GPU is drawn in software, so the frame rate on a real one hasn't been measured.
+- The picture and the words, including the score and the table as they're shown. site/src/app.tests opens the page with a GPU, and looks at the sky, the water, the animals, the lamps, the silt, the packets, the strip and the dark beside the sea. That GPU is drawn in software, so the frame rate on a real one hasn't been measured.
 
 The sunbeams, the ripples, the halos, the marine snow and the distant school are only painted, and aren't packets. Hunters, jellyfish and fins cast no shadows.
 

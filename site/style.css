@@ -43,7 +43,7 @@ main > .alert { position: fixed; z-index: 2; inset: 1rem auto auto 1rem; }
   position: absolute; top: 55%; translate: 0 -50%; white-space: nowrap;
   font-size: 11px; font-weight: 600; letter-spacing: 0.1em; text-transform: uppercase;
 }
-.strip .caption { left: 1rem; color: #fff; }
+.strip .caption { margin-left: 1rem; color: #fff; }
 .strip .telltale {
   top: -0.9em; translate: -50% -50%; padding: 0 0.7em; border-radius: 1em; color: var(--alarm); background: #020812d0;
 }

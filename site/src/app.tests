@@ -611,7 +611,9 @@ test "in a wide window, the picture is plain dark beyond the sea, and its water 
   expect is_plain_dark(tab, 100.0) and is_plain_dark(tab, 750.0)
   expect pours_silt(tab, 250.0, 90.0) and pours_silt(tab, 600.0, 90.0)
 
+  // A hunter has to swim clear of this place first.
   tab.set_gpu_drawing(false)
+  wait(3s)
   tab.resize(1920, 800)
   run_for(tab, 0s)
   expect is_plain_dark(tab, 100.0) and pours_silt(tab, 300.0, 640.0)

@@ -16,6 +16,12 @@ pub fn frame(aspect: F32, focus_x: F32) -> Camera2d {
   Camera2d { top_left: vec2(left, -sky.height), size: vec2(width, height) }
 }
 
+// How many cells a wide window shows beyond each side of the sea.
+pub fn margin(part: Camera2d) -> F32 { max(-part.top_left.x, 0) }
+
+// How far a place is from the sea's nearer side. It's negative beyond that.
+pub fn from_side(x: F32) -> F32 { min(x, F32(columns) - x) }
+
 pub type Side = left | right
 
 // The side of the picture that a place is beyond, if it's beyond either.
@@ -26,6 +32,8 @@ pub fn side_beyond(part: Camera2d, x: F32) -> Side? {
 
 expect frame(1, 100).top_left == vec2(55.5, -14) and frame(1, 100).size == vec2(89, 89)
 expect frame(1, 170).top_left.x == 87 and frame(4, 170).top_left.x == -90
+expect margin(frame(1, 100)) == 0 and margin(frame(4, 170)) == 90
+expect [F32(-1), 2, 173, 180].map(from_side) == [-1, 2, 3, -4]
 
 expect [F32(55.4), 55.6, 144.4, 144.6].map(x => side_beyond(frame(1, 100), x))
   == [:left, none, none, :right]

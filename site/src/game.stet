@@ -76,16 +76,25 @@ fn is_shut_out(source: Source) -> Bool { @pressing is some(holder) and holder !=
 
 fn aim_in_world() -> Vec2 { @shown.top_left + @aim * @shown.size }
 
+// The dark beside the sea is no part of the picture, though a drag can go on across it.
+fn is_aim_beside_sea() -> Bool { camera.from_side(aim_in_world().x) < 0 }
+
+fn move_hand() {
+  order(if @pressing is none and is_aim_beside_sea() { :leave } else { :point(aim_in_world()) })
+}
+
 pub fn press(source: Source, place: Vec2) {
   if is_shut_out(source) { return }
-  (@pressing, @aim, @is_aiming) = (source, place, true)
+  (@aim, @is_aiming) = (place, true)
+  if is_aim_beside_sea() { return }
+  @pressing = source
   order(:press(aim_in_world()))
 }
 
 pub fn point(source: Source, place: Vec2) {
   if is_shut_out(source) { return }
   (@aim, @is_aiming) = (place, true)
-  order(:point(aim_in_world()))
+  move_hand()
 }
 
 pub fn release(source: Source, ending: Order) {
@@ -99,7 +108,7 @@ pub fn release(source: Source, ending: Order) {
 fn show(part: Camera2d) {
   if part == @shown { return }
   @shown = part
-  if @is_aiming { order(:point(aim_in_world())) }
+  if @is_aiming { move_hand() }
 }
 
 // ## Records

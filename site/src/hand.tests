@@ -7,6 +7,9 @@ test "the hand finds what's under it" {
   expect target_at(vec2(92, 23), fish) == :fish and target_at(vec2(92, 40), fish) == :water
   expect target_at(vec2(94, 33), fish) == :socket(8)
   expect target_at(vec2(82, 33), Fish { facing: -1 }) == :socket(8)
+
+  // These are on the tail fin, and the one on its back.
+  expect target_at(vec2(70, 23), fish) == :water and target_at(vec2(87, 17), fish) == :water
 }
 
 test "a tap places one lamp, and another takes it away" {

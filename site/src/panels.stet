@@ -138,7 +138,9 @@ pub view SunButton(sun: Sun) {
 
 pub view StripLabels(telltales: List<Telltale>) {
   <div class="strip">
-    <span class="caption">"Seen from below"</span>
+    <span class="caption" style.left="{camera.margin(game.shown) / game.shown.size.x * 100}%">
+      "Seen from below"
+    </span>
     for k, telltale in telltales key k {
       across = (telltale.x - game.shown.top_left.x) / game.shown.size.x
       <span class="telltale" style.left="{across * 100}%">"{telltale.patch.name} patch"</span>

@@ -1,7 +1,8 @@
 // Draws the world, from far to near.
 import browser
 import graphics { Fragment, Frame, RenderPass }
-import shading { Camera2d, Rgb, black, exp, random, sqrt, transparent }
+import shading { Camera2d, Rgb, black, exp, random, smoothstep, sqrt, srgb, transparent }
+import ../camera { from_side, margin }
 import ../sky { Sun }
 import ../world { World }
 import ./barreleye
@@ -15,6 +16,9 @@ import ./stage { Packets, Stage }
 import ./streaks
 import ./strip
 import ./water
+
+// This is the page's background in style.css.
+const page_dark = srgb(0x020812)
 
 pub fn draw(world: World, camera: Camera2d, shows_packets: Bool, canvas: HTMLCanvasElement) {
   var frame = Frame.new(canvas)
@@ -42,6 +46,9 @@ pub fn draw(world: World, camera: Camera2d, shows_packets: Bool, canvas: HTMLCan
   })
 
   readings = strip.readings(world.view)
+
+  // The picture fades out over the sea's last few cells, if the window shows what's beyond them.
+  soft_edge = shading.clamp(margin(camera), 0.001, 3)
   frame.render_to_screen(black, (edit pass) => {
     pass.camera = camera
     pass.fill(pixel => {
@@ -52,7 +59,7 @@ pub fn draw(world: World, camera: Camera2d, shows_packets: Bool, canvas: HTMLCan
         strip.color_at(at, readings, stage)
       }
 
-      develop(light, pixel)
+      page_dark.mix(develop(light, pixel), smoothstep(0, soft_edge, from_side(at.x)))
     })
   })
 }
