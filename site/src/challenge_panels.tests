@@ -642,3 +642,41 @@ test "once Deep blue has been on the screen for a second, a tap where its entry 
   recall_in_free_play(tab)
   expect comes_to(tab, all_twelve, "65 62 12")
 }
+
+// ## A window that changes size
+
+test "turning the phone under a still finger removes only its lamp, and a new stroke then works" {
+  set_time_limit(3m)
+  tab = open_page(width: 390, height: 844)
+  click_lamps(tab, [1, 2, 3, 4, 5, 6, 9, 11, 12])
+  tab.finger_down(css("canvas"), 222.0, 264.0)
+  wait(200ms)
+  tab.resize(844, 390)
+  wait(1s)
+  tab.finger_up()
+  expect comes_to(tab, [1, 2, 3, 4, 5, 6, 7, 9, 10, 11, 12], "58 72 22")
+
+  tab.finger_down(css("canvas"), 390.0, 101.0)
+  tab.finger_move(css("canvas"), 480.0, 115.0)
+  tab.finger_up()
+  expect comes_to(tab, [], "58 72 22")
+}
+
+test "turning the phone under a still finger leaves the fish within five columns" {
+  set_time_limit(3m)
+  tab = open_page(width: 390, height: 844)
+  start(tab, "Deep blue")
+  tab.finger_down(css("canvas"), 240.0, 185.0)
+  wait(200ms)
+  tab.resize(844, 390)
+  wait(2s)
+  tab.finger_up()
+
+  // It was at column 88, which is the window's middle, and reaches 15 columns to each side.
+  cell = 195.0 / 89.0
+  for columns in [-10.0, 10.0] {
+    tab.point_at(css("canvas"), 422.0 + columns * cell, 38.3 * cell)
+    wait(100ms)
+    expect tab.count(css("canvas.over-movable")) == 1
+  }
+}
