@@ -680,3 +680,70 @@ test "turning the phone under a still finger leaves the fish within five columns
     expect tab.count(css("canvas.over-movable")) == 1
   }
 }
+
+// The packets tell any two seas apart, since a cloud, the fish, a lamp and silt all change them.
+// The phone is turned and turned back, and the browser may say again where the finger is.
+fn sea_after_turning(x: F64, y: F64, is_lifted_first: Bool) -> List<Text> {
+  tab = open_page(width: 390, height: 844)
+  tab.press_in("Count the packets", "enter")
+  tab.finger_down(css("canvas"), x, y)
+  wait(200ms)
+  if is_lifted_first { tab.finger_up() }
+  for (width, height) in [(844, 390), (390, 760)] {
+    tab.resize(width, height)
+    if not is_lifted_first { tab.finger_move(css("canvas"), x, y + 0.5) }
+    wait(500ms)
+  }
+
+  sea = texts_of(tab, ".ledger td") + lit(tab).map(lamp => "{lamp}")
+  expect sea.size > 16
+  tab.close()
+  sea
+}
+
+test "whatever a still finger holds in the picture, a new size does no more than lifting it would" {
+  set_time_limit(10m)
+
+  // These are a cloud, the fish, a lamp, an empty socket and the water.
+  (x, y) = each((330.0, 42.0), (220.0, 215.0), (222.0, 264.0), (159.0, 230.0), (320.0, 130.0))
+  expect sea_after_turning(x, y, false) == sea_after_turning(x, y, true)
+}
+
+test "a press on the panel that's held while the window changes size changes no lamp and no setting" {
+  set_time_limit(10m)
+  is_by_mouse = each(false, true)
+  tab = open_page(width: 390, height: 844)
+  for name in ["Lamp 1", "Remember", "Lamp 2"] { tab.click(name) }
+  for name in ["Lamp 5", "Brightness", "Remember"] {
+    for (width, height) in [(430, 844), (390, 790), (844, 390)] {
+      tab.resize(390, 844)
+      tab.focus(name)
+
+      // On the slider, this is its thumb.
+      box = tab.bounding_box(name)
+      (x, y) = (8.0 + (box.width - 16.0) * 0.58, box.height / 2.0)
+      if is_by_mouse {
+        tab.point_at(name, x, y)
+        tab.pointer_down()
+      } else {
+        tab.finger_down(name, x, y)
+      }
+
+      tab.resize(width, height)
+      wait(50ms)
+      moved = tab.bounding_box(name)
+      if is_by_mouse {
+        tab.point_at(name, x + box.x - moved.x, y + box.y - moved.y)
+        tab.pointer_up()
+      } else {
+        tab.finger_move(name, x + box.x - moved.x, y + box.y - moved.y)
+        tab.finger_up()
+      }
+
+      expect comes_to(tab, [1, 2, 7, 8, 10], "58 72 22")
+    }
+  }
+
+  tab.click("Recall")
+  expect comes_to(tab, [1, 7, 8, 10], "58 72 22")
+}
