@@ -51,6 +51,8 @@ A hunter knows only what reaches its eye. So any patch within 20 columns can giv
 
 The sea keeps its width, so in a wide window the picture fades out at its sides, into the page's plain dark. A press there does nothing, though a drag can go on across it. A press on one of the fish's fins counts as one on the water.
 
+Changing the window's size lets go of whatever you were holding, in the picture or on the panel. So turning a phone never places or removes a lamp, or drags or pours anywhere new.
+
 The best time is kept in the browser, so a new visit opens with the one that the panel last showed, even if that run was still going. With two tabs open the longer time is kept, and the other tab shows it after a reload. A saved time that can't be read counts as 0:00, and if the browser refuses to save, play goes on without a word. Only that and the records are saved: each visit opens on the same morning, with the same three lamps.
 
 ### What's proved
@@ -98,7 +100,7 @@ These rules share some gaps:
 - When and where the sun's button shows, that the cloud arrives in time, and that taking hold of it stops it.
 - That the page loads the best time as it opens, and saves each one that it shows.
 - That each challenge can be won, and is lost if it's left alone. Its opening hour and lamps, the order in which a stroke places lamps, and that a pointer can't stop the fish in Moonlight or Too dim.
-- That the sea waits while the list is open, that a pointer or a slider lets go when the sea changes, and that a challenge fits an upright window.
+- That the sea waits while the list is open, that a pointer or a slider lets go when the sea or the window's size changes, and that a challenge fits an upright window.
 - That a press does nothing to a control that has yet to appear. test/slow_phone.py tries that on a real clock, in a Chromium that's slowed four times.
 - That the "Remember" and "Recall" buttons do those two things, by pointer or keyboard, when "Recall" is disabled, and that a reload forgets the setting. That dawn comes to Moonlight with 0:35 left.
 - That the page hands each win to its own challenge's records, which records it lists, and when it calls one new.

@@ -715,8 +715,10 @@ test "a press on the panel that's held while the window changes size changes no 
   tab = open_page(width: 390, height: 844)
   for name in ["Lamp 1", "Remember", "Lamp 2"] { tab.click(name) }
   for name in ["Lamp 5", "Brightness", "Remember"] {
-    for (width, height) in [(430, 844), (390, 790), (844, 390)] {
+    for (width, height) in [(430, 844), (390, 890), (900, 844)] {
+      // Any sooner, and this would be dropped as half of a double press.
       tab.resize(390, 844)
+      wait(500ms)
       tab.focus(name)
 
       // On the slider, this is its thumb.

@@ -22,6 +22,9 @@ const step_ms = 1000.0 / F64(world.steps_per_second)
 var screen: HTMLCanvasElement? = none
 pub var has_gpu: Bool? = none
 pub var is_upright = false
+
+// In the page's pixels, at the latest frame.
+var picture_size = (0, 0)
 pub var shown = camera.frame(2, 88)
 pub var latest: Report? = none
 pub var counted: List<ledger.Line> = []
@@ -92,6 +95,7 @@ pub fn press(source: Source, place: Vec2) {
 }
 
 pub fn point(source: Source, place: Vec2) {
+  let_go_if_resized()
   if is_shut_out(source) { return }
   (@aim, @is_aiming) = (place, true)
   move_hand()
@@ -102,6 +106,17 @@ pub fn release(source: Source, ending: Order) {
   @pressing = none
   if ending == :leave { @is_aiming = false }
   order(ending)
+}
+
+fn drop_hand() { (@pressing, @is_aiming) = (none, false) }
+
+fn size_of(canvas: HTMLCanvasElement) -> (Int, Int) { (canvas.client_width, canvas.client_height) }
+
+// In a picture of another size, a finger that has kept still is somewhere else in the sea.
+fn let_go_if_resized() {
+  if @pressing is none or @screen.map(size_of) == @picture_size { return }
+  drop_hand()
+  order(:leave)
 }
 
 // When the picture slides, a pointer that's at rest comes to be over something else.
@@ -131,8 +146,6 @@ var is_list_drawn = false
 
 // The loop acts on this at its next frame.
 var chosen: Choice? = none
-
-fn drop_hand() { (@pressing, @is_aiming) = (none, false) }
 
 pub fn open_list() {
   drop_hand()
@@ -203,6 +216,8 @@ task play {
     unspent_ms = min(unspent_ms + now - last_frame, 4.25 * step_ms)
     last_frame = now
     @is_upright = Window.matches_media("(orientation: portrait)")
+    let_go_if_resized()
+    @picture_size = size_of(canvas)
     if @chosen.take() is some(choice) {
       change_sea(edit visit, choice)
       unspent_ms = step_ms / 4.0

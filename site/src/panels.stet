@@ -6,6 +6,7 @@ import ./challenge_panels { ProgressLine, SeaButtons }
 import ./game
 import ./lamps { Lamps, Percent, Tuning, socket_count }
 import ./optics { Color }
+import ./presses
 import ./report { Report, Telltale, clock }
 import ./sky { Sun }
 
@@ -23,8 +24,13 @@ pub view LampPanel(report: Report) {
         {report.advice.text}
       }
     </p>
-    // The key gives each sea new controls, so one that's being held can't reach the next.
-    <fieldset class="controls" key={game.seas_entered} disabled={report.is_over()}>
+    // A new key lets go of a control that's being held, so it can't reach the next sea, or slide
+    // because the window has changed size.
+    <fieldset
+      class="controls"
+      key={game.seas_entered + presses.slides_turned_away}
+      disabled={report.is_over()}
+    >
       if report.limits.may_place {
         <Sockets belly={report.lamps} has_run_out={report.lamps_left() == 0}/>
       }

@@ -16,6 +16,7 @@ pub fn hold_off() { @screen = :behind }
 
 pub fn note_frame(began: F64) {
   catch_up()
+  notice_resize()
   if @screen != :behind { return }
   @screen = :drawing(began)
   catch_up_after_frame()
@@ -35,14 +36,28 @@ fn catch_up() {
   @screen = :up_to_date(Event("now").time_stamp + lag)
 }
 
-// When a pointer last went down, until that has ended in a click.
+var window_size = Window.size()
+
+// A new size moves the controls out from under any press.
+fn notice_resize() {
+  if Window.size() == @window_size { return }
+  @window_size = Window.size()
+  hold_off()
+}
+
+// When the pointer went down, unless a click or a key has come since.
 var pressed_at: F64? = none
 
-fn turn_away_if_unseen(event: Event, began: F64?) {
-  made_at = min(began else event.time_stamp, event.time_stamp)
+// The browser has moved a slider by the time that it can be turned away, so it has to be made anew.
+pub var slides_turned_away = 0
+
+fn turn_away_if_unseen(event: Event) {
+  notice_resize()
+  made_at = min(@pressed_at else event.time_stamp, event.time_stamp)
   if @screen is :up_to_date(since) and made_at >= since { return }
   event.prevent_default()
   event.stop_immediate_propagation()
+  if event.type == "input" { @slides_turned_away += 1 }
 }
 
 // These hear a press before any control does. The picture acts on a pointerdown, a slider on a
@@ -50,12 +65,15 @@ fn turn_away_if_unseen(event: Event, began: F64?) {
 pub fn watch() {
   window.on_pointerdown(event => {
     @pressed_at = event.time_stamp
-    turn_away_if_unseen(event, @pressed_at)
+    turn_away_if_unseen(event)
   }, capture: true)
 
-  window.on_mousedown(event => turn_away_if_unseen(event, @pressed_at), capture: true)
-  window.on_click(
-    event => turn_away_if_unseen(event, if event.detail > 0 { @pressed_at.take() } else { none }),
-    capture: true,
-  )
+  window.on_mousedown(event => turn_away_if_unseen(event), capture: true)
+  window.on_input(event => if @pressed_at is not none { turn_away_if_unseen(event) }, capture: true)
+  window.on_click(event => {
+    turn_away_if_unseen(event)
+    @pressed_at = none
+  }, capture: true)
+
+  window.on_keydown(_ => @pressed_at = none, capture: true)
 }
