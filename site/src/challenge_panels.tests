@@ -749,3 +749,45 @@ test "a press on the panel that's held while the window changes size changes no 
   tab.click("Recall")
   expect comes_to(tab, [1, 7, 8, 10], "58 72 22")
 }
+
+// ## The strip's labels
+
+// They lie from left to right within the picture, and none covers another or the caption.
+fn readable_labels(tab: BrowserTab) -> List<Text> {
+  (picture, caption) = (tab.bounding_box(css("canvas")), tab.bounding_box(css(".caption")))
+  var edge = max((picture.width - picture.height * 176.0 / 89.0) / 2.0, 0.0)
+  end = picture.width - edge
+  for label in tab.bounding_boxes(css(".telltale")) {
+    expect edge <= label.x and label.x + label.width <= end and not label.overlaps(caption)
+    edge = label.x + label.width
+  }
+
+  texts_of(tab, ".telltale")
+}
+
+test "a dark patch and a bright one that are side by side both have their whole labels" {
+  set_time_limit(3m)
+  tab = open_page(width: 390, height: 844)
+  start(tab, "Eight lamps")
+  click_lamps(tab, [7, 8, 9, 10, 11, 12])
+  tab.type("Brightness", "90")
+  wait(2s)
+  expect readable_labels(tab) == ["dark patch", "bright patch"]
+
+  tab.resize(844, 390)
+  expect readable_labels(tab) == ["dark patch", "bright patch"]
+}
+
+test "silt's shadow, the fish's and the water between them each have a whole label" {
+  set_time_limit(3m)
+  tab = open_page(width: 844, height: 390)
+  wait(1800ms)
+  tab.finger_down(css("canvas"), 250.0, 90.0)
+  wait(2s)
+  tab.finger_up()
+  expect readable_labels(tab) == ["dark patch", "bright patch", "dark patch"]
+
+  // In this window, the labels share a line with the caption.
+  tab.resize(1100, 540)
+  expect readable_labels(tab) == ["dark patch", "bright patch", "dark patch"]
+}
