@@ -38,15 +38,19 @@ main > .alert { position: fixed; z-index: 2; inset: 1rem auto auto 1rem; }
 .sun-button svg { flex: none; width: 16px; height: 16px; }
 .sun-button .face { width: 26px; height: 26px; fill: currentColor; filter: drop-shadow(0 0 5px); }
 
-.strip { position: absolute; inset: calc(100% * 78 / 89) 0 calc(100% * 5.4 / 89); pointer-events: none; }
+.strip {
+  position: absolute; inset: calc(100% * 78 / 89) 0 calc(100% * 5.4 / 89); display: flex; gap: 0.4rem; pointer-events: none;
+}
 .strip span {
   position: absolute; top: 55%; translate: 0 -50%; white-space: nowrap;
   font-size: 11px; font-weight: 600; letter-spacing: 0.1em; text-transform: uppercase;
 }
-.strip .caption { margin-left: 1rem; color: #fff; }
-.strip .telltale {
-  top: -0.9em; translate: -50% -50%; padding: 0 0.7em; border-radius: 1em; color: var(--alarm); background: #020812d0;
-}
+.strip .caption { position: relative; align-self: start; margin-left: 1rem; color: #fff; }
+.strip .labels { position: absolute; inset: 0; }
+.strip :is(.telltale, .ruler) { padding: 0 0.7em; }
+.strip .telltale { top: -0.9em; translate: -50% -50%; border-radius: 1em; color: var(--alarm); background: #020812d0; }
+.strip .ruler { visibility: hidden; }
+.strip .ruler::before { content: attr(data-words); }
 
 /* The panels lie below the picture in a small window, and float in the water in a large one. */
 .panel { display: grid; gap: 0.8rem; max-width: 28rem; margin: 0 auto; padding: 1rem; }
@@ -57,6 +61,7 @@ h1 { margin: 0; font-size: 1.2rem; font-style: italic; font-weight: 400; white-s
 @media (min-width: 1000px) and (min-height: 540px) {
   .sea { height: 100dvh; }
   html { scroll-padding-top: 0; }
+  .strip .labels { position: relative; flex: 1; } /* They're on the caption's line, so they start after it. */
   .strip .telltale { top: 55%; }
   .panel {
     position: fixed; z-index: 2; top: 18.5dvh; width: 270px; max-height: 67dvh; overflow: auto;

@@ -5,9 +5,10 @@ import ./best_time
 import ./challenge_panels { ChallengeList, Outcome }
 import ./game
 import ./guide { GuidePanel }
-import ./panels { LampPanel, StripLabels, SunButton }
+import ./panels { LampPanel, SunButton }
 import ./presses
 import ./records
+import ./strip_labels { StripLabels }
 
 // The page saves nothing but the best time and the records.
 claim never uses Storage.set except [best_time.keep, records.keep]

@@ -24,7 +24,7 @@ pub var has_gpu: Bool? = none
 pub var is_upright = false
 
 // In the page's pixels, at the latest frame.
-var picture_size = (0, 0)
+pub var picture_size = (0, 0)
 pub var shown = camera.frame(2, 88)
 pub var latest: Report? = none
 pub var counted: List<ledger.Line> = []

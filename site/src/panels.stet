@@ -7,7 +7,7 @@ import ./game
 import ./lamps { Lamps, Percent, Tuning, socket_count }
 import ./optics { Color }
 import ./presses
-import ./report { Report, Telltale, clock }
+import ./report { Report, clock }
 import ./sky { Sun }
 
 pub view LampPanel(report: Report) {
@@ -140,16 +140,4 @@ pub view SunButton(sun: Sun) {
       <Icon name={if side == :left { icons.chevron_left } else { icons.chevron_right }}/>
     </button>
   }
-}
-
-pub view StripLabels(telltales: List<Telltale>) {
-  <div class="strip">
-    <span class="caption" style.left="{camera.margin(game.shown) / game.shown.size.x * 100}%">
-      "Seen from below"
-    </span>
-    for k, telltale in telltales key k {
-      across = (telltale.x - game.shown.top_left.x) / game.shown.size.x
-      <span class="telltale" style.left="{across * 100}%">"{telltale.patch.name} patch"</span>
-    }
-  </div>
 }

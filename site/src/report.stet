@@ -25,7 +25,7 @@ pub table Advice | text: Str {
 }
 
 // A run of columns that stand out in the same way. `x` is its middle.
-pub data Telltale { patch: Patch, x: F32 }
+pub data Telltale { patch: Patch, x: F32, columns: Int }
 
 pub data Progress { challenge: Challenge, meter: Meter }
 
@@ -143,7 +143,7 @@ fn telltales(view: View) -> List<Telltale> {
   for x in 1..=lattice.columns {
     if x < lattice.columns and view.patch_at(x) == view.patch_at(start) { continue }
     if view.patch_at(start) is some(patch) and x - start >= 10 {
-      found.push(Telltale { patch, x: F32(start + x) / 2 })
+      found.push(Telltale { patch, x: F32(start + x) / 2, columns: x - start })
     }
 
     start = x

@@ -43,7 +43,10 @@ fn dark_bright_and_narrow(x: Int) -> Spectrum {
 
 test "each wide patch gets one label, at its middle" {
   view = View { light: List.filled_by(lattice.columns, x => dark_bright_and_narrow(x)) }
-  expect telltales(view) == [Telltale { patch: :dark, x: 30 }, Telltale { patch: :bright, x: 106 }]
+  expect telltales(view) == [
+    Telltale { patch: :dark, x: 30, columns: 20 },
+    Telltale { patch: :bright, x: 106, columns: 12 },
+  ]
 }
 
 test "a patch needs ten columns for a label" {
@@ -53,7 +56,7 @@ test "a patch needs ten columns for a label" {
     }),
   }
 
-  expect telltales(view) == [Telltale { patch: :dark, x: 125 }]
+  expect telltales(view) == [Telltale { patch: :dark, x: 125, columns: 10 }]
 }
 
 test "in eight minutes of instinct, the verdict changes under 100 times, with two sightings" {

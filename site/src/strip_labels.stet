@@ -1,0 +1,63 @@
+// The words on the strip. Their widths depend on the device's fonts, so they're measured.
+import browser
+import ./camera
+import ./game
+import ./labels { Wish }
+import ./lattice
+import ./report { Telltale }
+import ./sight { Patch }
+
+// In pixels, between one label and the next.
+const gap = 2
+
+var row_width: Size = 0
+var label_widths = Map<Patch, Size>()
+
+fn width_of(element: HTMLElement) -> Size {
+  element.get_bounding_client_rect().width.ceil().to_int() else panic("a width is a number")
+}
+
+fn measure_row(row: HTMLElement) { ResizeObserver(_ => @row_width = width_of(row)).observe(row) }
+
+fn measure_label(ruler: HTMLElement, patch: Patch) {
+  ResizeObserver(_ => @label_widths[patch] = width_of(ruler) + gap).observe(ruler)
+}
+
+fn words_for(patch: Patch) -> Text { "{patch.name} patch" }
+
+// A patch that's wholly out of the picture has no label.
+fn wish_of(telltale: Telltale) -> Wish? {
+  (left, reach) = (game.shown.top_left.x, F32(telltale.columns) / 2)
+  right = min(left + game.shown.size.x, F32(lattice.columns))
+  if telltale.x + reach <= left or telltale.x - reach >= right { return none }
+
+  // The row ends where the picture does, though it may start after the caption.
+  width = try @label_widths.get(telltale.patch)
+  from_end = (right - telltale.x) * F32(game.picture_size.1) / camera.height + F32(width) / 2
+  Wish {
+    patch: telltale.patch,
+    columns: telltale.columns,
+    left: @row_width - try from_end.round().to_int(),
+    width,
+  }
+}
+
+pub view StripLabels(telltales: List<Telltale>) {
+  <div class="strip" style.margin-inline="{camera.margin(game.shown) / game.shown.size.x * 100}%">
+    <span class="caption">"Seen from below"</span>
+    <div class="labels" on.mount={measure_row(element)}>
+      for k, label in labels.lay_out(telltales.filter_map(wish_of), @row_width) key k {
+        <span class="telltale" style.left="{F64(label.left) + F64(label.wish.width) / 2.0}px">
+          {words_for(label.wish.patch)}
+        </span>
+      }
+    </div>
+    for patch in Patch.all {
+      <span
+        class="ruler"
+        data-words={words_for(patch)}
+        on.mount={measure_label(element, patch)}
+      ></span>
+    }
+  </div>
+}
