@@ -51,6 +51,8 @@ A hunter knows only what reaches its eye. So any patch within 20 columns can giv
 
 The sea keeps its width, so in a wide window the picture fades out at its sides, into the page's plain dark. A press there does nothing, though a drag can go on across it. A press on one of the fish's fins counts as one on the water.
 
+A patch that's at least ten columns wide has a label, while any of it is in the picture. Labels keep the order of their patches, each as near to its own as there's room for, and those that crowd each other give way equally. If they can't all fit, whole labels are left out, beginning with the narrowest patch's.
+
 Changing the window's size lets go of whatever you were holding, in the picture or on the panel. So turning a phone never places or removes a lamp, or drags or pours anywhere new.
 
 The best time is kept in the browser, so a new visit opens with the one that the panel last showed, even if that run was still going. With two tabs open the longer time is kept, and the other tab shows it after a reload. A saved time that can't be read counts as 0:00, and if the browser refuses to save, play goes on without a word. Only that and the records are saved: each visit opens on the same morning, with the same three lamps.
@@ -70,6 +72,7 @@ The hunters:
 - **The score counts just those sightings,** one for each hunter. "Unseen for" starts again at a sighting and at no other time. "Best" is the longest that it has reached, or the saved time if that's longer. No order counts a sighting or undoes one. (world.stet, score.stet, report.stet)
 - **The verdict waits for a patch to last.** A tally runs from 0 to 30. At each tick it rises by one if there's a patch within 20 columns of the fish, and falls by one if not. The fish is "Showing" when it reaches 10, and "Hidden" when it's back at 0. It opens at 30. So ten ticks in a row with a patch always leave the fish showing, and each state lasts at least ten ticks. (tally.stet, world.stet)
 - **The panel is given the real score, lamps and verdict.** The verdict is "Spotted!" for two seconds after a sighting, and otherwise goes by the tally. The advice says that no patch gives the fish away just while the tally has it hidden, though the proof doesn't follow the advice all the way to the panel. (report.stet)
+- **No label on the strip overlaps another,** or leaves their row, going by the widths that were measured. If there's room for them all, none is left out and they keep their order. (labels.stet)
 
 Your orders:
 - **Instinct leaves your lamps alone.** They're yours once you've changed one, until you switch instinct on. If you've touched neither them nor the switch, they don't change until the second sighting, when instinct takes over. (world.stet)
@@ -104,7 +107,8 @@ These rules share some gaps:
 - That a press does nothing to a control that has yet to appear. test/slow_phone.py tries that on a real clock, in a Chromium that's slowed four times.
 - That the "Remember" and "Recall" buttons do those two things, by pointer or keyboard, when "Recall" is disabled, and that a reload forgets the setting. That dawn comes to Moonlight with 0:35 left.
 - That the page hands each win to its own challenge's records, which records it lists, and when it calls one new.
-- All motion, what a press takes hold of, which lamps a stroke passes, where the sliders' marks go, how instinct tunes the lamps, which fault the advice names, and where the strip's labels go.
+- All motion, what a press takes hold of, which lamps a stroke passes, where the sliders' marks go, how instinct tunes the lamps, and which fault the advice names.
+- Measuring the strip's labels, how near each is to its patch, which are left out when they don't all fit, and that they keep clear of the caption.
 - The picture and the words, including the score and the table as they're shown. site/src/app.tests opens the page with a GPU, and looks at the sky, the water, the animals, the lamps, the silt, the packets, the strip and the dark beside the sea. That GPU is drawn in software, so the frame rate on a real one hasn't been measured.
 
 The sunbeams, the ripples, the halos, the marine snow and the distant school are only painted, and aren't packets. Hunters, jellyfish and fins cast no shadows.
@@ -118,6 +122,6 @@ It's all in site/src. The world runs on the CPU, in whole numbers where it count
 | The world | world, and then sea, sky, fish, lamps, hunter, silt, jellies and hand |
 | The challenges | challenge, limits, meter and attempt. visit holds free play, the attempt and the remembered setting |
 | The shaders | paint/picture, which lists the layers |
-| The page | app, game, panels, challenge_panels and guide. presses turns away those that were made blind, and inbox holds the player's orders. report and ledger work out what they say. best_time and records keep times in the browser |
+| The page | app, game, panels, challenge_panels, strip_labels and guide. presses turns away those that were made blind, and inbox holds the player's orders. report and ledger work out what they say, and labels where the strip's go. best_time and records keep times in the browser |
 
 Of Stet's parts for pages, it uses the look, icons, extra/data_table and, for the list of challenges, widgets/dialog. It leaves extra/zoomable and extra/gestures, since a drag here moves things and never pans. It leaves toasts and tooltips too, since everything else that it has to say or offer stays in view. An attempt's outcome isn't a toast or a dialog, since it has to last as long as the stopped sea, and leave the panel's buttons in reach. It leaves shortcuts, which runs a command when a key goes down, since Space here has to be held and let go. It uses Storage directly in place of storage.slot, so that a claim can compare each write with what was there.

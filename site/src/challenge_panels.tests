@@ -791,3 +791,23 @@ test "silt's shadow, the fish's and the water between them each have a whole lab
   tab.resize(1100, 540)
   expect readable_labels(tab) == ["dark patch", "bright patch", "dark patch"]
 }
+
+test "a patch has a whole label while any of it is in the picture, and none once it's out" {
+  set_time_limit(3m)
+  tab = open_page(width: 844, height: 390)
+  wait(1800ms)
+  tab.finger_down(css("canvas"), 250.0, 90.0)
+  wait(2s)
+  tab.finger_up()
+
+  // The silt's shadow is near column 23, and the bright patch is from about 48 to 65.
+  tab.resize(390, 844)
+  expect readable_labels(tab) == ["bright patch", "dark patch"]
+
+  tab.resize(220, 844)
+  expect readable_labels(tab) == ["dark patch"]
+
+  // Both are in this picture, but there's only room for the wider one's label.
+  tab.resize(200, 390)
+  expect readable_labels(tab) == ["dark patch"]
+}

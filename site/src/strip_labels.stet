@@ -52,10 +52,11 @@ pub view StripLabels(telltales: List<Telltale>) {
         </span>
       }
     </div>
+    // These are unseen, and spell out the capitals, since a test's tab lays text out without them.
     for patch in Patch.all {
       <span
         class="ruler"
-        data-words={words_for(patch)}
+        data-words={words_for(patch).upper_ascii()}
         on.mount={measure_label(element, patch)}
       ></span>
     }
