@@ -34,7 +34,7 @@ The page opens in free play, and "Challenges" lists five more seas, each with it
 - **What you may not do has no effect.** A ninth lamp is refused, and a stroke places lamps in the order that it passes the sockets. In Deep blue, a press on the belly takes hold of the fish. The fish only waits under a pointer that could place a lamp or drag it, so it swims on in Moonlight and Too dim.
 - **Free play waits,** and comes back as you left it, with its packets shown or not. Nothing in a challenge counts toward its score or Best. A running sea also waits while the list is open, and takes no orders. Opening the list or changing seas lets go of whatever you were holding.
 - **It fits an upright window** of 360 by 640 or more, without scrolling. The picture gets shorter if the lamp panel needs the room, and the guide may be below them. The page goes back to its top as an attempt starts in an upright window, or the window is turned upright.
-- **A press only counts if its control was on the screen.** One that begins while the list or the last sea is still showing does nothing, however long the next takes to appear. The controls work within a quarter of a second of that.
+- **A press only counts if its control was on the screen.** Once you've left the list or chosen a sea, a press on what's still showing does nothing, however long the next sea takes to appear. That sea's controls work within half a second of its appearing.
 - **A record** is a challenge's fastest win, in the sea's own time, rounded down to a tenth of a second. A tie isn't a new one. It's saved at the win, and two tabs keep the faster. A saved record counts as none if it can't be read, or isn't from 15 to 90 seconds, as every win is. If the browser refuses to save one, it lasts for the visit.
 
 ## Remember and Recall

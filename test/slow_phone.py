@@ -127,6 +127,7 @@ def open_with_a_setting(phone, address):
     phone.slow_down(1)
     phone.call("Page.navigate", url=address)
     phone.wait_for('!!document.querySelector(".sockets")')
+    phone.settle()
 
     # Lamp 2 isn't remembered, so it shows whether Recall has done anything.
     for name in ["Lamp 1", "Remember", "Lamp 2", "Challenges"]:
