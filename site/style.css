@@ -159,8 +159,8 @@ fieldset.controls, fieldset.sliders { min-width: 0; margin: 0; padding: 0; borde
   .in-challenge .guide { display: flex; flex-wrap: wrap; align-items: center; justify-content: space-between; row-gap: 0; }
   .in-challenge .guide ul, .in-challenge .guide details[open] { flex-basis: 100%; }
 
-  /* In an upright window, the picture gives up whatever height the lamp panel needs, if that leaves enough. */
-  @media (orientation: portrait) and (min-height: 560px) {
+  /* In an upright window that's no smaller than a phone's, the picture gives up whatever height the lamp panel needs. */
+  @media (orientation: portrait) and (min-width: 320px) and (min-height: 560px) {
     .in-challenge .play { display: flex; flex-direction: column; max-height: 100dvh; }
     .in-challenge .lamps { width: 100%; }
   }
