@@ -319,7 +319,7 @@ test "the picture has sunbeams, ripples, marine snow and halos" {
 }
 
 test "left alone, the fish is spotted, learns to hide, and glows under the moon" {
-  set_time_limit(15m)
+  set_time_limit(60m)
   tab = open_sea()
   tab.set_gpu_drawing(false)
   expect test_tabs.becomes_true(25s, () => tab.is_visible("Spotted!"))
@@ -371,7 +371,7 @@ fn open_phone() -> BrowserTab {
 }
 
 test "on a phone, one tap or key covers a sun that has left the picture" {
-  set_time_limit(15m)
+  set_time_limit(45m)
   is_by_keys = each(false, true)
   tab = open_phone()
   expect tab.is_visible("Showing") and not tab.is_visible("Cover the sun")

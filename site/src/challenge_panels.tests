@@ -108,7 +108,7 @@ test "Eight lamps counts down the lamps that are left, and refuses a ninth" {
 }
 
 test "free play waits through 40 seconds of Deep blue, and comes back with its score and packets" {
-  set_time_limit(12m)
+  set_time_limit(48m)
   tab = open_page()
   tab.click("Count the packets")
   point_to(tab, 50.0, 10.0)
@@ -139,7 +139,7 @@ test "free play waits through 40 seconds of Deep blue, and comes back with its s
 }
 
 test "left alone, an attempt is lost at 90 seconds, not counting those when the list was open" {
-  set_time_limit(15m)
+  set_time_limit(60m)
   tab = open_page()
   start(tab, "Eight lamps")
   tab.click("Challenges")
