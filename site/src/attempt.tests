@@ -1,5 +1,6 @@
 import shading { Vec2, vec2 }
 import ./lamps { Percent, Tuning }
+import ./sea_helpers { all_twelve, spread_out }
 
 // The player acts once, five seconds in.
 fn play(challenge: Challenge, act: fn(World) -> List<Order>) -> Attempt {
@@ -22,9 +23,6 @@ fn tune(brightness: Percent, green: Percent, red: Percent) -> List<Order> {
 fn place(numbers: [Int]) -> List<Order> { numbers.map(lamp => Order.place_lamp(lamp - 1, true)) }
 
 fn drag_fish(world: World, to: Vec2) -> List<Order> { [:press(world.fish.at), :point(to)] }
-
-const all_twelve = [1, 2, 3, 4, 5, 6, 7, 8, 9, 10, 11, 12]
-const spread_out = [1, 3, 4, 6, 7, 9, 10, 12]
 
 test "each challenge opens in a lit sea, at its own hour and with its own lamps" {
   usual = World.new()

@@ -1,4 +1,5 @@
 import test_tabs { BrowserTab, becomes_true, css, open_blank_tab, wait }
+import ./sea_helpers { all_twelve, spread_out }
 
 with test_tabs
 
@@ -434,8 +435,6 @@ test "while the GPU is away, an attempt waits, and has its own packet counts" {
 
 // ## Remember and Recall
 
-const all_twelve = [1, 2, 3, 4, 5, 6, 7, 8, 9, 10, 11, 12]
-
 fn click_lamps(tab: BrowserTab, numbers: [Int]) {
   for lamp in numbers { tab.click("Lamp {lamp}") }
 }
@@ -509,7 +508,6 @@ test "a setting from free play wins First light, and that's a record" {
 
 test "the lamps that won Eight lamps can be remembered afterward, for another try and for free play" {
   set_time_limit(10m)
-  spread_out: List<Int> = [1, 3, 4, 6, 7, 9, 10, 12]
   tab = open_page()
   start(tab, "Eight lamps")
   wait(4900ms)

@@ -1,13 +1,6 @@
-import ./optics { Spectrum }
+import ./sea_helpers { blue_view, shadow_at }
 
-// Even light, with a shadow over the columns from 60 to 90.
-fn shadowed() -> View {
-  View {
-    light: List.filled_by(lattice.columns, x => Spectrum {
-      blue: if 60 <= x < 90 { 0 } else { 50_000 },
-    }),
-  }
-}
+const shadowed = shadow_at(60, 30)
 
 // Lets it hunt, at 30 ticks a second, until it finds something.
 fn hunt(edit hunter: Hunter, view: View, fish_at: Vec2, seconds: Size) -> Finding {
@@ -22,7 +15,7 @@ fn hunt(edit hunter: Hunter, view: View, fish_at: Vec2, seconds: Size) -> Findin
 
 test "in even light it patrols to and fro under the fish, and never sees it" {
   var hunter = Hunter.new(30, 5)
-  even = View { light: List.filled(lattice.columns, Spectrum { blue: 50_000 }) }
+  even = blue_view(_ => 50_000)
   for _ in 0..200 {
     expect hunt(edit hunter, even, vec2(75, 24), 1) == :nothing
     expect 18 < hunter.at.x < 158 and hunter.at.y == 56
@@ -31,7 +24,7 @@ test "in even light it patrols to and fro under the fish, and never sees it" {
 
 test "it swims into the shadow, lunges at the fish and sinks back" {
   var hunter = Hunter.new(50, 5)
-  expect hunt(edit hunter, shadowed(), vec2(75, 24), 10) == :spotted
+  expect hunt(edit hunter, shadowed, vec2(75, 24), 10) == :spotted
   expect 60 < hunter.at.x < 75
 
   for _ in 0..120 {
@@ -39,7 +32,7 @@ test "it swims into the shadow, lunges at the fish and sinks back" {
   }
 
   expect (hunter.at - vec2(75, 24)).length() < 5 and hunter.act == :sinking
-  expect hunter.look(shadowed(), vec2(75, 24)) == :nothing
+  expect hunter.look(shadowed, vec2(75, 24)) == :nothing
 
   for _ in 0..600 { hunter.step(1.0 / 60.0) }
   expect hunter.act == :patrolling and hunter.at.y == 56
@@ -47,15 +40,15 @@ test "it swims into the shadow, lunges at the fish and sinks back" {
 
 test "it lunges at a shadow that isn't the fish's too" {
   var hunter = Hunter.new(100, -5)
-  expect hunt(edit hunter, shadowed(), vec2(130, 24), 10) == :fooled
+  expect hunt(edit hunter, shadowed, vec2(130, 24), 10) == :fooled
   expect hunter.act is :lunging(_)
 }
 
 // What a hunter that keeps still in the shadow, in column 75, finds at its sixtieth look.
 fn finding_for(fish_x: F32) -> Finding {
   var hunter = Hunter.new(75.5, 5)
-  for _ in 0..59 { expect hunter.look(shadowed(), vec2(fish_x, 24)) == :nothing }
-  hunter.look(shadowed(), vec2(fish_x, 24))
+  for _ in 0..59 { expect hunter.look(shadowed, vec2(fish_x, 24)) == :nothing }
+  hunter.look(shadowed, vec2(fish_x, 24))
 }
 
 test "its range is 20 columns to each side, and not one more" {
@@ -66,26 +59,17 @@ test "its range is 20 columns to each side, and not one more" {
 test "it lunges at the fish that it spots, and up at a patch that fools it" {
   for (fish_x, target) in [(F32(60), vec2(60, 27)), (F32(130), vec2(84, 34))] {
     var hunter = Hunter.new(75, 5)
-    for _ in 0..60 { _ = hunter.look(shadowed(), vec2(fish_x, 24)) }
+    for _ in 0..60 { _ = hunter.look(shadowed, vec2(fish_x, 24)) }
     expect hunter.act == :lunging(target)
   }
 }
 
 test "it slows down to stare at a patch" {
   var calm = Hunter.new(70, 5), wary = Hunter.new(70, 5)
-  for _ in 0..59 { _ = wary.look(shadowed(), vec2(75, 24)) }
+  for _ in 0..59 { _ = wary.look(shadowed, vec2(75, 24)) }
   calm.step(1)
   wary.step(1)
   expect calm.at.x == 75 and 71.5 < wary.at.x < 71.6
-}
-
-// Even light, with one shadow that's up to 31 columns wide.
-fn shadow_at(from: Int, width: Int) -> View {
-  View {
-    light: List.filled_by(lattice.columns, x => Spectrum {
-      blue: if from <= x < from + width { 0 } else { 50_000 },
-    }),
-  }
 }
 
 test "whatever it sees, it stays in the sea, and is soon back on patrol" (

@@ -1,5 +1,6 @@
 import shading { Vec2, vec2 }
-import ./lamps { Lamps, Setting, Socket, Tuning }
+import ./lamps { Lamps, Tuning }
+import ./sea_helpers { all_twelve, players_lamps }
 import ./world { Order, World }
 
 const tuning = Tuning { brightness: 73, green: 74, red: 24 }
@@ -11,9 +12,7 @@ fn sea_with(limits: Limits, is_lit: Bool) -> World {
 // Lamps are numbered from the tail, from 1 to 12.
 fn place_of(world: World, lamp: Int) -> Vec2 { world.fish.from_body(lamps.socket_place(lamp - 1)) }
 
-fn lit(world: World) -> List<Int> {
-  List.filled_by(12, socket => socket + 1).filter(lamp => world.lamps.is_placed[lamp - 1])
-}
+fn lit(world: World) -> List<Int> { all_twelve.filter(lamp => world.lamps.is_placed[lamp - 1]) }
 
 fn stroke(edit world: World, from: Int, to: Int) {
   world.obey(:press(place_of(world, from)))
@@ -65,20 +64,16 @@ test "a stroke that begins with a refused lamp removes none" {
   expect lit(world) == [5, 6, 7, 8, 9, 10, 11, 12]
 }
 
-fn setting_of(numbers: [Int]) -> Setting {
-  var is_placed = [false; 12]
-  for lamp in numbers { is_placed[lamp - 1] = true }
-  Setting { is_placed, tuning: Tuning { brightness: 30, green: 57, red: 14 } }
-}
+fn set_lamps(numbers: [Int]) -> Order { :set_lamps(players_lamps(numbers, 30, 57, 14).setting()) }
 
 test "any setting replaces any lamps, and where there are only eight, it gets those nearest the tail" {
   (limits, most) = each((Limits.free, 12), (Limits.lamps, 12), (Limits.eight_lamps, 8))
   var world = sea_with(limits, false)
   for bits in 0..4096 {
-    numbers = List.filled_by(12, socket => socket + 1).filter(lamp => (bits >> (lamp - 1)) & 1 == 1)
-    world.obey(:set_lamps(setting_of([5, 6, 7, 8, 9, 10, 11, 12])))
+    numbers = all_twelve.filter(lamp => (bits >> (lamp - 1)) & 1 == 1)
+    world.obey(set_lamps([5, 6, 7, 8, 9, 10, 11, 12]))
     world.obey(:tune(tuning))
-    world.obey(:set_lamps(setting_of(numbers)))
+    world.obey(set_lamps(numbers))
     expect lit(world) == numbers[..min(numbers.size, most)]
     expect world.lamps.tuning == Tuning { brightness: 30, green: 57, red: 14 }
   }
@@ -86,7 +81,7 @@ test "any setting replaces any lamps, and where there are only eight, it gets th
 
 test "where lamps may only be tuned, a setting moves the sliders and leaves all twelve" {
   var world = sea_with(:tuning, true)
-  world.obey(:set_lamps(setting_of([7, 8, 10])))
+  world.obey(set_lamps([7, 8, 10]))
   expect lit(world).size == 12
   expect world.lamps.tuning == Tuning { brightness: 30, green: 57, red: 14 }
 }
@@ -98,7 +93,7 @@ fn orders_for(deed: Deed, world: World) -> List<Order> {
     :place => [:place_lamp(3, not world.lamps.is_placed[3])]
     :stroke => [:press(place_of(world, 4)), :point(place_of(world, 10))]
     :tune => [:tune(Tuning { brightness: 1, green: 2, red: 3 })]
-    :set_lamps => [:set_lamps(setting_of([2, 3]))]
+    :set_lamps => [set_lamps([2, 3])]
     :trust => [:trust_instinct(true)]
     :pour => [:press(vec2(40, 20))]
     :drag_cloud => [:press(vec2(112, -6.5)), :point(vec2(70, -8))]

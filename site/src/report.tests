@@ -1,5 +1,5 @@
 import shading { random, vec2 }
-import ./optics { Spectrum }
+import ./sea_helpers { blue_view }
 import ./tally { has_patch_under }
 
 expect clock(7) == "0:07" and clock(754) == "12:34"
@@ -33,16 +33,13 @@ test "the advice allows a twentieth in the brightness, and five points in each c
   }
 }
 
-fn dark_bright_and_narrow(x: Int) -> Spectrum {
-  match x {
-    20..=39 | 150..=153 => Spectrum { blue: 0 }
-    100..=111 => Spectrum { blue: 90_000 }
-    else => Spectrum { blue: 50_000 }
-  }
-}
-
 test "each wide patch gets one label, at its middle" {
-  view = View { light: List.filled_by(lattice.columns, x => dark_bright_and_narrow(x)) }
+  view = blue_view(x => match x {
+    20..=39 | 150..=153 => 0
+    100..=111 => 90_000
+    else => 50_000
+  })
+
   expect telltales(view) == [
     Telltale { patch: :dark, x: 30, columns: 20 },
     Telltale { patch: :bright, x: 106, columns: 12 },
@@ -50,12 +47,7 @@ test "each wide patch gets one label, at its middle" {
 }
 
 test "a patch needs ten columns for a label" {
-  view = View {
-    light: List.filled_by(lattice.columns, x => Spectrum {
-      blue: if x is 40..=48 | 120..=129 { 0 } else { 50_000 },
-    }),
-  }
-
+  view = blue_view(x => if x is 40..=48 | 120..=129 { 0 } else { 50_000 })
   expect telltales(view) == [Telltale { patch: :dark, x: 125, columns: 10 }]
 }
 

@@ -1,4 +1,4 @@
-import ./optics { Spectrum }
+import ./sea_helpers { shadow_at }
 
 const clear = Tally { count: 0, is_showing: false }
 
@@ -32,21 +32,13 @@ test "the tally opens showing, and takes 30 clear ticks to hide the fish" {
   expect Tally.new().is_showing and changes(Tally.new(), ".".repeat(50)) == [30]
 }
 
-fn dark_between(first: Int, last: Int) -> View {
-  View {
-    light: List.filled_by(lattice.columns, x => Spectrum {
-      blue: if first <= x <= last { 0 } else { 50_000 },
-    }),
-  }
-}
-
 test "a patch counts just when it's within a hunter's range of the fish" {
-  view = dark_between(20, 39)
+  view = shadow_at(20, 20)
   expect has_patch_under(view, 59.5) and not has_patch_under(view, 60.5)
 }
 
 test "a patch that's 21 columns away doesn't count, even at the very end of the fish's column" {
-  view = dark_between(80, 80)
+  view = shadow_at(80, 1)
 
   // In an F32, 59.999996 + 20 rounds up to 80.
   expect not has_patch_under(view, 59.999996) and has_patch_under(view, 60)

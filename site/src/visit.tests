@@ -1,6 +1,7 @@
 import shading { vec2 }
 import ./hand { Hand }
-import ./lamps { Lamps, Percent, Tuning }
+import ./lamps { Lamps, Tuning }
+import ./sea_helpers { all_twelve, players_lamps }
 
 fn run_for(edit visit: Visit, seconds: Size) {
   for _ in 0..seconds * 60 { visit.step() }
@@ -55,13 +56,6 @@ test "a change of sea lets go, and the orders that were waiting stay with the se
 
 // ## Remember and Recall
 
-// Lamps are numbered from the tail, from 1 to 12.
-fn players_lamps(numbers: [Int], brightness: Percent, green: Percent, red: Percent) -> Lamps {
-  var is_placed = [false; 12]
-  for lamp in numbers { is_placed[lamp - 1] = true }
-  Lamps { is_placed, tuning: Tuning { brightness, green, red }, keeper: :player }
-}
-
 fn set_by_hand(edit visit: Visit, lamps: Lamps) {
   for socket in 0..12 { visit.obey(:place_lamp(socket, false)) }
   for socket, is_placed in lamps.is_placed { visit.obey(:place_lamp(socket, is_placed)) }
@@ -71,8 +65,6 @@ fn set_by_hand(edit visit: Visit, lamps: Lamps) {
 fn play_to_end(edit visit: Visit) {
   while visit.attempt is some(attempt) and attempt.meter.ending() is none { visit.step() }
 }
-
-const all_twelve = [1, 2, 3, 4, 5, 6, 7, 8, 9, 10, 11, 12]
 
 test "with no setting, Recall does nothing, and doesn't count as touching the lamps" {
   var visit = Visit.new()
