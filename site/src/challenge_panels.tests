@@ -1,57 +1,18 @@
-import test_tabs { BrowserTab, becomes_true, css, open_blank_tab, wait }
+import test_tabs { BrowserTab, becomes_true, css, wait }
+import ./page_helpers {
+  Device, click_lamps, comes_to, figure, large_window, lit, open_list_and_count, open_page, phone,
+  phone_on_its_side, point_to, press_keys, score_of, set_sliders, start, texts_of, tuning_of,
+  visit_again, wait_for_outcome,
+}
 import ./sea_helpers { all_twelve, spread_out }
 
 with test_tabs
 
-// The picture in this window shows the whole sea, with seven pixels to a cell.
-fn open_page(width: Int = 1232, height: Int = 623) -> BrowserTab {
-  tab = open_blank_tab()
-  tab.add_gpu()
-  tab.add_touch_screen()
-  tab.resize(width, height)
-  tab.set_frame_rate(20)
-  tab.set_gpu_drawing(false)
-  tab.visit("/")
-  wait(200ms)
-  tab
-}
-
-fn point_to(tab: BrowserTab, x: F64, y: F64) {
-  tab.point_at(css("canvas"), x * 7.0, (y + 14.0) * 7.0)
-}
-
-fn start(tab: BrowserTab, title: Str) {
-  tab.click("Challenges")
-  tab.click(title)
-  wait(100ms)
-}
-
-fn texts_of(tab: BrowserTab, selector: Str) -> List<Text> { tab.texts(css(selector)) }
-
-fn lit(tab: BrowserTab) -> List<Int> {
-  List
-    .filled_by(12, socket => socket + 1)
-    .filter(lamp => tab.attribute("Lamp {lamp}", "aria-pressed") == "true")
-}
-
-fn tuning_of(tab: BrowserTab) -> Text {
-  ["Brightness", "Green", "Red"].map(name => tab.value(name)).join(" ")
-}
-
 fn level_of(tab: BrowserTab) -> Text? { tab.attribute(css("progress"), "value") }
-
-// The sea waits while the list is open, so the ledger has time to catch up.
-fn open_list_and_count(tab: BrowserTab) -> List<Text> {
-  tab.click("Challenges")
-  wait(600ms)
-  counts = texts_of(tab, ".ledger td")
-  expect counts.size == 16
-  counts
-}
 
 test "each challenge shows its name, its aim and its lamps, and offers only what may be done" {
   set_time_limit(5m)
-  tab = open_page()
+  tab = open_page(large_window)
   expect not tab.is_visible("Try again") and not tab.is_visible("Free play")
 
   tab.click("Challenges")
@@ -69,7 +30,7 @@ test "each challenge shows its name, its aim and its lamps, and offers only what
   ] {
     start(tab, titles[k])
     expect texts_of(tab, ".score dt").first() == titles[k] and texts_of(tab, ".advice") == [aims[k]]
-    expect texts_of(tab, ".score dd").last() == "1:30" and level_of(tab) == "0"
+    expect figure(tab, "Time left") == "1:30" and level_of(tab) == "0"
     expect texts_of(tab, ".verdict") == ["Showing"] and tab.is_visible("Lamps left") == (k == 2)
     expect tuning_of(tab) == tuning and tab.is_disabled("Green") == is_stuck
     expect tab.count(css(".sockets button")) == sockets
@@ -87,21 +48,21 @@ test "each challenge shows its name, its aim and its lamps, and offers only what
 
 test "Eight lamps counts down the lamps that are left, and refuses a ninth" {
   set_time_limit(3m)
-  tab = open_page()
+  tab = open_page(large_window)
   start(tab, "Eight lamps")
-  expect texts_of(tab, ".score dd")[1] == "8"
+  expect figure(tab, "Lamps left") == "8"
 
   point_to(tab, 102.0, 29.0)
   tab.pointer_down()
   point_to(tab, 74.0, 24.5)
   tab.pointer_up()
   wait(200ms)
-  expect lit(tab) == [5, 6, 7, 8, 9, 10, 11, 12] and texts_of(tab, ".score dd")[1] == "0"
+  expect lit(tab) == [5, 6, 7, 8, 9, 10, 11, 12] and figure(tab, "Lamps left") == "0"
   expect tab.is_disabled("Lamp 1")
 
   tab.click("Lamp 12")
   wait(100ms)
-  expect texts_of(tab, ".score dd")[1] == "1"
+  expect figure(tab, "Lamps left") == "1"
 
   tab.click("Lamp 1")
   wait(100ms)
@@ -110,13 +71,13 @@ test "Eight lamps counts down the lamps that are left, and refuses a ninth" {
 
 test "free play waits through 40 seconds of Deep blue, and comes back with its score and packets" {
   set_time_limit(48m)
-  tab = open_page()
+  tab = open_page(large_window)
   tab.click("Count the packets")
   point_to(tab, 50.0, 10.0)
   tab.pointer_down()
   wait(1s)
   tab.pointer_up()
-  expect becomes_true(10s, () => texts_of(tab, ".score dd")[0] == "0:10")
+  expect becomes_true(10s, () => figure(tab, "Unseen for") == "0:10")
 
   counts = open_list_and_count(tab)
   wait(2s)
@@ -126,31 +87,31 @@ test "free play waits through 40 seconds of Deep blue, and comes back with its s
 
   tab.click("Show the packets")
   wait(40s)
-  expect texts_of(tab, ".score dd").last() == "0:50"
+  expect figure(tab, "Time left") == "0:50"
 
   tab.click("Free play")
   expect open_list_and_count(tab) == counts
 
   tab.click("Close")
-  expect texts_of(tab, ".score dd") == ["0:10", "0:10", "0"] and lit(tab) == [7, 8, 10]
+  expect score_of(tab) == ["0:10", "0:10", "0"] and lit(tab) == [7, 8, 10]
   expect tab.stored(:local, "best-seconds") == "10" and not tab.is_checked("Show the packets")
 
   wait(1s)
-  expect texts_of(tab, ".score dd") == ["0:11", "0:11", "0"]
+  expect score_of(tab) == ["0:11", "0:11", "0"]
 }
 
 test "left alone, an attempt is lost at 90 seconds, not counting those when the list was open" {
   set_time_limit(60m)
-  tab = open_page()
+  tab = open_page(large_window)
   start(tab, "Eight lamps")
   tab.click("Challenges")
   wait(3s)
   tab.press("escape")
   wait(89_500ms)
-  expect texts_of(tab, ".score dd").last() == "0:01" and not tab.is_visible("Out of time")
+  expect figure(tab, "Time left") == "0:01" and not tab.is_visible("Out of time")
 
   wait(600ms)
-  expect tab.is_visible("Out of time") and texts_of(tab, ".score dd").last() == "0:00"
+  expect tab.is_visible("Out of time") and figure(tab, "Time left") == "0:00"
   expect tab.is_visible("Spread the lamps from tail to chin, and set them brighter than the mark.")
   expect tab.is_disabled("Lamp 1")
     and tab.is_disabled("Brightness")
@@ -165,16 +126,12 @@ test "left alone, an attempt is lost at 90 seconds, not counting those when the 
   tab.pointer_up()
   tab.click("Free play")
   wait(100ms)
-  expect texts_of(tab, ".score dd") == ["0:00", "0:00", "0"]
-}
-
-fn press_keys(tab: BrowserTab, key: Str, times: Int) {
-  for _ in 0..times { tab.press(key) }
+  expect score_of(tab) == ["0:00", "0:00", "0"]
 }
 
 test "the keys alone can choose Deep blue, win it, try again and go back to free play" {
   set_time_limit(10m)
-  tab = open_page()
+  tab = open_page(large_window)
   press_keys(tab, "tab", 2)
   tab.press("enter")
   press_keys(tab, "tab", 4)
@@ -210,7 +167,7 @@ test "the keys alone can choose Deep blue, win it, try again and go back to free
 
 test "a stroke that's under way doesn't carry over to another sea" {
   set_time_limit(3m)
-  tab = open_page()
+  tab = open_page(large_window)
   start(tab, "First light")
   tab.finger_down(css("canvas"), 74.5 * 7.0, 38.5 * 7.0)
   wait(100ms)
@@ -240,7 +197,7 @@ test "a stroke that's under way doesn't carry over to another sea" {
 
 test "a slider that's being dragged as the sea changes is let go" {
   set_time_limit(3m)
-  tab = open_page()
+  tab = open_page(large_window)
   start(tab, "Moonlight")
   tab.point_at("Brightness", 40.0, 10.0)
   tab.pointer_down()
@@ -257,7 +214,7 @@ test "a slider that's being dragged as the sea changes is let go" {
 
 test "orders that are still waiting behind a quick tap don't carry over to another sea" {
   set_time_limit(3m)
-  tab = open_page()
+  tab = open_page(large_window)
   start(tab, "First light")
   tab.tap(css("canvas"))
   tab.click("Lamp 3")
@@ -271,7 +228,7 @@ test "orders that are still waiting behind a quick tap don't carry over to anoth
 
 test "at 390 by 844, the sea, the meter and every control fit without scrolling" {
   set_time_limit(5m)
-  tab = open_page(width: 390, height: 844)
+  tab = open_page(phone)
   for challenge in Challenge.all {
     // Free play is longer than the window, and may have been scrolled.
     tab.focus("Count the packets")
@@ -307,7 +264,7 @@ fn expect_whole_attempt(tab: BrowserTab, width: Int, height: Int) {
 
 test "on a phone that shows its browser's bars, each challenge fits, and at 390 by 844 it's as it was" {
   set_time_limit(8m)
-  tab = open_page(width: 390, height: 664)
+  tab = open_page(Device { ..phone, height: 664 })
   for challenge in Challenge.all {
     start(tab, challenge.title)
     for (width, height) in [(390, 664), (360, 640), (390, 844)] {
@@ -326,7 +283,7 @@ fn scroll_to_the_end(tab: BrowserTab) {
 
 test "a challenge fits any upright window from 360 by 640, however the page had been scrolled" {
   set_time_limit(15m)
-  tab = open_page(width: 360, height: 640)
+  tab = open_page(Device { ..phone, width: 360, height: 640 })
   tab.click("Count the packets")
   for challenge in Challenge.all {
     tab.resize(360, 640)
@@ -353,25 +310,17 @@ fn listed_records(tab: BrowserTab) -> List<Text> {
   records
 }
 
-fn wait_for_outcome(tab: BrowserTab) -> List<Text> {
-  expect becomes_true(35s, () => tab.is_visible(css(".outcome")))
-  texts_of(tab, ".outcome > *")
-}
-
 fn play_first_light(tab: BrowserTab, delay: Duration) -> List<Text> {
   wait(delay)
-  for lamp in 1..=12 { tab.click("Lamp {lamp}") }
-  for (name, amount) in [("Brightness", "73"), ("Green", "74"), ("Red", "24")] {
-    tab.type(name, amount)
-  }
-
+  click_lamps(tab, all_twelve)
+  set_sliders(tab, 73, 74, 24)
   wait_for_outcome(tab)
 }
 
 test "two tabs keep the faster win for each challenge, and a new visit lists them" {
   set_time_limit(20m)
-  one = open_page()
-  other = open_page()
+  one = open_page(large_window)
+  other = open_page(large_window)
   expect listed_records(other) == List.filled(5, Text("No record"))
 
   // The other tab's sea waits behind its list.
@@ -392,21 +341,19 @@ test "two tabs keep the faster win for each challenge, and a new visit lists the
   expect wait_for_outcome(other) == ["Won in 26.0 s", "A new record!"]
 
   other.close()
-  tab = open_page()
-  expect tab.is_visible("Unseen for") and texts_of(tab, ".score dd") == ["0:00", "0:00", "0"]
+  tab = open_page(large_window)
+  expect tab.is_visible("Unseen for") and score_of(tab) == ["0:00", "0:00", "0"]
   expect listed_records(tab)
     == ["Record 24.7 s", "No record", "No record", "Record 26.0 s", "No record"]
 }
 
 test "with nonsense for records and no room to save, a win is a record, and the same again is a tie" {
   set_time_limit(15m)
-  tab = open_page()
+  tab = open_page(large_window)
   for challenge in Challenge.all { tab.store(:local, "record-{challenge.name}", "\{nonsense") }
   tab.store(:local, "best-seconds", "754")
-  tab.reload()
-  wait(200ms)
-  expect listed_records(tab) == List.filled(5, Text("No record"))
-    and texts_of(tab, ".score dd")[1] == "12:34"
+  visit_again(tab)
+  expect listed_records(tab) == List.filled(5, Text("No record")) and figure(tab, "Best") == "12:34"
 
   tab.set_storage_full(true)
   start(tab, "First light")
@@ -424,36 +371,20 @@ test "with nonsense for records and no room to save, a win is a record, and the 
 
 test "while the GPU is away, an attempt waits, and has its own packet counts" {
   set_time_limit(3m)
-  tab = open_page()
+  tab = open_page(large_window)
   tab.click("Count the packets")
   tab.lose_gpu(missing_for: 1m)
   counts = open_list_and_count(tab)
   tab.click("Moonlight")
   wait(2s)
-  expect texts_of(tab, ".score dd").last() == "1:30" and texts_of(tab, ".ledger td") != counts
+  expect figure(tab, "Time left") == "1:30" and texts_of(tab, ".ledger td") != counts
 }
 
 // ## Remember and Recall
 
-fn click_lamps(tab: BrowserTab, numbers: [Int]) {
-  for lamp in numbers { tab.click("Lamp {lamp}") }
-}
-
-fn set_sliders(tab: BrowserTab, brightness: Int, green: Int, red: Int) {
-  for (name, amount) in [("Brightness", brightness), ("Green", green), ("Red", red)] {
-    tab.type(name, "{amount}")
-  }
-}
-
-// The panel shows these once the sea has had a frame or two to obey.
-fn comes_to(tab: BrowserTab, numbers: List<Int>, tuning: Str) -> Bool {
-  wait(100ms)
-  lit(tab) == numbers and tuning_of(tab) == tuning
-}
-
 test "Recall puts back what was remembered, as often as it's pressed, until a reload" {
   set_time_limit(3m)
-  tab = open_page()
+  tab = open_page(large_window)
   expect tab.is_disabled("Recall")
 
   tab.click("Remember")
@@ -470,14 +401,13 @@ test "Recall puts back what was remembered, as often as it's pressed, until a re
   tab.click("Recall")
   expect comes_to(tab, [7, 8, 10], "58 72 22")
 
-  tab.reload()
-  wait(200ms)
+  visit_again(tab)
   expect tab.is_disabled("Recall") and tab.stored_keys(:local).all(key => key == "best-seconds")
 }
 
 test "by keyboard, Remember leaves instinct on, and Recall takes the lamps back from it" {
   set_time_limit(3m)
-  tab = open_page()
+  tab = open_page(large_window)
   tab.press_in("Leave it to instinct", "space")
   tab.press("tab")
   tab.press("enter")
@@ -488,12 +418,12 @@ test "by keyboard, Remember leaves instinct on, and Recall takes the lamps back 
   tab.press("tab")
   tab.press("space")
   expect comes_to(tab, [7, 8, 10], "58 72 22") and not tab.is_checked("Leave it to instinct")
-  expect tab.is_focused("Recall") and texts_of(tab, ".score dd") == ["0:02", "0:02", "0"]
+  expect tab.is_focused("Recall") and score_of(tab) == ["0:02", "0:02", "0"]
 }
 
 test "a setting from free play wins First light, and that's a record" {
   set_time_limit(10m)
-  tab = open_page()
+  tab = open_page(large_window)
   click_lamps(tab, [1, 2, 3, 4, 5, 6, 9, 11, 12])
   set_sliders(tab, 73, 74, 24)
   tab.click("Remember")
@@ -508,7 +438,7 @@ test "a setting from free play wins First light, and that's a record" {
 
 test "the lamps that won Eight lamps can be remembered afterward, for another try and for free play" {
   set_time_limit(10m)
-  tab = open_page()
+  tab = open_page(large_window)
   start(tab, "Eight lamps")
   wait(4900ms)
   click_lamps(tab, spread_out)
@@ -544,7 +474,7 @@ test "the lamps that won Eight lamps can be remembered afterward, for another tr
 
 test "Recall keeps to each challenge's limits, and Remember works even where the lamps are stuck" {
   set_time_limit(3m)
-  tab = open_page()
+  tab = open_page(large_window)
   tab.click("Remember")
   start(tab, "Moonlight")
   tab.click("Recall")
@@ -569,7 +499,7 @@ test "Recall keeps to each challenge's limits, and Remember works even where the
 
 test "Remember and Recall take their turn among presses that all come before the next frame" {
   set_time_limit(3m)
-  tab = open_page()
+  tab = open_page(large_window)
   tab.click("Lamp 1")
   tab.click("Remember")
   set_sliders(tab, 1, 2, 3)
@@ -596,7 +526,7 @@ test "Remember and Recall take their turn among presses that all come before the
 
 test "a press on Recall that's being held as the sea changes is let go" {
   set_time_limit(3m)
-  tab = open_page()
+  tab = open_page(large_window)
   start(tab, "First light")
   tab.click("Remember")
   tab.point_at("Recall", 20.0, 10.0)
@@ -619,7 +549,7 @@ fn tap_at(tab: BrowserTab, part: Str, x: F64, y: F64) {
 
 // Lamp 2 isn't remembered, so it shows whether Recall has done anything.
 fn open_list_with_a_setting() -> BrowserTab {
-  tab = open_page(width: 390, height: 844)
+  tab = open_page(phone)
   for name in ["Lamp 1", "Remember", "Lamp 2", "Challenges"] { tab.click(name) }
   wait(100ms)
   tab
@@ -645,7 +575,7 @@ test "once Deep blue has been on the screen for a second, a tap where its entry 
 
 test "turning the phone under a still finger removes only its lamp, and a new stroke then works" {
   set_time_limit(3m)
-  tab = open_page(width: 390, height: 844)
+  tab = open_page(phone)
   click_lamps(tab, [1, 2, 3, 4, 5, 6, 9, 11, 12])
   tab.finger_down(css("canvas"), 222.0, 264.0)
   wait(200ms)
@@ -662,7 +592,7 @@ test "turning the phone under a still finger removes only its lamp, and a new st
 
 test "turning the phone under a still finger leaves the fish within five columns" {
   set_time_limit(3m)
-  tab = open_page(width: 390, height: 844)
+  tab = open_page(phone)
   start(tab, "Deep blue")
   tab.finger_down(css("canvas"), 240.0, 185.0)
   wait(200ms)
@@ -682,7 +612,7 @@ test "turning the phone under a still finger leaves the fish within five columns
 // The packets tell any two seas apart, since a cloud, the fish, a lamp and silt all change them.
 // The phone is turned and turned back, and the browser may say again where the finger is.
 fn sea_after_turning(x: F64, y: F64, is_lifted_first: Bool) -> List<Text> {
-  tab = open_page(width: 390, height: 844)
+  tab = open_page(phone)
   tab.press_in("Count the packets", "enter")
   tab.finger_down(css("canvas"), x, y)
   wait(200ms)
@@ -710,7 +640,7 @@ test "whatever a still finger holds in the picture, a new size does no more than
 test "a press on the panel that's held while the window changes size changes no lamp and no setting" {
   set_time_limit(10m)
   is_by_mouse = each(false, true)
-  tab = open_page(width: 390, height: 844)
+  tab = open_page(phone)
   for name in ["Lamp 1", "Remember", "Lamp 2"] { tab.click(name) }
   for name in ["Lamp 5", "Brightness", "Remember"] {
     for (width, height) in [(430, 844), (390, 890), (900, 844)] {
@@ -765,7 +695,7 @@ fn readable_labels(tab: BrowserTab) -> List<Text> {
 
 test "a dark patch and a bright one that are side by side both have their whole labels" {
   set_time_limit(3m)
-  tab = open_page(width: 390, height: 844)
+  tab = open_page(phone)
   start(tab, "Eight lamps")
   click_lamps(tab, [7, 8, 9, 10, 11, 12])
   tab.type("Brightness", "90")
@@ -778,7 +708,7 @@ test "a dark patch and a bright one that are side by side both have their whole 
 
 test "silt's shadow, the fish's and the water between them each have a whole label" {
   set_time_limit(3m)
-  tab = open_page(width: 844, height: 390)
+  tab = open_page(phone_on_its_side)
   wait(1800ms)
   tab.finger_down(css("canvas"), 250.0, 90.0)
   wait(2s)
@@ -792,7 +722,7 @@ test "silt's shadow, the fish's and the water between them each have a whole lab
 
 test "a patch has a whole label while any of it is in the picture, and none once it's out" {
   set_time_limit(3m)
-  tab = open_page(width: 844, height: 390)
+  tab = open_page(phone_on_its_side)
   wait(1800ms)
   tab.finger_down(css("canvas"), 250.0, 90.0)
   wait(2s)
