@@ -1,7 +1,8 @@
 import test_tabs { BrowserTab, becomes_true, wait }
 import ./page_helpers {
-  comes_to, draw_after, figure, lamp_count, large_window, lit, narrow_window, open_list_and_count,
-  open_page, point_to, score_of, seen_at, set_sliders, small_window, start, stroke_belly, texts_of,
+  Device, comes_to, draw_after, figure, lamp_count, large_window, lit, narrow_window,
+  open_list_and_count, open_page, point_to, score_of, seen_at, set_sliders, small_window, start,
+  stroke_belly, texts_of,
 }
 
 with test_tabs
@@ -22,6 +23,17 @@ test "left alone, the fish is spotted, learns to hide, and glows under the moon"
   (air, moon) = (seen_at(tab, 30.0, -3.0), seen_at(tab, 55.7, -7.0))
   expect air.b < 90 and moon.g > 170
   expect seen_at(tab, 20.0, 5.0).g < 130
+}
+
+test "at 5 frames a second, the sea runs at a third of its speed, and lost time isn't made up" {
+  set_time_limit(3m)
+  tab = open_page(Device { ..small_window, frame_rate: 5 })
+  wait(9800ms)
+  expect figure(tab, "Unseen for") == "0:03"
+
+  tab.set_frame_rate(30)
+  wait(5s)
+  expect figure(tab, "Unseen for") == "0:08"
 }
 
 test "Remember and Recall take their turn among presses that all come before the next frame" {

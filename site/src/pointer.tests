@@ -1,7 +1,8 @@
 import test_tabs { BrowserTab, TestColor, css, wait }
 import ./page_helpers {
   Device, click_lamps, comes_to, draw_after, lamp_count, lit, narrow_window, open_page, phone,
-  point_to, pours_silt, press_keys, seen_at, small_window, start, stroke_belly, texts_of,
+  phone_on_its_side, point_to, pours_silt, press_keys, seen_at, small_window, start, stroke_belly,
+  texts_of,
 }
 
 with test_tabs
@@ -111,6 +112,71 @@ test "a press on the dark beside the sea takes hold of nothing, and one just ins
   expect pours_silt(tab, 198.0, 90.0) and pours_silt(tab, 646.0, 90.0)
 }
 
+// Whether it's within three columns, on a phone that's on its side. At its opening depth, its dark
+// pupil is at row 22.2, and 9.3 columns ahead of its middle.
+fn is_fish_near(tab: BrowserTab, column: F64, facing: F64) -> Bool {
+  cell = 234.0 / 89.0
+  for tenths in -30..=30 by 5 {
+    pupil = column + 9.3 * facing + F64(tenths) / 10.0
+    if tab.color_at(css("canvas"), 422.0 + (pupil - 88.0) * cell, (22.2 + 14.0) * cell).g < 40 {
+      return true
+    }
+  }
+
+  false
+}
+
+test "a drag goes on across the dark, and takes the fish as far to each side as it will go" {
+  set_time_limit(5m)
+  tab = open_page(phone_on_its_side, is_drawn: true)
+  expect not is_fish_near(tab, 44.0, -1.0) and not is_fish_near(tab, 132.0, 1.0)
+
+  tab.point_at(css("canvas"), 432.0, 98.0)
+  tab.pointer_down()
+  tab.point_at(css("canvas"), 100.0, 98.0)
+  draw_after(tab, 2930ms)
+  expect is_fish_near(tab, 44.0, -1.0)
+
+  tab.point_at(css("canvas"), 750.0, 98.0)
+  draw_after(tab, 3930ms)
+  expect is_fish_near(tab, 132.0, 1.0)
+}
+
+test "a press that begins on the dark pours no silt, even once it's dragged into the water" {
+  set_time_limit(5m)
+  tab = open_page(phone_on_its_side, is_drawn: true)
+  water = tab.color_at(css("canvas"), 250.0, 90.0)
+  tab.point_at(css("canvas"), 100.0, 90.0)
+  tab.pointer_down()
+  tab.point_at(css("canvas"), 250.0, 90.0)
+  draw_after(tab, 1930ms)
+  expect tab.color_at(css("canvas"), 250.0, 90.0).r <= water.r + 10
+  expect texts_of(tab, ".telltale") == ["dark patch"]
+}
+
+test "a touch that's canceled ends its stroke, and leaves the mouse free to press" {
+  set_time_limit(3m)
+  tab = open_page(small_window)
+  tab.finger_down(css("canvas"), 298.0, 154.0)
+  tab.cancel_touch()
+  tab.point_at(css("canvas"), 408.0, 172.0)
+  wait(300ms)
+  expect lit(tab) == [1, 7, 8, 10]
+
+  tab.pointer_down()
+  tab.pointer_up()
+  wait(300ms)
+  expect lit(tab) == [1, 7, 8, 10, 12]
+}
+
+test "a click of the right button on the belly changes no lamp" {
+  set_time_limit(3m)
+  tab = open_page(small_window)
+  tab.right_click(css("canvas"))
+  wait(300ms)
+  expect tab.count(css("canvas.over-socket")) == 1 and lit(tab) == [7, 8, 10]
+}
+
 // ## The keys
 
 // The keys start from (88, 8.25), and each arrow goes two cells.
@@ -195,6 +261,28 @@ test "a ring shows where the keys will press, and Space lets go when it's releas
   wait(200ms)
   expect lamp_count(tab) == 5 and not tab.is_visible(css(".ring"))
   expect tab.attribute(css("canvas"), "class") == ""
+}
+
+fn is_ring_at(tab: BrowserTab, left: F64) -> Bool {
+  ring = tab.bounding_box(css(".ring"))
+  (ring.x + ring.width / 2.0 - left).abs() < 0.1
+}
+
+test "the ring stops at the picture's side, and an arrow with Ctrl, Alt or Meta doesn't move it" {
+  set_time_limit(3m)
+  tab = open_page(small_window)
+  tab.press("tab")
+  expect is_ring_at(tab, 352.0)
+  for key in ["ctrl+right", "alt+right", "meta+right"] {
+    tab.press(key)
+    expect is_ring_at(tab, 352.0)
+  }
+
+  press_keys(tab, "left", 50)
+  expect is_ring_at(tab, 0.0)
+
+  tab.press("right")
+  expect is_ring_at(tab, 8.0)
 }
 
 // ## A window that changes size

@@ -155,3 +155,24 @@ test "with nonsense for records and no room to save, a win is a record, and the 
   expect tab.stored(:local, "record-first_light") == "247"
     and tab.stored(:local, "best-seconds") == "754"
 }
+
+test "a win is still called a new record after it has been listed, and after a resize" {
+  set_time_limit(10m)
+  tab = open_page(large_window)
+  start(tab, "Moonlight")
+  wait(4900ms)
+  set_sliders(tab, 30, 57, 14)
+  outcome = wait_for_outcome(tab)
+  time = outcome[0].strip_prefix("Won in ") else panic("those sliders win")
+  expect outcome[1] == "A new record!"
+
+  tab.click("Challenges")
+  wait(100ms)
+  expect texts_of(tab, ".record")
+    == ["No record", "Record {time}", "No record", "No record", "No record"]
+
+  tab.press("escape")
+  tab.resize(390, 844)
+  wait(100ms)
+  expect texts_of(tab, ".outcome > *") == outcome
+}

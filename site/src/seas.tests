@@ -37,6 +37,39 @@ test "free play waits through 40 seconds of Deep blue, and comes back with its s
   expect score_of(tab) == ["0:11", "0:11", "0"]
 }
 
+test "the packets stay as they were in each new attempt, and free play gets its own choice back" {
+  set_time_limit(3m)
+  tab = open_page(large_window)
+  tab.click("Show the packets")
+  start(tab, "Moonlight")
+  expect tab.is_checked("Show the packets")
+
+  tab.click("Show the packets")
+  tab.click("Try again")
+  wait(100ms)
+  expect not tab.is_checked("Show the packets")
+
+  start(tab, "Too dim")
+  expect not tab.is_checked("Show the packets")
+
+  tab.click("Free play")
+  wait(100ms)
+  expect tab.is_checked("Show the packets")
+}
+
+test "choosing the challenge that's on show starts a fresh attempt" {
+  set_time_limit(3m)
+  tab = open_page(large_window)
+  start(tab, "First light")
+  tab.click("Lamp 3")
+  tab.type("Red", "9")
+  wait(3s)
+  expect lit(tab) == [3] and tuning_of(tab) == "50 50 9" and figure(tab, "Time left") == "1:27"
+
+  start(tab, "First light")
+  expect lit(tab) == [] and tuning_of(tab) == "50 50 50" and figure(tab, "Time left") == "1:30"
+}
+
 // ## Nothing carries over
 
 test "a stroke that's under way doesn't carry over to another sea" {
