@@ -8,6 +8,7 @@ import ./guide { GuidePanel }
 import ./panels { LampPanel, SunButton }
 import ./presses
 import ./records
+import ./saved_times
 import ./strip_labels { StripLabels }
 
 // The page saves nothing but the best time and the records.
@@ -44,7 +45,11 @@ view Sea() {
       if report.limits.may_move_clouds and not report.is_over() { <SunButton sun={report.sun}/> }
       <StripLabels telltales={report.telltales}/>
       if report.progress is some(progress) and progress.meter.ending() is some(ending) {
-        <Outcome challenge={progress.challenge} ending={ending} is_record={game.has_set_record}/>
+        <Outcome
+          challenge={progress.challenge}
+          ending={ending}
+          is_record={saved_times.has_set_record}
+        />
       }
     }
   </div>

@@ -5,6 +5,7 @@ import ./challenge { Challenge, aim, hint }
 import ./game
 import ./meter { Ending }
 import ./report { Progress, clock, stopwatch }
+import ./saved_times
 
 pub view SeaButtons(current: Challenge?) {
   // The button that was pressed goes, so the focus needs somewhere to be.
@@ -39,7 +40,7 @@ pub view ChallengeList() {
           >
             <strong>{challenge.title}</strong>
             <span class="record" id="record-{challenge.name}">
-              if game.listed_records.get(challenge) is some(some(tenths)) {
+              if saved_times.listed.get(challenge) is some(some(tenths)) {
                 "Record " <b>{stopwatch(tenths)}</b>
               } else {
                 "No record"

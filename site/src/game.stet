@@ -5,15 +5,13 @@ import graphics
 import shading { Camera2d, Vec2, vec2 }
 import ./best_time
 import ./camera
-import ./challenge { Challenge }
 import ./hand { Target }
 import ./inbox { Inbox }
-import ./lamps { Tuning }
 import ./ledger
 import ./paint/picture
 import ./presses
-import ./records { Records }
 import ./report { Report }
+import ./saved_times
 import ./visit { Choice, Request, Visit }
 import ./world { Order }
 
@@ -37,31 +35,18 @@ pub fn draw_on(canvas: HTMLCanvasElement) { @screen = canvas }
 
 pub fn show_packets(is_shown: Bool) { @shows_packets = is_shown }
 
-// No sea takes orders while the list is open, or while the next sea has yet to appear.
+// No sea takes orders while the list is open, or while the next sea has yet to appear. Remember
+// changes no sea, so it's never turned away.
 fn ask(request: Request) {
-  if not @is_list_open and @chosen is none { @orders.post(request) }
+  if request is :remember or (not @is_list_open and @chosen is none) { @orders.post(request) }
 }
 
 pub fn order(next: Order) { ask(:order(next)) }
 
-// The sliders show the new tuning at once, so that none jumps back while it waits for a frame.
-pub fn tune(tuning: Tuning) {
-  order(:tune(tuning))
-  if edit @latest is some(report) { report.lamps.tuning = tuning }
-}
-
-// This changes no sea, so it's never turned away. "Recall" can be pressed before the next frame.
-pub fn remember() {
-  @orders.post(:remember)
-  if edit @latest is some(report) { report.setting = report.lamps.setting() }
-}
-
-// The sliders move at once here too, or moving one before the next frame would put the others back.
-pub fn recall() {
-  ask(:recall)
-  if edit @latest is some(report) and report.setting is some(setting) {
-    report.lamps.tuning = setting.tuning
-  }
+// The panel can be used again before the next frame, so it shows what this will do at once.
+pub fn ask_and_preview(request: Request) {
+  ask(request)
+  if edit @latest is some(report) { report.preview(request) }
 }
 
 // ## The hand
@@ -126,16 +111,6 @@ fn show(part: Camera2d) {
   if @is_aiming { move_hand() }
 }
 
-// ## Records
-
-var records = Records.new()
-
-// These are read as the list opens, since another tab may have saved some.
-pub var listed_records = Map<Challenge, Int?>()
-
-// The latest attempt to end was a new record.
-pub var has_set_record = false
-
 // ## Changing seas
 
 pub var is_list_open = false
@@ -150,7 +125,7 @@ var chosen: Choice? = none
 pub fn open_list() {
   drop_hand()
   order(:leave)
-  for challenge in Challenge.all { @listed_records[challenge] = @records.of(challenge) }
+  saved_times.list_records()
   @is_list_open = true
 }
 
@@ -179,13 +154,8 @@ fn change_sea(edit visit: Visit, choice: Choice) {
 
 // ## The loop
 
-// A best time or a record is saved as it's shown, since a tab can be closed with no warning.
 fn publish(report: Report) {
-  if report.best_seconds != @latest?.best_seconds { best_time.keep(report.best_seconds) }
-  if report.progress is some(progress) and report.is_over() and @latest?.is_over() != true {
-    @has_set_record = @records.note(progress.challenge, progress.meter)
-  }
-
+  saved_times.note(report)
   @latest = report
 }
 

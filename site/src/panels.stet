@@ -53,8 +53,10 @@ pub view LampPanel(report: Report) {
     </fieldset>
     // These are outside the fieldset, since the lamps that ended an attempt can be remembered.
     <div class="memory" key={game.seas_entered}>
-      <button on.click={game.remember()}>"Remember"</button>
-      <button disabled={not report.can_recall()} on.click={game.recall()}>"Recall"</button>
+      <button on.click={game.ask_and_preview(:remember)}>"Remember"</button>
+      <button disabled={not report.can_recall()} on.click={game.ask_and_preview(:recall)}>
+        "Recall"
+      </button>
     </div>
     if report.progress is some(progress) {
       <ProgressLine progress={progress} lamps_left={report.lamps_left()}/>
@@ -82,6 +84,8 @@ view Sockets(belly: Lamps, has_run_out: Bool) {
   </div>
 }
 
+fn tune(tuning: Tuning) { game.ask_and_preview(:order(:tune(tuning))) }
+
 view Sliders(tuning: Tuning, wanted: Tuning, is_stuck: Bool) {
   <fieldset class="sliders" disabled={is_stuck}>
     <Slider
@@ -89,21 +93,21 @@ view Sliders(tuning: Tuning, wanted: Tuning, is_stuck: Bool) {
       color={:blue}
       amount={tuning.brightness}
       wanted={wanted.brightness}
-      on.slide={game.tune(Tuning { ..tuning, brightness: value })}
+      on.slide={tune(Tuning { ..tuning, brightness: value })}
     />
     <Slider
       label="Green"
       color={:green}
       amount={tuning.green}
       wanted={wanted.green}
-      on.slide={game.tune(Tuning { ..tuning, green: value })}
+      on.slide={tune(Tuning { ..tuning, green: value })}
     />
     <Slider
       label="Red"
       color={:red}
       amount={tuning.red}
       wanted={wanted.red}
-      on.slide={game.tune(Tuning { ..tuning, red: value })}
+      on.slide={tune(Tuning { ..tuning, red: value })}
     />
     <small class="muted"><span class="legend"></span>"marks the water above the fish"</small>
   </fieldset>

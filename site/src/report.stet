@@ -6,7 +6,7 @@ import ./limits { Limits }
 import ./meter { Meter }
 import ./sight { Patch, View }
 import ./sky { Sun }
-import ./visit { Visit }
+import ./visit { Request, Visit }
 import ./world { World, steps_per_second }
 
 pub table Status | label: Str {
@@ -106,6 +106,23 @@ pub fn Report.of_visit(visit: Visit, earlier_best: Size) -> Report {
     times_spotted: score.times_spotted,
     progress: Progress { challenge: attempt.challenge, meter: attempt.meter },
     setting: visit.setting,
+  }
+}
+
+// Shows what a request will do to the sliders and the setting. Without this, a slider would jump
+// back while it waited for a frame, or moving one would put the others back as they were.
+pub fn Report.preview(edit self, request: Request) {
+  claim identical(self, Report {
+    ..old self,
+    lamps: Lamps { ..old @lamps, tuning: @lamps.tuning },
+    setting: @setting,
+  })
+
+  match request {
+    :order(:tune(tuning)) => @lamps.tuning = tuning
+    :remember => @setting = @lamps.setting()
+    :recall => if @setting is some(setting) { @lamps.tuning = setting.tuning }
+    :order(_) => {}
   }
 }
 

@@ -126,3 +126,18 @@ test "in a challenge, the report has the attempt's lamps and meter, and free pla
   expect report.lamps.count() == 12 and report.sun.is_moon and report.limits == :tuning
   expect report.progress?.meter.seconds_left() == 87
 }
+
+test "a preview has the sliders and the setting that the visit then comes to have" {
+  var visit = Visit.new(), report = Report.of_visit(visit, 0)
+  for request in [
+    Request.recall,
+    :order(:tune(Tuning { brightness: 1, green: 2, red: 3 })),
+    :remember,
+    :order(:tune(Tuning { brightness: 4, green: 5, red: 6 })),
+    :recall,
+  ] {
+    report.preview(request)
+    visit.carry_out(request)
+    expect report.lamps.tuning == visit.free.lamps.tuning and report.setting == visit.setting
+  }
+}

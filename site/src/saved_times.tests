@@ -92,9 +92,9 @@ test "the page plays on when the browser refuses every save" {
 
 fn listed_records(tab: BrowserTab) -> List<Text> {
   tab.click("Challenges")
-  records = texts_of(tab, ".record")
+  entries = texts_of(tab, ".record")
   tab.click("Close")
-  records
+  entries
 }
 
 fn play_first_light(tab: BrowserTab, delay: Duration) -> List<Text> {
