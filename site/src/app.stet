@@ -3,12 +3,15 @@ import browser
 import shading { Vec2, vec2 }
 import ./best_time
 import ./challenge_panels { ChallengeList, Outcome }
+import ./display
 import ./game
 import ./guide { GuidePanel }
 import ./panels { LampPanel, SunButton }
+import ./pointer
 import ./presses
 import ./records
 import ./saved_times
+import ./seas
 import ./strip_labels { StripLabels }
 
 // The page saves nothing but the best time and the records.
@@ -25,15 +28,15 @@ view Page() {
       if game.latest is some(report) { <LampPanel report={report}/> }
     </div>
     if game.latest is some(report) { <GuidePanel limits={report.limits}/> }
-    if game.is_list_open { <ChallengeList/> }
-    if game.has_gpu == false { <p class="alert" role="alert">"This page needs WebGPU."</p> }
+    if seas.is_list_open { <ChallengeList/> }
+    if display.has_gpu == false { <p class="alert" role="alert">"This page needs WebGPU."</p> }
   </main>
 }
 
 // An attempt fits an upright window, but the guide below it may have been scrolled to.
 task scroll_to_attempt {
-  run while game.is_upright and game.latest?.progress is not none
-  restart on game.seas_entered
+  run while display.is_upright and game.latest?.progress is not none
+  restart on seas.entered
 
   Window.scroll("html", 0, 0)
 }
@@ -64,17 +67,17 @@ view Picture() {
     aria-describedby="keys"
     class.over-socket={game.pointed_at is some(:socket(_))}
     class.over-movable={game.pointed_at is some(:fish | :sky)}
-    on.mount={game.draw_on(element)}
-    on.pointerdown={if event.button == 0 { game.press(:pointer(event.id), place_of(event)) }}
-    on.pointermove={game.point(:pointer(event.id), place_of(event))}
-    on.pointerup={game.release(:pointer(event.id), :let_go)}
-    on.pointercancel={game.release(:pointer(event.id), :leave)}
-    on.pointerleave={game.release(:pointer(event.id), :leave)}
+    on.mount={display.draw_on(element)}
+    on.pointerdown={if event.button == 0 { pointer.press(:pointer(event.id), place_of(event)) }}
+    on.pointermove={pointer.point(:pointer(event.id), place_of(event))}
+    on.pointerup={pointer.release(:pointer(event.id), :let_go)}
+    on.pointercancel={pointer.release(:pointer(event.id), :leave)}
+    on.pointerleave={pointer.release(:pointer(event.id), :leave)}
     on.keydown={take_key(event)}
-    on.keyup={if event.key == " " { game.release(:keys, :let_go) }}
-    on.blur={game.release(:keys, :leave)}
+    on.keyup={if event.key == " " { pointer.release(:keys, :let_go) }}
+    on.blur={pointer.release(:keys, :leave)}
   ></canvas>
-  <div class="ring" style.left="{game.aim.x * 100}%" style.top="{game.aim.y * 100}%">
+  <div class="ring" style.left="{pointer.aim.x * 100}%" style.top="{pointer.aim.y * 100}%">
     <span id="keys">"Arrows move. Hold Space to press."</span>
   </div>
 }
@@ -90,7 +93,7 @@ fn take_key(event: KeyEvent) {
     "ArrowRight" => move_by(vec2(2, 0))
     "ArrowUp" => move_by(vec2(0, -2))
     "ArrowDown" => move_by(vec2(0, 2))
-    " " => if not event.repeat { game.press(:keys, game.aim) }
+    " " => if not event.repeat { pointer.press(:keys, pointer.aim) }
     else => return
   }
 
@@ -98,5 +101,5 @@ fn take_key(event: KeyEvent) {
 }
 
 fn move_by(cells: Vec2) {
-  game.point(:keys, (game.aim + cells / game.shown.size).max(vec2(0, 0)).min(vec2(1, 1)))
+  pointer.point(:keys, (pointer.aim + cells / display.shown.size).max(vec2(0, 0)).min(vec2(1, 1)))
 }

@@ -6,17 +6,18 @@ import ./game
 import ./meter { Ending }
 import ./report { Progress, clock, stopwatch }
 import ./saved_times
+import ./seas
 
 pub view SeaButtons(current: Challenge?) {
   // The button that was pressed goes, so the focus needs somewhere to be.
   fn return_to_free_play() {
-    game.choose(:free_play)
+    seas.choose(:free_play)
     Window.focus("challenges")
   }
 
   <nav class="seas" aria-label="Seas">
     if current is some(challenge) {
-      <button on.click={game.choose(:challenge(challenge))}>"Try again"</button>
+      <button on.click={seas.choose(:challenge(challenge))}>"Try again"</button>
     }
     <button id="challenges" aria-haspopup="dialog" on.click={game.open_list()}>"Challenges"</button>
     if current is not none {
@@ -26,7 +27,7 @@ pub view SeaButtons(current: Challenge?) {
 }
 
 pub view ChallengeList() {
-  <dialog.Dialog class="challenges" aria-labelledby="list-title" on.close={game.close_list()}>
+  <dialog.Dialog class="challenges" aria-labelledby="list-title" on.close={seas.close_list()}>
     <h2 id="list-title">"Challenges"</h2>
     <p class="muted">"Stay hidden to fill the meter within 90 seconds. A sighting empties it."</p>
     <ul>
@@ -36,7 +37,7 @@ pub view ChallengeList() {
             class="plain"
             aria-label={challenge.title}
             aria-describedby="aim-{challenge.name} record-{challenge.name}"
-            on.click={game.choose(:challenge(challenge))}
+            on.click={seas.choose(:challenge(challenge))}
           >
             <strong>{challenge.title}</strong>
             <span class="record" id="record-{challenge.name}">
@@ -51,7 +52,7 @@ pub view ChallengeList() {
         </li>
       }
     </ul>
-    <button class="ghost icon close" aria-label="Close" on.click={game.close_list()}>
+    <button class="ghost icon close" aria-label="Close" on.click={seas.close_list()}>
       <Icon name={icons.x}/>
     </button>
   </dialog.Dialog>

@@ -4,6 +4,7 @@ import extra/data_table
 import ./game
 import ./ledger { Line }
 import ./limits { Limits }
+import ./seas
 
 pub view GuidePanel(limits: Limits) {
   <section class="panel guide" aria-label="Guide">
@@ -25,8 +26,8 @@ pub view GuidePanel(limits: Limits) {
       <input
         type="checkbox"
         role="switch"
-        checked={game.shows_packets}
-        on.change={game.show_packets(checked)}
+        checked={seas.shows_packets}
+        on.change={seas.show_packets(checked)}
       />
       "Show the packets"
     </label>

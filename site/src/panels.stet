@@ -3,11 +3,14 @@ import icons { Icon }
 import ./camera
 import ./challenge { aim }
 import ./challenge_panels { ProgressLine, SeaButtons }
+import ./display
 import ./game
 import ./lamps { Lamps, Percent, Tuning, socket_count }
 import ./optics { Color }
 import ./presses
 import ./report { Report, clock }
+import ./requests
+import ./seas
 import ./sky { Sun }
 
 pub view LampPanel(report: Report) {
@@ -28,7 +31,7 @@ pub view LampPanel(report: Report) {
     // because the window has changed size.
     <fieldset
       class="controls"
-      key={game.seas_entered + presses.slides_turned_away}
+      key={seas.entered + presses.slides_turned_away}
       disabled={report.is_over()}
     >
       if report.limits.may_place {
@@ -45,14 +48,14 @@ pub view LampPanel(report: Report) {
             type="checkbox"
             role="switch"
             checked={report.lamps.keeper == :instinct}
-            on.change={game.order(:trust_instinct(checked))}
+            on.change={requests.order(:trust_instinct(checked))}
           />
           "Leave it to instinct"
         </label>
       }
     </fieldset>
     // These are outside the fieldset, since the lamps that ended an attempt can be remembered.
-    <div class="memory" key={game.seas_entered}>
+    <div class="memory" key={seas.entered}>
       <button on.click={game.ask_and_preview(:remember)}>"Remember"</button>
       <button disabled={not report.can_recall()} on.click={game.ask_and_preview(:recall)}>
         "Recall"
@@ -78,7 +81,7 @@ view Sockets(belly: Lamps, has_run_out: Bool) {
         aria-label="Lamp {socket + 1}"
         aria-pressed={belly.is_placed[socket]}
         disabled={has_run_out and not belly.is_placed[socket]}
-        on.click={game.order(:place_lamp(socket, not belly.is_placed[socket]))}
+        on.click={requests.order(:place_lamp(socket, not belly.is_placed[socket]))}
       ></button>
     }
   </div>
@@ -133,12 +136,12 @@ view Slider(label: Str, color: Color, amount: Percent, wanted: Percent, on.slide
 
 // A narrow window follows the fish, so the sun can be out of the hand's reach.
 pub view SunButton(sun: Sun) {
-  if camera.side_beyond(game.shown, sun.at.x) is some(side) {
+  if camera.side_beyond(display.shown, sun.at.x) is some(side) {
     <button
       class="plain sun-button to-{side.name}"
       class.moon={sun.is_moon}
       aria-label={if sun.is_moon { "Cover the moon" } else { "Cover the sun" }}
-      on.click={game.order(:cover_sun)}
+      on.click={requests.order(:cover_sun)}
     >
       <Icon name={if sun.is_moon { icons.moon } else { icons.sun }} class="face"/>
       <Icon name={if side == :left { icons.chevron_left } else { icons.chevron_right }}/>

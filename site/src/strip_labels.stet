@@ -1,7 +1,7 @@
 // The words on the strip. Their widths depend on the device's fonts, so they're measured.
 import browser
 import ./camera
-import ./game
+import ./display
 import ./labels { Wish }
 import ./lattice
 import ./report { Telltale }
@@ -27,13 +27,13 @@ fn words_for(patch: Patch) -> Text { "{patch.name} patch" }
 
 // A patch that's wholly out of the picture has no label.
 fn wish_of(telltale: Telltale) -> Wish? {
-  (left, reach) = (game.shown.top_left.x, F32(telltale.columns) / 2)
-  right = min(left + game.shown.size.x, F32(lattice.columns))
+  (left, reach) = (display.shown.top_left.x, F32(telltale.columns) / 2)
+  right = min(left + display.shown.size.x, F32(lattice.columns))
   if telltale.x + reach <= left or telltale.x - reach >= right { return none }
 
   // The row ends where the picture does, though it may start after the caption.
   width = try @label_widths.get(telltale.patch)
-  from_end = (right - telltale.x) * F32(game.picture_size.1) / camera.height + F32(width) / 2
+  from_end = (right - telltale.x) * F32(display.picture_size.1) / camera.height + F32(width) / 2
   Wish {
     patch: telltale.patch,
     columns: telltale.columns,
@@ -43,7 +43,10 @@ fn wish_of(telltale: Telltale) -> Wish? {
 }
 
 pub view StripLabels(telltales: List<Telltale>) {
-  <div class="strip" style.margin-inline="{camera.margin(game.shown) / game.shown.size.x * 100}%">
+  <div
+    class="strip"
+    style.margin-inline="{camera.margin(display.shown) / display.shown.size.x * 100}%"
+  >
     <span class="caption">"Seen from below"</span>
     <div class="labels" on.mount={measure_row(element)}>
       for k, label in labels.lay_out(telltales.filter_map(wish_of), @row_width) key k {
