@@ -28,7 +28,7 @@ view Page() {
       if game.latest is some(report) { <LampPanel report={report}/> }
     </div>
     if game.latest is some(report) { <GuidePanel limits={report.limits}/> }
-    if seas.is_list_open { <ChallengeList/> }
+    if seas.list == :open { <ChallengeList/> }
     if display.has_gpu == false { <p class="alert" role="alert">"This page needs WebGPU."</p> }
   </main>
 }

@@ -8,6 +8,9 @@ pub var canvas: HTMLCanvasElement? = none
 pub var has_gpu: Bool? = none
 pub var is_upright = false
 
+// The panels appear in the first frame that finds a GPU, and then go on working without one.
+pub var has_panels = false
+
 // In the page's pixels.
 pub var picture_size = (0, 0)
 
@@ -34,6 +37,7 @@ fn size_of(element: HTMLCanvasElement) -> (Int, Int) {
 }
 
 pub fn measure(element: HTMLCanvasElement) {
+  if @has_gpu == true { @has_panels = true }
   @is_upright = Window.matches_media("(orientation: portrait)")
   @picture_size = size_of(element)
 }

@@ -66,22 +66,15 @@ task play {
       unspent_ms = step_ms / 4.0
     }
 
-    // The first sea's controls appear in this frame.
-    if display.has_gpu == true and @latest is none { presses.hold_off() }
-    seas.note_frame()
     presses.note_frame(now)
     requests.carry_out_due(edit visit)
     while unspent_ms >= step_ms {
-      if display.has_gpu == true and not seas.is_list_open { visit.step() }
+      if display.has_gpu == true and seas.list != :open { visit.step() }
       requests.step()
       unspent_ms -= step_ms
     }
 
-    // Once the panel is there, it goes on working without a GPU.
-    if display.has_gpu == true or @latest is not none {
-      publish(Report.of_visit(visit, earlier_best))
-    }
-
+    if display.has_panels { publish(Report.of_visit(visit, earlier_best)) }
     if display.has_gpu != true { continue }
 
     world = visit.world()

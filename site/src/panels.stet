@@ -27,11 +27,11 @@ pub view LampPanel(report: Report) {
         {report.advice.text}
       }
     </p>
-    // A new key lets go of a control that's being held, so it can't reach the next sea, or slide
-    // because the window has changed size.
+    // These are made anew for each sea, so that a control that's being held can't reach the next.
+    // They're also made anew to put back a slider whose slide was turned away.
     <fieldset
       class="controls"
-      key={seas.entered + presses.slides_turned_away}
+      key={(seas.entered, presses.slides_turned_away)}
       disabled={report.is_over()}
     >
       if report.limits.may_place {

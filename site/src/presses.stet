@@ -1,6 +1,33 @@
 // Turns away a press that was aimed at something other than what it would land on. On a slow phone
 // the screen can be seconds behind the page, and the browser saves up the taps that are made on it.
+//
+// The rule is that once the page's scene has changed, a press only counts if it was made after the
+// new scene reached the screen.
 import browser
+import ./display
+import ./seas { ListState }
+
+// ## The scene
+
+// What decides which controls the page has, and where they are. That goes by the window's size,
+// which can move the panels and leave the picture as it was. pointer.stet goes by the picture's.
+data Scene { window_size: (Int, Int), has_panels: Bool, seas_entered: Int, list: ListState }
+
+fn current_scene() -> Scene {
+  Scene {
+    window_size: Window.size(),
+    has_panels: display.has_panels,
+    seas_entered: seas.entered,
+    list: seas.list,
+  }
+}
+
+// Opening the list is the one difference that isn't a change.
+fn Scene.has_changed_from(self, earlier: Scene) -> Bool {
+  self != earlier and self != Scene { ..earlier, list: :open }
+}
+
+// ## The screen
 
 // A phone that was slow to draw a frame is slow to show it too, so it's given as long again, up to
 // this many milliseconds.
@@ -11,12 +38,18 @@ type Screen = behind | drawing(began: F64) | up_to_date(since: F64)
 
 var screen = Screen.up_to_date(0.0)
 
-// The page's controls are no longer the ones on the screen, and won't be until it has had a frame.
-pub fn hold_off() { @screen = :behind }
+// This is the scene of the latest frame.
+var drawn = current_scene()
 
+fn notice_change() {
+  if current_scene().has_changed_from(@drawn) { @screen = :behind }
+}
+
+// A frame calls this once it has made its own changes to the scene.
 pub fn note_frame(began: F64) {
   catch_up()
-  notice_resize()
+  notice_change()
+  @drawn = current_scene()
   if @screen != :behind { return }
   @screen = :drawing(began)
   catch_up_after_frame()
@@ -36,14 +69,7 @@ fn catch_up() {
   @screen = :up_to_date(Event("now").time_stamp + lag)
 }
 
-var window_size = Window.size()
-
-// A new size moves the controls out from under any press.
-fn notice_resize() {
-  if Window.size() == @window_size { return }
-  @window_size = Window.size()
-  hold_off()
-}
+// ## The presses
 
 // When the pointer went down, unless a click or a key has come since.
 var pressed_at: F64? = none
@@ -52,7 +78,7 @@ var pressed_at: F64? = none
 pub var slides_turned_away = 0
 
 fn turn_away_if_unseen(event: Event) {
-  notice_resize()
+  notice_change()
   made_at = min(@pressed_at else event.time_stamp, event.time_stamp)
   if @screen is :up_to_date(since) and made_at >= since { return }
   event.prevent_default()

@@ -4,6 +4,21 @@ import ./sea_helpers { all_twelve }
 
 with test_tabs
 
+test "a new size, the first panel, a new sea and leaving the list each change the scene" {
+  scene = Scene { window_size: (390, 844), has_panels: true, seas_entered: 1, list: :closed }
+  listing = Scene { ..scene, list: :open }
+  expect not scene.has_changed_from(scene) and not listing.has_changed_from(listing)
+  expect not listing.has_changed_from(scene) and scene.has_changed_from(listing)
+  expect Scene { ..scene, list: :chosen_from }.has_changed_from(scene)
+  for earlier in [
+    Scene { ..scene, window_size: (390, 845) },
+    Scene { ..scene, has_panels: false },
+    Scene { ..scene, seas_entered: 0 },
+  ] {
+    expect scene.has_changed_from(earlier) and listing.has_changed_from(earlier)
+  }
+}
+
 // The place is in the window, and `part` is the part of the page that's there.
 fn tap_at(tab: BrowserTab, part: Str, x: F64, y: F64) {
   box = tab.bounding_box(css(part))

@@ -1,11 +1,10 @@
 // The change from one sea to the next, and the list that they're chosen from.
-import ./presses
 import ./visit { Choice }
 
-pub var is_list_open = false
+// A list that has been `chosen_from` is gone from the page, and the next sea has yet to appear.
+pub type ListState = closed | open | chosen_from
 
-// The list was open at the latest frame, so it's on the screen even if it has since been closed.
-var is_list_drawn = false
+pub var list = ListState.closed
 
 // The loop acts on this at its next frame.
 pub var chosen: Choice? = none
@@ -20,26 +19,23 @@ var free_play_shows_packets = false
 pub fn show_packets(is_shown: Bool) { @shows_packets = is_shown }
 
 // No sea takes orders while the list is open, or while the next sea has yet to appear.
-pub fn takes_orders() -> Bool { not @is_list_open and @chosen is none }
+pub fn takes_orders() -> Bool { @list != :open and @chosen is none }
 
-pub fn open_list() { @is_list_open = true }
+pub fn open_list() { @list = :open }
 
 pub fn close_list() {
-  if @is_list_drawn { presses.hold_off() }
-  @is_list_open = false
+  if @list == :open { @list = :closed }
 }
 
 pub fn choose(choice: Choice) {
-  if @is_list_open { presses.hold_off() }
-  (@chosen, @is_list_open) = (choice, false)
+  if @list == :open { @list = :chosen_from }
+  @chosen = choice
 }
-
-pub fn note_frame() { @is_list_drawn = @is_list_open }
 
 pub fn enter_chosen(is_leaving_free_play: Bool) {
   if is_leaving_free_play { @free_play_shows_packets = @shows_packets }
   if @chosen == :free_play { @shows_packets = @free_play_shows_packets }
+  if @list == :chosen_from { @list = :closed }
   @chosen = none
   @entered += 1
-  presses.hold_off()
 }

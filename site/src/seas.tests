@@ -93,8 +93,8 @@ test "a stroke that's under way doesn't carry over to another sea" {
 
   // Nor can a stroke go on behind the list, while the clock is stopped.
   tab.press_in("Challenges", "enter")
-  list = tab.bounding_box(css("dialog"))
-  tab.finger_move(css("dialog"), 102.0 * 7.0 - list.x, 43.0 * 7.0 - list.y, finger: 2)
+  box = tab.bounding_box(css("dialog"))
+  tab.finger_move(css("dialog"), 102.0 * 7.0 - box.x, 43.0 * 7.0 - box.y, finger: 2)
   wait(200ms)
   tab.press("escape")
   tab.finger_move(css("canvas"), 103.0 * 7.0, 43.0 * 7.0, finger: 2)
