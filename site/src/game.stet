@@ -11,10 +11,10 @@ import ./report { Report }
 import ./requests
 import ./saved_times
 import ./seas
+import ./timing
 import ./visit { Choice, Request, Visit }
-import ./world
 
-const step_ms = 1000.0 / F64(world.steps_per_second)
+const step_ms = 1000.0 / F64(timing.steps_per_second)
 
 // What the page shows of the sea. Each frame replaces these, except that `counted` is slower.
 pub var latest: Report? = none

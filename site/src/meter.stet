@@ -1,7 +1,8 @@
 // How near an attempt is to being won. Times are counted in the world's steps.
+import ./timing { is_tick, steps_per_second, steps_per_tenth }
 
 pub const full = 450
-pub const time_limit = 90 * 60
+pub const time_limit = 90 * steps_per_second
 
 pub type Meter { pub readonly level: Int = 0, pub readonly steps: Int = 0 }
   // It can rise only at a tick, which is every second step.
@@ -18,7 +19,7 @@ pub fn Meter.ending(self) -> Ending? {
   claim if result is some(:won(tenths)) { tenths * 6 <= @steps < (tenths + 1) * 6 }
   claim (result == :lost) == (@level < 450 and @steps == 90 * 60)
 
-  if @level == full { return :won(@steps / 6) }
+  if @level == full { return :won(@steps / steps_per_tenth) }
   if @steps == time_limit { :lost } else { none }
 }
 
@@ -41,7 +42,7 @@ pub fn Meter.step(edit self, is_hidden: Bool, is_sighted: Bool) {
     }
 
   @steps += 1
-  if is_hidden and @steps % 2 == 0 { @level += 1 }
+  if is_hidden and is_tick(@steps) { @level += 1 }
   if is_sighted { @level = 0 }
 }
 
@@ -49,5 +50,5 @@ pub fn Meter.step(edit self, is_hidden: Bool, is_sighted: Bool) {
 pub fn Meter.seconds_left(self) -> Int {
   claim (result - 1) * 60 < 90 * 60 - @steps <= result * 60
 
-  (time_limit - @steps).ceil_div(60)
+  (time_limit - @steps).ceil_div(steps_per_second)
 }

@@ -6,8 +6,9 @@ import ./limits { Limits }
 import ./meter { Meter }
 import ./sight { Patch, View }
 import ./sky { Sun }
+import ./timing { steps_per_second }
 import ./visit { Request, Visit }
-import ./world { World, steps_per_second }
+import ./world { World }
 
 pub table Status | label: Str {
   hidden         | "Hidden"

@@ -14,9 +14,7 @@ import ./sight { View }
 import ./silt { Silt }
 import ./sky { Cloud, Sky }
 import ./tally { Tally, has_patch_under, is_exposed }
-
-pub const steps_per_second = 60
-pub const step_seconds: F32 = 1.0 / 60.0
+import ./timing { step_seconds, steps_per_second, steps_per_tick }
 
 // Free play opens in the middle of the morning.
 const opening_time: F32 = 62
@@ -252,11 +250,11 @@ pub fn World.step(edit self) {
   move_hunters(edit @hunters)
   if @limits.has_silt() { @shed_silt() }
   @silt.step(@time(), step_seconds)
-  if @steps % 2 == 0 {
+  if timing.is_tick(@steps) {
     @tick_light()
     @let_hunters_look()
     @tally = @tally.after_tick(has_patch_under(@view, @fish.at.x))
-    @lamps.follow_instinct(Tuning.to_hide(@fish, @sea), @steps / 2)
+    @lamps.follow_instinct(Tuning.to_hide(@fish, @sea), @steps / steps_per_tick)
   }
 }
 
