@@ -2,7 +2,8 @@
 import ./challenge { Challenge }
 import ./lamps { Tuning }
 import ./meter { Meter }
-import ./world { Order, World }
+import ./order { Order }
+import ./world { World }
 
 pub type Attempt {
   pub readonly challenge: Challenge,

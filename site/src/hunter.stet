@@ -132,3 +132,26 @@ fn Hunter.sink(edit self, seconds: F32) {
   @at += vec2(@facing * 5, clamp(0.3 - @pitch * 14, 0, 9)) * seconds
   if @at.y >= patrol_depth { (@at.y, @act) = (patrol_depth, :patrolling) }
 }
+
+// ## What a tick does to the hunters
+
+// On patrol, its suspicion has risen if it's under a patch, and has faded if it isn't.
+pub spec fn has_looked(before: Hunter, after: Hunter, view: View) -> Bool {
+  suspicion = before.watch.suspicion + if after.is_under_patch(view) { 1 } else { -1 }
+  if after.act is :patrolling {
+    after.watch.suspicion == max(suspicion, 0)
+  } else {
+    suspicion == 60 or before.act is not :patrolling
+  }
+}
+
+// It was one look short of being sure, and is now under a patch with the fish in range.
+pub spec fn spots(before: Hunter, after: Hunter, view: View, fish_at: Vec2) -> Bool {
+  before.watch.suspicion == 59 and after.is_under_patch(view) and is_in_range(after.at, fish_at)
+}
+
+pub spec fn spotters(before: [Hunter], after: [Hunter], view: View, fish_at: Vec2) -> Int {
+  require before.size == after.size
+
+  range_list(0, after.size).count(k => spots(before[k], after[k], view, fish_at))
+}

@@ -3,6 +3,7 @@ import shading { Rgb, Vec2, rgb, sqrt, vec2 }
 import ./body
 import ./fish { Fish, overlap }
 import ./lattice
+import ./limits { Limits }
 import ./sea { Sea, dimming }
 
 // The belly has a row of sockets, from the tail to the chin. Each lights its own length of it.
@@ -146,4 +147,37 @@ fn shine_from(socket: Int, light: Rgb, fish: Fish, edit sea: Sea, lean: F32) {
     y = lattice.row_at(fish.at.y + body.belly_at(fish.to_body(vec2(F32(x) + 0.5, 0)).x) + 1)
     sea.shine_down(x, y, light * dimming(F32(y) - fish.at.y) * overlap(x, from, to), lean)
   }
+}
+
+// ## What an order does to them
+
+// Only this socket has changed, and not even that if there was no room for its lamp.
+pub spec fn has_placed(
+  socket: Socket,
+  is_placed: Bool,
+  before: Lamps,
+  after: Lamps,
+  limits: Limits,
+) -> Bool {
+  has_room = limits.most_lamps == 12 or before.count() < limits.most_lamps
+  after.tuning == before.tuning and every k, has_lamp in after.is_placed {
+    has_lamp
+      == if k == socket and (has_room or not is_placed) { is_placed } else { before.is_placed[k] }
+  }
+}
+
+// The lamps are the player's, and have the setting's tuning. Where lamps may be placed, they're
+// just those of the setting, or as many as are allowed, counting from the tail.
+pub spec fn has_taken(setting: Setting, before: Lamps, after: Lamps, limits: Limits) -> Bool {
+  after.keeper == :player
+    and after.tuning == setting.tuning
+    and if limits.may_place {
+      every k, has_lamp in after.is_placed {
+        has_lamp
+          == (setting.is_placed[k]
+            and setting.is_placed[..k].count(is_placed => is_placed) < limits.most_lamps)
+      }
+    } else {
+      after.is_placed == before.is_placed
+    }
 }

@@ -1,7 +1,8 @@
 import shading { Vec2, vec2 }
 import ./lamps { Lamps, Tuning }
+import ./order { Order }
 import ./sea_helpers { all_twelve, players_lamps }
-import ./world { Order, World }
+import ./world { World }
 
 const tuning = Tuning { brightness: 73, green: 74, red: 24 }
 

@@ -2,8 +2,8 @@
 import shading { Vec2, vec2 }
 import ./camera
 import ./display
+import ./order { Order }
 import ./requests
-import ./world { Order }
 
 pub type Source = pointer(id: Int) | keys
 

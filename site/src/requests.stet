@@ -1,8 +1,8 @@
 // The way from the page's controls to the visit, which only the loop in game.stet holds.
 import ./inbox { Inbox }
+import ./order { Order }
 import ./seas
 import ./visit { Request, Visit }
-import ./world { Order }
 
 var waiting = Inbox.new()
 

@@ -20,6 +20,12 @@ pub fn Score.record_sighting(edit self) {
   @times_spotted += 1
 }
 
+// The clock is as it was, unless a sighting has started it again.
+pub spec fn has_kept_time(before: Score, after: Score) -> Bool {
+  after.best == before.best
+    and after.unseen == if after.times_spotted == before.times_spotted { before.unseen } else { 0 }
+}
+
 test "a sighting starts the clock again, and the best time is kept" {
   var score = Score.new()
   for _ in 0..5 { score.step() }

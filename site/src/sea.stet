@@ -44,6 +44,15 @@ pub fn Sea.tick(edit self) {
   for edit light in @lights { light.tick(@water) }
 }
 
+// Each color has had one tick, in the water as it is now, and then has only gained new packets.
+pub spec fn has_ticked(before: Sea, after: Sea) -> Bool {
+  every k, light in after.lights {
+    any ticked: Light {
+      ticked.follows(before.lights[k], after.water) and light.adds_to(ticked)
+    }
+  }
+}
+
 // ## Adding light
 
 // It's `before`, with any number of new packets.

@@ -93,6 +93,19 @@ pub fn Sky.pull_cloud(edit self, index: Int, toward: Vec2, seconds: F32) {
 
 pub fn Sky.send_cloud(edit self) { @clouds[@cloud_nearest(@sun.at)].is_sent = true }
 
+// The cloud that's nearest the sun has been sent, and the rest of the sky is as it was.
+pub spec fn has_sent_nearest(before: Sky, after: Sky) -> Bool {
+  nearest = before.cloud_nearest(before.sun.at)
+  identical(after.sun, before.sun)
+    and after.clouds.size == before.clouds.size
+    and every k, cloud in before.clouds {
+      identical(
+        after.clouds[k],
+        if k == nearest { Cloud { ..cloud, is_sent: true } } else { cloud },
+      )
+    }
+}
+
 // The sun keeps moving, so a cloud counts as there once it's within half a cell.
 pub fn Sky.move_sent_clouds(edit self, seconds: F32) {
   for edit cloud in @clouds {

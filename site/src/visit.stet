@@ -1,8 +1,9 @@
 // The seas of one visit to the page: free play, and any attempt that it's waiting for.
 import ./attempt { Attempt }
 import ./challenge { Challenge }
-import ./lamps { Setting }
-import ./world { Order, World, has_taken }
+import ./lamps { Setting, has_taken }
+import ./order { Order }
+import ./world { World }
 
 pub type Choice = free_play | challenge(Challenge)
 

@@ -1,18 +1,18 @@
 // The whole world, and the order in which things happen in it. Nothing here needs a GPU.
-import shading { Vec2, mix, random, vec2 }
+import shading { mix, random, vec2 }
 import ./fish { Fish }
 import ./hand { Hand, Target }
-import ./hunter { Hunter, is_in_range }
+import ./hunter { Hunter, has_looked, is_in_range, spots, spotters }
 import ./jellies
-import ./lamps { Lamps, Setting, Socket, Tuning }
+import ./lamps { Lamps, Tuning }
 import ./lattice
-import ./light { Light }
 import ./limits { Limits }
-import ./score { Score }
-import ./sea { Sea }
+import ./order { Order, is_allowed, lamps_have_obeyed }
+import ./score { Score, has_kept_time }
+import ./sea { Sea, has_ticked }
 import ./sight { View }
 import ./silt { Silt }
-import ./sky { Cloud, Sky }
+import ./sky { Sky, has_sent_nearest }
 import ./tally { Tally, has_patch_under, is_exposed }
 import ./timing { step_seconds, steps_per_second, steps_per_tick }
 
@@ -72,42 +72,14 @@ pub fn World.time(self) -> F32 { @opened_at + F32(@steps) * step_seconds }
 // What a press would act on, where the hand is now.
 pub fn World.pointed_at(self) -> Target? { @hand.target(@fish, @limits) }
 
-// Everything that the player can do to a sea.
-pub type Order =
-  | press(at: Vec2)
-  | point(at: Vec2)
-  | let_go
-  | leave
-  | place_lamp(socket: Socket, is_placed: Bool)
-  | tune(Tuning)
-  | set_lamps(Setting)
-  | trust_instinct(Bool)
-  | cover_sun
-
-// What a press does depends on where it is, so the hand keeps to the limits by itself.
-fn is_allowed(order: Order, limits: Limits) -> Bool {
-  claim if limits == :free { result and limits.most_lamps == 12 }
-
-  match order {
-    :press(_) | :point(_) | :let_go | :leave => true
-    :place_lamp(_, _) => limits.may_place
-    :tune(_) | :set_lamps(_) => limits.may_tune
-    :trust_instinct(_) => limits.has_instinct()
-    :cover_sun => limits.may_move_clouds
-  }
-}
+// ## Orders
 
 pub fn World.obey(edit self, order: Order) {
-  // An order only moves the hand, changes the lamps or sends a cloud. So none counts a sighting, or
-  // undoes one.
-  claim if not is_allowed(order, @limits) {
-    identical(self, old self)
-  } else if order is :cover_sun {
-    identical(self, World { ..old self, sky: @sky }) and has_sent_nearest(old @sky, @sky)
-  } else if order is :set_lamps(_) {
-    @is_same_but_for_lamps(old self)
-  } else {
-    identical(self, World { ..old self, hand: @hand, lamps: @lamps })
+  // A forbidden order changes nothing, and any other changes just what it names.
+  spec may_obey = is_allowed(order, old @limits)
+  claim if may_obey { @is_same_but_for(order, old self) } else { identical(self, old self) }
+  claim if may_obey {
+    lamps_have_obeyed(order, old @lamps, @lamps, @hand.grip, @limits)
   }
 
   // No order gets round the limits, whether it comes from a control or the hand.
@@ -116,29 +88,6 @@ pub fn World.obey(edit self, order: Order) {
 
   // Once an order has changed a lamp, they're the player's, until the switch hands them over.
   claim order is :trust_instinct(_) or @lamps.keeper == :player or @lamps == old @lamps
-  claim @lamps.keeper == :player
-    or (@lamps.is_placed == old @lamps.is_placed and @lamps.tuning == old @lamps.tuning)
-
-  // Each order changes just the part of the lamps that it names.
-  spec has_room = old @limits.most_lamps == 12 or old @lamps.count() < old @limits.most_lamps
-  claim not is_allowed(order, @limits) or match order {
-    :place_lamp(socket, is_placed) => {
-      @lamps.tuning == old @lamps.tuning and every k, has_lamp in @lamps.is_placed {
-        has_lamp
-          == if k == socket and (has_room or not is_placed) {
-            is_placed
-          } else {
-            old @lamps.is_placed[k]
-          }
-      }
-    }
-    :tune(tuning) => @lamps == Lamps { ..old @lamps, tuning, keeper: :player }
-    :set_lamps(setting) => has_taken(setting, old @lamps, @lamps, @limits)
-    :trust_instinct(true) => @lamps == Lamps { ..old @lamps, keeper: :instinct }
-    :trust_instinct(false) => @lamps == Lamps { ..old @lamps, keeper: :player }
-    :press(_) | :point(_) if @hand.grip is :lamps(_) => @lamps.tuning == old @lamps.tuning
-    else => @lamps == old @lamps
-  }
 
   if not is_allowed(order, @limits) { return }
   match order {
@@ -157,42 +106,7 @@ pub fn World.obey(edit self, order: Order) {
   }
 }
 
-pub spec fn World.is_same_but_for_hand(self, before: World) -> Bool {
-  identical(self, World { ..before, hand: @hand })
-}
-
-pub spec fn World.is_same_but_for_lamps(self, before: World) -> Bool {
-  identical(self, World { ..before, lamps: @lamps })
-}
-
-// The lamps are the player's, and have the setting's tuning. Where lamps may be placed, they're
-// just those of the setting, or as many as are allowed, counting from the tail.
-pub spec fn has_taken(setting: Setting, before: Lamps, after: Lamps, limits: Limits) -> Bool {
-  after.keeper == :player
-    and after.tuning == setting.tuning
-    and if limits.may_place {
-      every k, has_lamp in after.is_placed {
-        has_lamp
-          == (setting.is_placed[k]
-            and setting.is_placed[..k].count(is_placed => is_placed) < limits.most_lamps)
-      }
-    } else {
-      after.is_placed == before.is_placed
-    }
-}
-
-// The cloud that's nearest the sun has been sent, and the rest of the sky is as it was.
-spec fn has_sent_nearest(before: Sky, after: Sky) -> Bool {
-  nearest = before.cloud_nearest(before.sun.at)
-  identical(after.sun, before.sun)
-    and after.clouds.size == before.clouds.size
-    and every k, cloud in before.clouds {
-      identical(
-        after.clouds[k],
-        if k == nearest { Cloud { ..cloud, is_sent: true } } else { cloud },
-      )
-    }
-}
+// ## A step
 
 // Things move at every step, and the light ticks at every other one.
 pub fn World.step(edit self) {
@@ -325,40 +239,23 @@ fn World.tick_light(edit self) {
   @view = @sea.view()
 }
 
-// ## What a tick does to the light, the hunters and the score
+// ## What stays the same
 
-// Each color has had one tick, in the water as it is now, and then has only gained new packets.
-spec fn has_ticked(before: Sea, after: Sea) -> Bool {
-  every k, light in after.lights {
-    any ticked: Light {
-      ticked.follows(before.lights[k], after.water) and light.adds_to(ticked)
-    }
+// An order only moves the hand, changes the lamps or sends a cloud. So none counts a sighting, or
+// undoes one.
+spec fn World.is_same_but_for(self, order: Order, before: World) -> Bool {
+  match order {
+    :cover_sun =>
+      identical(self, World { ..before, sky: @sky }) and has_sent_nearest(before.sky, @sky)
+    :set_lamps(_) => @is_same_but_for_lamps(before)
+    else => identical(self, World { ..before, hand: @hand, lamps: @lamps })
   }
 }
 
-// On patrol, its suspicion has risen if it's under a patch, and has faded if it isn't.
-spec fn has_looked(before: Hunter, after: Hunter, view: View) -> Bool {
-  suspicion = before.watch.suspicion + if after.is_under_patch(view) { 1 } else { -1 }
-  if after.act is :patrolling {
-    after.watch.suspicion == max(suspicion, 0)
-  } else {
-    suspicion == 60 or before.act is not :patrolling
-  }
+pub spec fn World.is_same_but_for_hand(self, before: World) -> Bool {
+  identical(self, World { ..before, hand: @hand })
 }
 
-// It was one look short of being sure, and is now under a patch with the fish in range.
-spec fn spots(before: Hunter, after: Hunter, view: View, fish_at: Vec2) -> Bool {
-  before.watch.suspicion == 59 and after.is_under_patch(view) and is_in_range(after.at, fish_at)
-}
-
-spec fn spotters(before: [Hunter], after: [Hunter], view: View, fish_at: Vec2) -> Int {
-  require before.size == after.size
-
-  range_list(0, after.size).count(k => spots(before[k], after[k], view, fish_at))
-}
-
-// The clock is as it was, unless a sighting has started it again.
-spec fn has_kept_time(before: Score, after: Score) -> Bool {
-  after.best == before.best
-    and after.unseen == if after.times_spotted == before.times_spotted { before.unseen } else { 0 }
+pub spec fn World.is_same_but_for_lamps(self, before: World) -> Bool {
+  identical(self, World { ..before, lamps: @lamps })
 }
