@@ -1,9 +1,10 @@
 // What the page has to say about the world.
 import ./challenge { Challenge }
-import ./lamps { Lamps, Setting, Tuning }
+import ./lamps { Lamps, Setting, Tuning, socket_count }
 import ./lattice
 import ./limits { Limits }
 import ./meter { Meter }
+import ./score { Score }
 import ./sight { Patch, View }
 import ./sky { Sun }
 import ./timing { steps_per_second }
@@ -21,8 +22,8 @@ pub table Advice | text: Str {
   too_dim        | "The lamps are dimmer than the water above."
   too_bright     | "The lamps are brighter than the water above."
   wrong_color    | "The lamps aren’t the color of the water at this depth."
-  other_shade    | "The lamps match, but the light around the fish is uneven."
-  experiment     | "No patch gives it away. Try a cloud over the sun, or some silt."
+  uneven_light   | "The lamps match, but the light around the fish is uneven."
+  hidden         | "No patch gives it away. Try a cloud over the sun, or some silt."
 }
 
 // A run of columns that stand out in the same way. `x` is its middle.
@@ -47,12 +48,13 @@ pub data Report {
   setting: Setting? = none,
 }
 
-// `earlier_best` is the best time of earlier visits, in seconds.
-pub fn Report.of(world: World, earlier_best: Size = 0) -> Report {
-  // The page is given the world's own score, in whole seconds, unless an earlier visit did better.
-  claim result.times_spotted == world.score.times_spotted
-  claim result.seconds_unseen == world.score.unseen / 60
-    and result.best_seconds == max(earlier_best, world.score.best / 60)
+// `score` is the one to show, which in an attempt isn't its own sea's. `earlier_best` is the best
+// time of earlier visits, in seconds.
+fn Report.of(world: World, score: Score, earlier_best: Size = 0) -> Report {
+  // The page is given that score, in whole seconds, unless an earlier visit did better.
+  claim result.times_spotted == score.times_spotted
+  claim result.seconds_unseen == score.unseen / 60
+    and result.best_seconds == max(earlier_best, score.best / 60)
 
   // Its sockets, sliders and switch show the lamps that the fish really has.
   claim result.lamps == world.lamps
@@ -65,19 +67,19 @@ pub fn Report.of(world: World, earlier_best: Size = 0) -> Report {
   claim (result.status == :hidden) == (not is_just_spotted and not world.tally.is_showing)
 
   // The advice goes by the tally too, even beneath a sighting.
-  claim (result.advice == :experiment) == not world.tally.is_showing
+  claim (result.advice == :hidden) == not world.tally.is_showing
 
   wanted = Tuning.to_hide(world.fish, world.sea)
   is_showing = world.tally.is_showing
   was_just_spotted = world.score.times_spotted > 0 and world.score.unseen < 2 * steps_per_second
   Report {
     status: if was_just_spotted { :spotted } else if is_showing { :showing } else { :hidden },
-    advice: if is_showing { advise(world.lamps, wanted) } else { :experiment },
+    advice: if is_showing { advise(world.lamps, wanted) } else { :hidden },
     lamps: world.lamps,
     wanted,
-    seconds_unseen: world.score.unseen / steps_per_second,
-    best_seconds: max(earlier_best, world.score.best / steps_per_second),
-    times_spotted: world.score.times_spotted,
+    seconds_unseen: score.unseen / steps_per_second,
+    best_seconds: max(earlier_best, score.best / steps_per_second),
+    times_spotted: score.times_spotted,
     telltales: telltales(world.view),
     sun: world.sky.sun,
     limits: world.limits,
@@ -95,17 +97,16 @@ pub fn Report.of_visit(visit: Visit, earlier_best: Size) -> Report {
   claim result.progress
     == visit.attempt.map(attempt => Progress { challenge: attempt.challenge, meter: attempt.meter })
   claim result.lamps == visit.world().lamps and result.limits == visit.world().limits
-  claim result.status == Report.of(visit.world()).status and result.setting == visit.setting
+  claim result.status == Report.of(visit.world(), visit.world().score).status
+    and result.setting == visit.setting
+  claim (result.advice == :hidden) == not visit.world().tally.is_showing
 
-  attempt = visit.attempt
-    else return Report { ..Report.of(visit.free, earlier_best), setting: visit.setting }
-  score = visit.free.score
   Report {
-    ..Report.of(attempt.world),
-    seconds_unseen: score.unseen / steps_per_second,
-    best_seconds: max(earlier_best, score.best / steps_per_second),
-    times_spotted: score.times_spotted,
-    progress: Progress { challenge: attempt.challenge, meter: attempt.meter },
+    ..Report.of(visit.world(), visit.free.score, earlier_best),
+    progress: visit.attempt.map(attempt => Progress {
+      challenge: attempt.challenge,
+      meter: attempt.meter,
+    }),
     setting: visit.setting,
   }
 }
@@ -138,12 +139,12 @@ pub fn Report.can_recall(self) -> Bool {
 
 // This is none unless there are fewer lamps than sockets.
 pub fn Report.lamps_left(self) -> Int? {
-  if @limits.most_lamps < lamps.socket_count { @limits.most_lamps - @lamps.count() } else { none }
+  if @limits.most_lamps < socket_count { @limits.most_lamps - @lamps.count() } else { none }
 }
 
 // The likeliest cause of a patch.
 fn advise(lamps: Lamps, wanted: Tuning) -> Advice {
-  empty_sockets = lamps.is_placed.count(is_placed => not is_placed)
+  empty_sockets = socket_count - lamps.count()
   tuning = lamps.tuning
   if empty_sockets > 2 { return :place_lamps }
   if tuning.brightness * 100 < wanted.brightness * 95 { return :too_dim }
@@ -152,15 +153,17 @@ fn advise(lamps: Lamps, wanted: Tuning) -> Advice {
     return :wrong_color
   }
 
-  if empty_sockets > 0 { :place_lamps } else { :other_shade }
+  if empty_sockets > 0 { :place_lamps } else { :uneven_light }
 }
 
-// A run that's too narrow to hold a label is left out.
+// A patch that has fewer columns than this gets no label, though a hunter can still see it.
+const narrowest_telltale = 10
+
 fn telltales(view: View) -> List<Telltale> {
   var found = List<Telltale>(), start = 0
   for x in 1..=lattice.columns {
     if x < lattice.columns and view.patch_at(x) == view.patch_at(start) { continue }
-    if view.patch_at(start) is some(patch) and x - start >= 10 {
+    if view.patch_at(start) is some(patch) and x - start >= narrowest_telltale {
       found.push(Telltale { patch, x: F32(start + x) / 2, columns: x - start })
     }
 

@@ -16,7 +16,7 @@ test "the advice names the worst fault first" {
   expect advice_for(30, 90, 3) == :place_lamps
   expect advice_for(30, 90, 2) == :too_dim and advice_for(90, 90, 2) == :too_bright
   expect advice_for(70, 90, 2) == :wrong_color
-  expect advice_for(70, 20, 2) == :place_lamps and advice_for(70, 20, 0) == :other_shade
+  expect advice_for(70, 20, 2) == :place_lamps and advice_for(70, 20, 0) == :uneven_light
 }
 
 test "the advice allows a twentieth in the brightness, and five points in each color" {
@@ -26,8 +26,8 @@ test "the advice allows a twentieth in the brightness, and five points in each c
     (Tuning { ..wanted, brightness: 85 }, Advice.too_bright),
     (Tuning { ..wanted, green: 64 }, Advice.wrong_color),
     (Tuning { ..wanted, red: 26 }, Advice.wrong_color),
-    (Tuning { brightness: 76, green: 65, red: 25 }, Advice.other_shade),
-    (Tuning { brightness: 84, green: 75, red: 15 }, Advice.other_shade),
+    (Tuning { brightness: 76, green: 65, red: 25 }, Advice.uneven_light),
+    (Tuning { brightness: 84, green: 75, red: 15 }, Advice.uneven_light),
   ] {
     expect advise(Lamps { is_placed: [true; 12], tuning }, wanted) == advice
   }
@@ -57,7 +57,7 @@ test "in eight minutes of instinct, the verdict changes under 100 times, with tw
   world.obey(:trust_instinct(true))
   for step in 1..=480 * steps_per_second {
     world.step()
-    report = Report.of(world)
+    report = Report.of(world, world.score)
     if report.status != status { (status, changes) = (report.status, changes + 1) }
     if report.times_spotted > sightings.size { sightings.push(step) }
   }
@@ -87,10 +87,10 @@ test "in any play, a verdict lasts ten ticks, and ten ticks under a patch are ne
   var world = World.new(), was_hidden = false, changes = 0, steps_unchanged = 0, ticks_exposed = 0
   for step in 0..25 * steps_per_second {
     step_in_play(edit world, step, seed)
-    report = Report.of(world)
+    report = Report.of(world, world.score)
 
     // The advice goes on beneath a sighting.
-    is_hidden = report.advice == :experiment
+    is_hidden = report.advice == :hidden
     expect report.status == :spotted or is_hidden == (report.status == :hidden)
 
     // There are two steps to a tick.
@@ -117,7 +117,7 @@ test "in any play, a verdict lasts ten ticks, and ten ticks under a patch are ne
 test "in a challenge, the report has the attempt's lamps and meter, and free play's score" {
   var visit = Visit.new()
   for _ in 0..60 { visit.step() }
-  expect Report.of_visit(visit, 5) == Report.of(visit.free, 5)
+  expect Report.of_visit(visit, 5) == Report.of(visit.free, visit.free.score, 5)
 
   visit.change_sea(:challenge(:moonlight), [])
   for _ in 0..180 { visit.step() }
