@@ -2,7 +2,7 @@
 import browser
 import ./camera
 import ./display
-import ./labels { Wish }
+import ./labels { Label }
 import ./lattice
 import ./report { Telltale }
 import ./sight { Patch }
@@ -25,21 +25,19 @@ fn measure_label(ruler: HTMLElement, patch: Patch) {
 
 fn words_for(patch: Patch) -> Text { "{patch.name} patch" }
 
+fn in_pixels(cells: F32) -> F32 { cells * F32(display.picture_size.1) / camera.height }
+
 // A patch that's wholly out of the picture has no label.
-fn wish_of(telltale: Telltale) -> Wish? {
-  (left, reach) = (display.shown.top_left.x, F32(telltale.columns) / 2)
-  right = min(left + display.shown.size.x, F32(lattice.columns))
-  if telltale.x + reach <= left or telltale.x - reach >= right { return none }
+fn centered_label(telltale: Telltale) -> Label? {
+  (seen_from, reach) = (display.shown.top_left.x, F32(telltale.columns) / 2)
+  seen_to = min(seen_from + display.shown.size.x, F32(lattice.columns))
+  if telltale.x + reach <= seen_from or telltale.x - reach >= seen_to { return none }
 
   // The row ends where the picture does, though it may start after the caption.
+  middle_to_end = in_pixels(seen_to - telltale.x)
   width = try @label_widths.get(telltale.patch)
-  from_end = (right - telltale.x) * F32(display.picture_size.1) / camera.height + F32(width) / 2
-  Wish {
-    patch: telltale.patch,
-    columns: telltale.columns,
-    left: @row_width - try from_end.round().to_int(),
-    width,
-  }
+  left_to_end = try (middle_to_end + F32(width) / 2).round().to_int()
+  Label { telltale, left: @row_width - left_to_end, width }
 }
 
 pub view StripLabels(telltales: List<Telltale>) {
@@ -49,9 +47,9 @@ pub view StripLabels(telltales: List<Telltale>) {
   >
     <span class="caption">"Seen from below"</span>
     <div class="labels" on.mount={measure_row(element)}>
-      for k, label in labels.lay_out(telltales.filter_map(wish_of), @row_width) key k {
-        <span class="telltale" style.left="{F64(label.left) + F64(label.wish.width) / 2.0}px">
-          {words_for(label.wish.patch)}
+      for k, label in labels.lay_out(telltales.filter_map(centered_label), @row_width) key k {
+        <span class="telltale" style.left="{F64(label.left) + F64(label.width) / 2.0}px">
+          {words_for(label.telltale.patch)}
         </span>
       }
     </div>
