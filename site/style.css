@@ -1,14 +1,61 @@
 @import "stet/look";
 @palette { color: #4db8f0 }
 
-:root { --font-size: 14px; --font-heading: Georgia, "Times New Roman", serif; --alarm: #ffb545; }
-body { margin: 0; background: #020812; }
-main { min-height: 100dvh; background: #020812; color: #dcecf7; }
-.play { display: contents; }
+/* src/paint/picture.stet reads the page's dark from here. */
+:root {
+  --page-dark: #020812; --behind-words: color-mix(in srgb, var(--page-dark) 81.57%, transparent); --alarm: #ffb545;
+  --font-size: 14px; --font-heading: Georgia, "Times New Roman", serif;
+}
+body { margin: 0; background: var(--page-dark); }
+main { min-height: 100dvh; background: var(--page-dark); color: #dcecf7; }
 
-/* The picture. Of its 89 cells of height, the sky has 14 and the strip 11. */
-.sea { position: sticky; top: 0; z-index: 1; height: 60dvh; overflow: hidden; user-select: none; }
-html { scroll-padding-top: 60dvh; } /* A control that takes the focus comes out from under it. */
+/* ## The layout */
+
+/* In a large window, the picture has the whole height, and the panels float in the water. */
+:root { --picture-height: 100dvh; scroll-padding-top: 0; }
+.play { display: contents; }
+.sea { position: sticky; top: 0; z-index: 1; height: var(--picture-height); overflow: hidden; user-select: none; }
+.panel {
+  position: fixed; z-index: 2; top: 18.5dvh; width: 270px; max-height: 67dvh; overflow: auto;
+  display: grid; gap: 0.8rem; max-width: 28rem; margin: 0 auto; padding: 1rem;
+  border: 1px solid #9fdcff26; border-radius: 12px; background: #03121fb8; backdrop-filter: blur(8px);
+}
+.lamps { left: 1rem; gap: 0.5rem; padding-block: 0.7rem; }
+.lamps .sliders { margin-top: 0.2rem; }
+.guide { right: 1rem; width: auto; }
+.labels { position: relative; flex: 1; } /* They're on the caption's line, so they start after it. */
+.telltale { top: 55%; }
+
+/* In a small window, the panels lie below the picture, and the labels above the strip. */
+@media not ((min-width: 1000px) and (min-height: 540px)) {
+  /* The padding brings a control that takes the focus out from under the picture. */
+  :root { --picture-height: 60dvh; scroll-padding-top: var(--picture-height); }
+  .panel {
+    position: static; z-index: auto; width: auto; max-height: none; overflow: visible;
+    gap: 0.8rem; padding: 1rem; border: 0; border-radius: 0; background: none; backdrop-filter: none;
+  }
+  .lamps .sliders { margin-top: 0; }
+  .labels { position: absolute; inset: 0; }
+  .telltale { top: -0.9em; }
+
+  /* An attempt leaves no time to scroll, so everything draws closer. */
+  .in-challenge { --picture-height: 50dvh; }
+  .in-challenge .panel { gap: 0.3rem; padding: 0.4rem 1rem 0; }
+  .in-challenge .advice { min-height: 2.5em; line-height: 1.25; }
+  .in-challenge .sliders { gap: 0.2rem; margin-top: 0.3rem; }
+  .in-challenge .score { padding: 0; border: 0; }
+  .in-challenge .guide { display: flex; flex-wrap: wrap; align-items: center; justify-content: space-between; row-gap: 0; }
+  .in-challenge .guide ul, .in-challenge .guide details[open] { flex-basis: 100%; }
+
+  /* In an upright window that's no smaller than a phone's, the picture gives up whatever height the lamp panel needs. */
+  @media (orientation: portrait) and (min-width: 320px) and (min-height: 560px) {
+    .in-challenge .play { display: flex; flex-direction: column; max-height: 100dvh; }
+    .in-challenge .lamps { width: 100%; }
+  }
+}
+
+/* ## The picture. Of its 89 cells of height, the sky has 14 and the strip 11. */
+
 canvas { display: block; width: 100%; height: 100%; touch-action: none; cursor: crosshair; }
 canvas.over-socket { cursor: pointer; }
 canvas.over-movable { cursor: grab; }
@@ -16,11 +63,11 @@ canvas.over-movable:active { cursor: grabbing; }
 canvas:focus-visible { outline-offset: -3px; }
 .ring {
   display: none; position: absolute; width: 20px; height: 20px; translate: -50% -50%; pointer-events: none;
-  border: 2px solid #fff; border-radius: 50%; box-shadow: 0 0 0 2px #020812;
+  border: 2px solid #fff; border-radius: 50%; box-shadow: 0 0 0 2px var(--page-dark);
 }
 .ring span {
   position: absolute; top: 26px; left: 50%; translate: -50%; padding: 0 0.7em; border-radius: 1em;
-  font-size: 11px; white-space: nowrap; background: #020812d0;
+  font-size: 11px; white-space: nowrap; background: var(--behind-words);
 }
 canvas:focus-visible + .ring { display: block; }
 main > .alert { position: fixed; z-index: 2; inset: 1rem auto auto 1rem; }
@@ -41,36 +88,20 @@ main > .alert { position: fixed; z-index: 2; inset: 1rem auto auto 1rem; }
 .strip {
   position: absolute; inset: calc(100% * 78 / 89) 0 calc(100% * 5.4 / 89); display: flex; gap: 0.4rem; pointer-events: none;
 }
-.strip span {
-  position: absolute; top: 55%; translate: 0 -50%; white-space: nowrap;
-  font-size: 11px; font-weight: 600; letter-spacing: 0.1em; text-transform: uppercase;
+.caption, .telltale, .ruler {
+  font-size: 11px; font-weight: 600; letter-spacing: 0.1em; text-transform: uppercase; white-space: nowrap;
 }
-.strip .caption { position: relative; align-self: start; margin-left: 1rem; color: #fff; }
-.strip .labels { position: absolute; inset: 0; }
-.strip :is(.telltale, .ruler) { padding: 0 0.7em; }
-.strip .telltale { top: -0.9em; translate: -50% -50%; border-radius: 1em; color: var(--alarm); background: #020812d0; }
-.strip .ruler { visibility: hidden; }
-.strip .ruler::before { content: attr(data-words); }
+.caption { position: relative; top: 55%; translate: 0 -50%; align-self: start; margin-left: 1rem; color: #fff; }
+.telltale, .ruler { position: absolute; padding: 0 0.7em; }
+.telltale { translate: -50% -50%; border-radius: 1em; color: var(--alarm); background: var(--behind-words); }
+.ruler { visibility: hidden; }
+.ruler::before { content: attr(data-words); }
 
-/* The panels lie below the picture in a small window, and float in the water in a large one. */
-.panel { display: grid; gap: 0.8rem; max-width: 28rem; margin: 0 auto; padding: 1rem; }
+/* ## The panels */
+
 .panel p { margin: 0; }
 .panel header { display: flex; align-items: center; justify-content: space-between; gap: 0.5rem; }
 h1 { margin: 0; font-size: 1.2rem; font-style: italic; font-weight: 400; white-space: nowrap; }
-
-@media (min-width: 1000px) and (min-height: 540px) {
-  .sea { height: 100dvh; }
-  html { scroll-padding-top: 0; }
-  .strip .labels { position: relative; flex: 1; } /* They're on the caption's line, so they start after it. */
-  .strip .telltale { top: 55%; }
-  .panel {
-    position: fixed; z-index: 2; top: 18.5dvh; width: 270px; max-height: 67dvh; overflow: auto;
-    border: 1px solid #9fdcff26; border-radius: 12px; background: #03121fb8; backdrop-filter: blur(8px);
-  }
-  .lamps { left: 1rem; gap: 0.5rem; padding-block: 0.7rem; }
-  .lamps .sliders { margin-top: 0.2rem; }
-  .guide { right: 1rem; width: auto; }
-}
 
 .verdict { padding: 0.1em 0.65em; border-radius: 1em; font-size: 12px; font-weight: 700; color: #04121c; }
 .verdict-hidden { background: #6ff0c0; }
@@ -84,7 +115,7 @@ fieldset.controls, fieldset.sliders { min-width: 0; margin: 0; padding: 0; borde
 .sockets { display: grid; grid-template-columns: repeat(12, 1fr); gap: 4px; }
 .sockets button {
   width: 100%; min-width: 0; min-height: 0; aspect-ratio: 1; padding: 0;
-  border: 1.5px solid #7fa6bd; border-radius: 50%; background: #020812; cursor: pointer;
+  border: 1.5px solid #7fa6bd; border-radius: 50%; background: var(--page-dark); cursor: pointer;
 }
 .sockets button[aria-pressed="true"] { border-color: #e6fbff; background: #e6fbff; box-shadow: 0 0 8px #6fd3ff; }
 
@@ -148,20 +179,3 @@ fieldset.controls, fieldset.sliders { min-width: 0; margin: 0; padding: 0; borde
 .ledger table, .ledger th, .ledger td { font-size: 11px; background: none; white-space: nowrap; }
 .ledger th, .ledger td { height: auto; padding: 0.25rem 0.3rem; }
 .ledger tbody tr:last-child { font-weight: 700; }
-
-/* An attempt leaves no time to scroll, so in a small window everything draws closer. */
-@media not ((min-width: 1000px) and (min-height: 540px)) {
-  .in-challenge .sea { height: 50dvh; }
-  .in-challenge .panel { gap: 0.3rem; padding: 0.4rem 1rem 0; }
-  .in-challenge .advice { min-height: 2.5em; line-height: 1.25; }
-  .in-challenge .sliders { gap: 0.2rem; margin-top: 0.3rem; }
-  .in-challenge .score { padding: 0; border: 0; }
-  .in-challenge .guide { display: flex; flex-wrap: wrap; align-items: center; justify-content: space-between; row-gap: 0; }
-  .in-challenge .guide ul, .in-challenge .guide details[open] { flex-basis: 100%; }
-
-  /* In an upright window that's no smaller than a phone's, the picture gives up whatever height the lamp panel needs. */
-  @media (orientation: portrait) and (min-width: 320px) and (min-height: 560px) {
-    .in-challenge .play { display: flex; flex-direction: column; max-height: 100dvh; }
-    .in-challenge .lamps { width: 100%; }
-  }
-}

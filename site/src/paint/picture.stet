@@ -17,8 +17,15 @@ import ./streaks
 import ./strip
 import ./water
 
-// This is the page's background in style.css.
-const page_dark = srgb(0x020812)
+// The picture has to match the page, so this is read from its styles as the program is built.
+const styles: Str = embed "../../style.css"
+const page_dark = srgb(page_dark_in(styles) else panic("style.css sets --page-dark, in hex"))
+
+fn page_dark_in(css: Str) -> u32? {
+  (_, rest) = css.cut_text("--page-dark: #")
+  (digits, _) = (try rest).cut(';')
+  u32.of(try digits.parse_digits(16))
+}
 
 pub fn draw(world: World, camera: Camera2d, shows_packets: Bool, canvas: HTMLCanvasElement) {
   var frame = Frame.new(canvas)
