@@ -1,10 +1,30 @@
-import test_tabs { BrowserTab, css, wait }
+import test_tabs { BrowserTab, becomes_true, css, wait }
 import ./challenge { Challenge, aim }
 import ./page_helpers {
-  Device, narrow_window, open_page, phone, press_keys, small_window, start, texts_of,
+  Device, large_window, narrow_window, open_page, phone, press_keys, small_window, start, texts_of,
 }
 
 with test_tabs
+
+test "README.md's example, taken at a newcomer's pace, ends with a hidden fish" {
+  set_time_limit(8m)
+  tab = open_page(large_window)
+  wait(3s)
+  expect texts_of(tab, ".verdict") == ["Showing"] and texts_of(tab, ".telltale") == ["dark patch"]
+  for lamp in [1, 2, 3, 4, 5, 6, 9, 11, 12] {
+    tab.click("Lamp {lamp}")
+    wait(500ms)
+  }
+
+  // A slider's description ends with the place of its mark.
+  for name in ["Brightness", "Green", "Red"] {
+    description = tab.attribute(name, "aria-valuetext") else panic("a slider has a description")
+    tab.type(name, description.cut_last(' ').1 else panic("that has several words"))
+    wait(1s)
+  }
+
+  expect becomes_true(3s, () => texts_of(tab, ".verdict") == ["Hidden"])
+}
 
 test "a browser with no GPU is told so" {
   tab = test_tabs.open_tab("/")
