@@ -27,6 +27,7 @@ test "each challenge shows its name, its aim and its lamps, and offers only what
   ] {
     start(tab, titles[k])
     expect texts_of(tab, ".score dt").first() == titles[k] and texts_of(tab, ".advice") == [aims[k]]
+    expect texts_of(tab, ".score dt").last() == "Time left"
     expect figure(tab, "Time left") == "1:30" and level_of(tab) == "0"
     expect texts_of(tab, ".verdict") == ["Showing"] and tab.is_visible("Lamps left") == (k == 2)
     expect tuning_of(tab) == tuning and tab.is_disabled("Green") == is_stuck
@@ -47,6 +48,7 @@ test "Eight lamps counts down the lamps that are left, and refuses a ninth" {
   set_time_limit(3m)
   tab = open_page(large_window)
   start(tab, "Eight lamps")
+  expect texts_of(tab, ".score dt") == ["Eight lamps", "Lamps left", "Time left"]
   expect figure(tab, "Lamps left") == "8"
 
   point_to(tab, 102.0, 29.0)

@@ -22,7 +22,7 @@ fn current_scene() -> Scene {
   }
 }
 
-// Opening the list is the one difference that isn't a change.
+// Opening the list is the one difference that doesn't count, so a press on the list works at once.
 fn Scene.has_changed_from(self, earlier: Scene) -> Bool {
   self != earlier and self != Scene { ..earlier, list: :open }
 }
